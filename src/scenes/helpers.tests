@@ -1,0 +1,16 @@
+// The steps that scenes share. A scene runs the real server on a simulated network, disk and clock,
+// and starts on 2027-03-01.
+import server/scenarios { TestClient, as_user }
+import ../main
+
+const admin_token = "the-administrators-token"
+
+pub fn with_server(scene: fn()) {
+  scenarios.run(main.main, settings: ["ADMIN_TOKENS=root:{admin_token}"], scene)
+}
+
+pub fn with_token(name: Str, token: Str) -> TestClient {
+  as_user(name).with_header("authorization", "Bearer {token}")
+}
+
+pub fn admin() -> TestClient { with_token("admin", admin_token) }

@@ -1,0 +1,27 @@
+// These tests break each rule in `State.rules` on purpose. The routes never do, so nothing else
+// would notice if a rule were weakened or removed.
+
+fn sample() -> State {
+  var state = State {}
+  for id in ["ann", "bo"] {
+    state.users.put(id, User { name: id, roles: [:owner, :researcher] })
+  }
+
+  state
+}
+
+// Returns whether the rules let this user, or "admin", make this edit to the sample.
+fn is_allowed(user_id: Str, make_edit: fn(edit State)) -> Bool {
+  before = sample()
+  rank = if user_id == "admin" { admin_rank } else { user_rank }
+  var after = copy before, tx = saved_state.fake_tx(user_id, Moment.epoch(), rank)
+  make_edit(edit after)
+  saved_state.run_rules(before, after, edit tx)
+  tx.broken_rule is none
+}
+
+test "only an administrator changes users" {
+  user = User { name: "Ann", roles: [:owner] }
+  expect is_allowed("admin", state => state.users.put("ann", user))
+  expect not is_allowed("ann", state => state.users.put("ann", user))
+}
