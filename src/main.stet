@@ -1,6 +1,7 @@
 // An exchange that routes acoustic tag detections to the projects that tagged the animals.
 // NOTES.md lists the rules that must always hold, and README.md says what checks each of them.
 
+import codec
 import cores
 import settings
 import system
@@ -8,7 +9,7 @@ import server/auth
 import server/config
 import server/http
 import server/saved_state
-import ./state { admin_rank, database }
+import ./state { admin_rank, database, user_rank }
 import ./users
 
 fn add_routes(edit router: http.Router<Text>) {
@@ -17,7 +18,13 @@ fn add_routes(edit router: http.Router<Text>) {
 }
 
 fn sign_in(admins: config.Tokens, request: http.SignInRequest) -> auth.SignIn<Text> {
-  auth.by_proof(auth.verify_token(request.bearer(), admins), admin_rank)
+  if auth.verify_token(request.bearer(), admins) is some(proof) {
+    return auth.by_proof(proof, admin_rank)
+  }
+
+  auth.by_hash(request.bearer(), hash => {
+    :found(database.state().holder_of(codec.hex(hash)) else return :unknown, user_rank)
+  })
 }
 
 fn main() {

@@ -7,8 +7,11 @@ fn sample() -> State {
     state.users.put(id, User { name: id, roles: [:owner, :researcher] })
   }
 
+  state.tokens.put("hash", token_of("ann"))
   state
 }
+
+fn token_of(user: Str) -> Token { Token { id: "t", user, issued: Moment.epoch() } }
 
 // Returns whether the rules let this user, or "admin", make this edit to the sample.
 fn is_allowed(user_id: Str, make_edit: fn(edit State)) -> Bool {
@@ -24,4 +27,10 @@ test "only an administrator changes users" {
   user = User { name: "Ann", roles: [:owner] }
   expect is_allowed("admin", state => state.users.put("ann", user))
   expect not is_allowed("ann", state => state.users.put("ann", user))
+}
+
+test "only its user or an administrator changes a token" {
+  expect is_allowed(each("ann", "admin"), state => state.tokens.remove("hash"))
+  expect not is_allowed("bo", state => state.tokens.remove("hash"))
+  expect not is_allowed("bo", state => state.tokens.put("other", token_of("ann")))
 }

@@ -1,14 +1,31 @@
-// The routes for accounts.
+// The routes for accounts and their tokens.
+import codec
+import error
 import json { Json }
-import server/http { Created, Reply, Request, Response, Staff }
+import server/auth
+import server/http { Created, Reply, Request, Response, SignedIn, Staff }
+import server/saved_state { Tx }
 import server/verbs { Verbs }
 import ./names { Name }
-import ./state { database, Role, User }
+import ./paging { Listing, Paging }
+import ./state { database, Role, State, Token, User }
 
-pub fn add_routes(edit router: http.Router<Text>) { router.write("POST /users", create) }
+const max_tokens_per_user = 20
+
+pub fn add_routes(edit router: http.Router<Text>) {
+  router.write("POST /users", create)
+  router.read("GET /users", list)
+  router.write("PUT /users/:id", change)
+  router.write("POST /users/:id/token", reset_token)
+  router.read("GET /me", show_own)
+  router.write("POST /me/tokens", add_token)
+  router.write("DELETE /me/tokens/:id", revoke_token)
+}
 
 data UserFields is Json { name: Name, roles: List<Role> }
 data UserReply is Json { id: Text, name: Text, roles: List<Role> }
+data TokenReply is Json { id: Text, issued: Moment }
+data OwnReply is Json { id: Text, name: Text, roles: List<Role>, tokens: List<TokenReply> }
 
 fn UserFields.user(self) -> User {
   User { name: @name, roles: Role.all.filter(role => @roles.has(role)) }
@@ -16,11 +33,88 @@ fn UserFields.user(self) -> User {
 
 fn reply(id: Str, user: User) -> UserReply { UserReply { id, name: user.name, roles: user.roles } }
 
+// Saves a new token's hash, and adds the token to the response, which is the only time it's shown.
+fn issue_token(edit state: State, tx: Tx, user: Str, id: Str, take response: Response) -> Response {
+  token = auth.new_token()
+  state.tokens.insert(codec.hex(token.hash), Token { id, user, issued: tx.now })
+  response.with_token("token", token)
+}
+
 fn create(admin: Staff<Text>, request: Request, fields: UserFields) -> Response {
-  id = names.new_id()
-  database.write(request, admin, (state, _) => {
-    user = fields.user()
+  database.write(request, admin, (state, tx) => {
+    (id, user) = (names.new_id(), fields.user())
     state.users.insert(id, user)
-    Created(reply(id, user)).respond()
+    issue_token(edit state, tx, id, names.new_id(), Created(reply(id, user)).respond())
+  })
+}
+
+fn list(_: Staff<Text>, request: Request, paging: Paging) -> Listing<UserReply> {
+  database.read(request, state => {
+    Listing.of(state.users.all().page(paging.cursor, paging.limit, (id, user) => reply(id, user)))
+  })
+}
+
+fn change(admin: Staff<Text>, request: Request, id: Str, fields: UserFields) -> Response {
+  database.write(request, admin, (state, tx) => {
+    if not state.users.has(id) { fail error.not_found() }
+    user = fields.user()
+    state.users.put(id, user)
+    tx.withhold_stored_responses(id)
+    http.json_of(200, reply(id, user))
+  })
+}
+
+// Replaces all of a user's tokens with a new one, for when theirs is lost or stolen.
+fn reset_token(admin: Staff<Text>, request: Request, id: Str) -> Response {
+  database.write(request, admin, (state, tx) => {
+    user = error.found(state.users.get(id))
+    for hash in state.tokens.all_with_key(it => it.user, id).keys() { state.tokens.remove(hash) }
+    tx.withhold_stored_responses(id)
+    issue_token(edit state, tx, id, names.new_id(), Created(reply(id, user)).respond())
+  })
+}
+
+fn show_own(caller: SignedIn<Text>, request: Request) -> OwnReply {
+  database.read(request, state => {
+    user = state.account(caller.id)
+    tokens = state.tokens.all_with_key(it => it.user, caller.id).values().sorted_by(it => it.issued)
+    OwnReply {
+      id: caller.id,
+      name: user.name,
+      roles: user.roles,
+      tokens: tokens.map(token => TokenReply { id: token.id, issued: token.issued }),
+    }
+  })
+}
+
+// The old token works until it's revoked, so a response that's lost can't lock anyone out.
+fn add_token(caller: SignedIn<Text>, request: Request) -> Response {
+  database.write(request, caller, (state, tx) => {
+    _ = state.account(tx.user_id)
+    if state.tokens.count_by(it => it.user, tx.user_id) >= max_tokens_per_user {
+      fail error.conflict("You have too many tokens.", code: "over_quota")
+    }
+
+    id = names.new_id()
+    issue_token(
+      edit state,
+      tx,
+      tx.user_id,
+      id,
+      Created(TokenReply { id, issued: tx.now }).respond(),
+    )
+  })
+}
+
+fn revoke_token(caller: SignedIn<Text>, request: Request, id: Str) -> Response {
+  database.write(request, caller, (state, tx) => {
+    own = state.tokens.all_with_key(it => it.user, tx.user_id).to_list()
+    (hash, _) = error.found(own.first_where(((_, token)) => token.id == id))
+    if own.size == 1 {
+      fail error.conflict("That's your only token.", code: "last_token")
+    }
+
+    state.tokens.remove(hash)
+    http.empty(204)
   })
 }

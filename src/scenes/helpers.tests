@@ -1,5 +1,6 @@
 // The steps that scenes share. A scene runs the real server on a simulated network, disk and clock,
 // and starts on 2027-03-01.
+import json
 import server/scenarios { TestClient, as_user }
 import ../main
 
@@ -14,3 +15,10 @@ pub fn with_token(name: Str, token: Str) -> TestClient {
 }
 
 pub fn admin() -> TestClient { with_token("admin", admin_token) }
+
+pub data Person { id: Text, client: TestClient }
+
+pub fn add_person(name: Str, roles: List<Text> = ["owner", "researcher"]) -> Person {
+  reply = admin().post("/users", json.object().put("name", name).put("roles", roles).finish())
+  Person { id: reply.text_at("id"), client: with_token(name, reply.text_at("token")) }
+}
