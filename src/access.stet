@@ -12,3 +12,40 @@ pub fn State.holder_of(self, token_hash: Str) -> Text? {
 pub fn State.account(self, id: Str) -> User {
   @users.get(id) else fail error.forbidden("An administrator has no account.")
 }
+
+// Who is asking, and when. It can't be saved, so each read or change looks the caller up afresh.
+pub check Viewer { id: Text, is_admin: Bool, roles: List<Role>, now: Moment }
+
+pub fn State.viewer(self, caller: http.SignedIn<Text>, now: Moment) -> Viewer {
+  @viewer_of(caller.id, caller.role, now)
+}
+
+// The viewer whom a change is for.
+pub fn State.writer(self, tx: Tx) -> Viewer { @viewer_of(tx.user_id, tx.role, tx.now) }
+
+fn State.viewer_of(self, id: Str, rank: Int, now: Moment) -> Viewer {
+  if rank == admin_rank { return Viewer { id, is_admin: true, roles: [], now } }
+  user = @users.get(id) else panic("a user is never removed")
+  Viewer { id, is_admin: false, roles: user.roles, now }
+}
+
+pub fn Viewer.need_role(self, role: Role) {
+  if not @roles.has(role) { fail error.forbidden("You don't have the role for that.") }
+}
+
+// A membership only counts while its holder is a researcher.
+fn State.is_member(self, viewer: Viewer, project_id: Str) -> Bool {
+  viewer.roles.has(:researcher)
+    and @projects.get(project_id) is some(project)
+    and project.members.has(viewer.id)
+}
+
+pub fn State.is_in_a_project(self, user: Str) -> Bool {
+  @projects.count_by(it => it.member, user) > 0
+}
+
+pub fn State.own_project(self, viewer: Viewer, id: Str) -> Project {
+  project = error.found(@projects.get(id))
+  if not @is_member(viewer, id) { fail error.forbidden("You aren't in that project.") }
+  project
+}

@@ -9,11 +9,13 @@ import server/auth
 import server/config
 import server/http
 import server/saved_state
+import ./projects
 import ./state { admin_rank, database, user_rank }
 import ./users
 
 fn add_routes(edit router: http.Router<Text>) {
   users.add_routes(edit router)
+  projects.add_routes(edit router)
   router.health("/healthz", () => true)
 }
 
@@ -32,7 +34,11 @@ fn main() {
   host = settings.host("HOST") else "127.0.0.1"
   port = settings.port("PORT") else 8080
   admins = config.tokens_from_env("ADMIN_TOKENS")
-  http_config = http.Config { max_body: 65_536, staff_role: admin_rank, logged_params: ["id"] }
+  http_config = http.Config {
+    max_body: 65_536,
+    staff_role: admin_rank,
+    logged_params: ["id", "user"],
+  }
 
   // Check the settings first, since opening the data may upgrade it, and that can't be undone.
   http_config.validate(host)

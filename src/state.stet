@@ -4,6 +4,7 @@ part access
 
 import error
 import json { Json }
+import server/http
 import server/saved_state { Tx }
 import server/store
 import ./names { Name }
@@ -25,9 +26,19 @@ pub TokenIndexes is store.Indexes<Text, Token> {
   fn add_keys(edit self, _hash: Text, token: Token) { @user.add(token.user) }
 }
 
+pub data Project { name: Name, members: List<Text> }
+pub data ProjectIndexes { member: store.Index<Text> }
+
+pub ProjectIndexes is store.Indexes<Text, Project> {
+  fn add_keys(edit self, _id: Text, project: Project) {
+    for member in project.members { @member.add(member) }
+  }
+}
+
 pub type State {
   pub users: store.Table<Text, User> = store.Table(),
   pub tokens: store.Table<Text, Token, store.InMemory, TokenIndexes> = store.Table(),  // by hash
+  pub projects: store.Table<Text, Project, store.InMemory, ProjectIndexes> = store.Table(),
 }
 
 pub State is store.Tables
@@ -43,7 +54,7 @@ pub State is saved_state.Stored {
 
   fn rules(before: State, after: State, edit tx: Tx) {
     // A new table won't compile until it's listed here.
-    State { users, tokens } = after
+    State { users, tokens, projects } = after
     is_admin = tx.role == admin_rank
 
     users_by_admin = users.all_changes(before.users, (_, _, _) => is_admin)
@@ -56,5 +67,17 @@ pub State is saved_state.Stored {
         id => is_admin or id == tx.user_id,
       )
     tx.guard_rule("only its user or an administrator changes a token", own_tokens)
+
+    // Otherwise an administrator could sign in as a member, and read the project's embargoed
+    // tracks.
+    no_way_in = tokens.all_new_values(
+      before.tokens,
+      token => token.user,
+      id => { id == tx.user_id or not after.is_in_a_project(id) },
+    )
+    tx.guard_rule("nobody else gets a token for a project's member", no_way_in)
+
+    by_members = projects.all_old_rows(before.projects, project => project.members.has(tx.user_id))
+    tx.guard_rule("only its members change a project", by_members)
   }
 }

@@ -8,6 +8,7 @@ fn sample() -> State {
   }
 
   state.tokens.put("hash", token_of("ann"))
+  state.projects.put("eels", Project { name: "Eels", members: ["ann"] })
   state
 }
 
@@ -33,4 +34,16 @@ test "only its user or an administrator changes a token" {
   expect is_allowed(each("ann", "admin"), state => state.tokens.remove("hash"))
   expect not is_allowed("bo", state => state.tokens.remove("hash"))
   expect not is_allowed("bo", state => state.tokens.put("other", token_of("ann")))
+}
+
+test "nobody else gets a token for a project's member" {
+  expect is_allowed("ann", state => state.tokens.put("other", token_of("ann")))
+  expect is_allowed("admin", state => state.tokens.put("other", token_of("bo")))
+  expect not is_allowed("admin", state => state.tokens.put("other", token_of("ann")))
+}
+
+test "only its members change a project" {
+  with_bo = Project { name: "Eels", members: ["ann", "bo"] }
+  expect is_allowed("ann", state => state.projects.put("eels", with_bo))
+  expect not is_allowed(each("bo", "admin"), state => state.projects.put("eels", with_bo))
 }

@@ -68,6 +68,10 @@ fn change(admin: Staff<Text>, request: Request, id: Str, fields: UserFields) -> 
 fn reset_token(admin: Staff<Text>, request: Request, id: Str) -> Response {
   database.write(request, admin, (state, tx) => {
     user = error.found(state.users.get(id))
+    if state.is_in_a_project(id) {
+      fail error.conflict("Their projects have to remove them first.", code: "in_a_project")
+    }
+
     for hash in state.tokens.all_with_key(it => it.user, id).keys() { state.tokens.remove(hash) }
     tx.withhold_stored_responses(id)
     issue_token(edit state, tx, id, names.new_id(), Created(reply(id, user)).respond())

@@ -22,3 +22,7 @@ pub fn add_person(name: Str, roles: List<Text> = ["owner", "researcher"]) -> Per
   reply = admin().post("/users", json.object().put("name", name).put("roles", roles).finish())
   Person { id: reply.text_at("id"), client: with_token(name, reply.text_at("token")) }
 }
+
+pub fn add_project(founder: Person) -> Text {
+  founder.client.post("/projects", `{"name":"Salmon"}`).text_at("id")
+}

@@ -1,0 +1,64 @@
+import tasks
+import server/scenarios
+import ./helpers { add_person, add_project, admin, with_server }
+
+with scenarios
+
+test "only a researcher starts a project, and everyone can list it" {
+  with_server(() => {
+    owner = add_person("oz", ["owner"]).client
+    expect owner.post("/projects", `{"name":"Eels"}`).status() == 403
+    expect admin().post("/projects", `{"name":"Eels"}`).status() == 403
+
+    ann = add_person("ann", ["researcher"])
+    project = add_project(ann)
+    expect owner.get("/projects").text_at("items.0.id") == project
+    expect owner.get("/projects/{project}").json_at("members") == "[\"{ann.id}\"]"
+  })
+}
+
+test "only members add and remove members" {
+  with_server(() => {
+    (ann, bo, oz) = (add_person("ann"), add_person("bo"), add_person("oz", ["owner"]))
+    members = "/projects/{add_project(ann)}/members"
+    for stranger in [bo.client, admin()] {
+      expect stranger.put("{members}/{bo.id}", "").status() == 403
+      expect stranger.delete("{members}/{ann.id}").status() == 403
+    }
+
+    expect ann.client.put("{members}/{oz.id}", "").text_at("error") == "not_a_researcher"
+    expect ann.client.put("{members}/{bo.id}", "").status() == 204
+    expect bo.client.delete("{members}/{ann.id}").status() == 204
+    expect ann.client.put("{members}/{ann.id}", "").status() == 403
+    expect bo.client.delete("{members}/{bo.id}").text_at("error") == "last_member"
+  })
+}
+
+test "when two members remove each other at once, one stays" {
+  with_server(() => {
+    people = [add_person("ann"), add_person("bo")]
+    members = "/projects/{add_project(people[0])}/members"
+    expect people[0].client.put("{members}/{people[1].id}", "").status() == 204
+    statuses = simulate(only: [], () => tasks.map_index(2, i => {
+      people[i].client.delete("{members}/{people[1 - i].id}").status()
+    }))
+
+    expect statuses.sorted() == [204, 403]
+  })
+}
+
+test "an administrator can't get a token for a project's member" {
+  with_server(() => {
+    (ann, bo) = (add_person("ann"), add_person("bo"))
+    members = "/projects/{add_project(ann)}/members"
+    expect ann.client.put("{members}/{bo.id}", "").status() == 204
+    expect admin().post("/users/{bo.id}/token", "").text_at("error") == "in_a_project"
+
+    // Nor by suspending them first.
+    expect admin().put("/users/{bo.id}", `{"name":"bo","roles":[]}`).status() == 200
+    expect admin().post("/users/{bo.id}/token", "").text_at("error") == "in_a_project"
+
+    expect ann.client.delete("{members}/{bo.id}").status() == 204
+    expect admin().post("/users/{bo.id}/token", "").status() == 201
+  })
+}
