@@ -10,12 +10,14 @@ import server/config
 import server/http
 import server/saved_state
 import ./projects
+import ./receivers
 import ./state { admin_rank, database, user_rank }
 import ./users
 
 fn add_routes(edit router: http.Router<Text>) {
   users.add_routes(edit router)
   projects.add_routes(edit router)
+  receivers.add_routes(edit router)
   router.health("/healthz", () => true)
 }
 
@@ -37,7 +39,7 @@ fn main() {
   http_config = http.Config {
     max_body: 65_536,
     staff_role: admin_rank,
-    logged_params: ["id", "user"],
+    logged_params: ["id", "user", "serial"],
   }
 
   // Check the settings first, since opening the data may upgrade it, and that can't be undone.

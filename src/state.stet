@@ -35,10 +35,18 @@ pub ProjectIndexes is store.Indexes<Text, Project> {
   }
 }
 
+pub data Receiver { owner: Text }
+pub data ReceiverIndexes { owner: store.Index<Text> }
+
+pub ReceiverIndexes is store.Indexes<Text, Receiver> {
+  fn add_keys(edit self, _serial: Text, receiver: Receiver) { @owner.add(receiver.owner) }
+}
+
 pub type State {
   pub users: store.Table<Text, User> = store.Table(),
   pub tokens: store.Table<Text, Token, store.InMemory, TokenIndexes> = store.Table(),  // by hash
   pub projects: store.Table<Text, Project, store.InMemory, ProjectIndexes> = store.Table(),
+  pub receivers: store.Table<Text, Receiver, store.InMemory, ReceiverIndexes> = store.Table(),
 }
 
 pub State is store.Tables
@@ -54,7 +62,7 @@ pub State is saved_state.Stored {
 
   fn rules(before: State, after: State, edit tx: Tx) {
     // A new table won't compile until it's listed here.
-    State { users, tokens, projects } = after
+    State { users, tokens, projects, receivers } = after
     is_admin = tx.role == admin_rank
 
     users_by_admin = users.all_changes(before.users, (_, _, _) => is_admin)
@@ -79,5 +87,8 @@ pub State is saved_state.Stored {
 
     by_members = projects.all_old_rows(before.projects, project => project.members.has(tx.user_id))
     tx.guard_rule("only its members change a project", by_members)
+
+    stays_owned = receivers.all_old_rows(before.receivers, _ => is_admin)
+    tx.guard_rule("only an administrator transfers a receiver", stays_owned)
   }
 }

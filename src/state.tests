@@ -9,6 +9,7 @@ fn sample() -> State {
 
   state.tokens.put("hash", token_of("ann"))
   state.projects.put("eels", Project { name: "Eels", members: ["ann"] })
+  state.receivers.put("R1", Receiver { owner: "ann" })
   state
 }
 
@@ -46,4 +47,9 @@ test "only its members change a project" {
   with_bo = Project { name: "Eels", members: ["ann", "bo"] }
   expect is_allowed("ann", state => state.projects.put("eels", with_bo))
   expect not is_allowed(each("bo", "admin"), state => state.projects.put("eels", with_bo))
+}
+
+test "only an administrator transfers a receiver" {
+  expect is_allowed("admin", state => state.receivers.put("R1", Receiver { owner: "bo" }))
+  expect not is_allowed("bo", state => state.receivers.put("R1", Receiver { owner: "bo" }))
 }

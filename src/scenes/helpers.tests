@@ -26,3 +26,8 @@ pub fn add_person(name: Str, roles: List<Text> = ["owner", "researcher"]) -> Per
 pub fn add_project(founder: Person) -> Text {
   founder.client.post("/projects", `{"name":"Salmon"}`).text_at("id")
 }
+
+pub fn add_receiver(owner: Person, serial: Str) {
+  body = json.object().put("serial", serial).finish()
+  expect owner.client.post("/receivers", body).status() == 201
+}
