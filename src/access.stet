@@ -49,3 +49,11 @@ pub fn State.own_project(self, viewer: Viewer, id: Str) -> Project {
   if not @is_member(viewer, id) { fail error.forbidden("You aren't in that project.") }
   project
 }
+
+pub fn State.need_own_receiver(self, viewer: Viewer, serial: Str) {
+  if error.found(@receivers.get(serial)).owner != viewer.id {
+    fail error.forbidden("That isn't your receiver.")
+  }
+
+  viewer.need_role(:owner)
+}

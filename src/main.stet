@@ -9,6 +9,7 @@ import server/auth
 import server/config
 import server/http
 import server/saved_state
+import ./logs
 import ./projects
 import ./receivers
 import ./state { admin_rank, database, user_rank }
@@ -18,6 +19,7 @@ fn add_routes(edit router: http.Router<Text>) {
   users.add_routes(edit router)
   projects.add_routes(edit router)
   receivers.add_routes(edit router)
+  logs.add_routes(edit router)
   router.health("/healthz", () => true)
 }
 
@@ -39,7 +41,7 @@ fn main() {
   http_config = http.Config {
     max_body: 65_536,
     staff_role: admin_rank,
-    logged_params: ["id", "user", "serial"],
+    logged_params: ["id", "user", "serial", "start"],
   }
 
   // Check the settings first, since opening the data may upgrade it, and that can't be undone.

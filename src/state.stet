@@ -1,12 +1,15 @@
 // The stored data, and the rules that every change has to follow. Rows are kept in memory, and each
 // change is synced to disk before its response is sent.
-part access
+part access, archive
 
 import error
 import json { Json }
+import time { Date }
 import server/http
 import server/saved_state { Tx }
 import server/store
+import ./drift { Drift, Millis, Reading }
+import ./log_file { LogFile, Place }
 import ./names { Name }
 
 // The ranks that signing in gives. Administrators come from a setting, and aren't in `users`.
@@ -42,11 +45,46 @@ pub ReceiverIndexes is store.Indexes<Text, Receiver> {
   fn add_keys(edit self, _serial: Text, receiver: Receiver) { @owner.add(receiver.owner) }
 }
 
+// A receiver's serial number, and the true time at which the log starts.
+pub type LogKey = (Text, Int)
+
+// `digest` and `bytes` depend on the log's pings, so no reply may show them.
+pub type Log {
+  pub readonly place: Place?,
+  pub readonly drift: Drift,
+  uploader: Text,
+  digest: [u8; 32],
+  bytes: Size,
+}
+
+pub Log is store.Row
+
+pub data LogIndexes { uploader: store.Index<Text>, readings: store.Index<(Text, Reading, Reading)> }
+
+pub LogIndexes is store.Indexes<LogKey, Log> {
+  fn add_keys(edit self, key: LogKey, log: Log) {
+    @uploader.add_amount(log.uploader, log.bytes)
+    @readings.add_unique((key.0, log.drift.start.reading, log.drift.end.reading))
+  }
+}
+
+// A tag's code and a corrected day, and then the two parts of a LogKey.
+type BatchKey = (Text, Date, Text, Int)
+
+data Heard { readings: List<Reading> }
+data BatchIndexes { log: store.Index<LogKey> }
+
+BatchIndexes is store.Indexes<BatchKey, Heard> {
+  fn add_keys(edit self, key: BatchKey, _heard: Heard) { @log.add((key.2, key.3)) }
+}
+
 pub type State {
   pub users: store.Table<Text, User> = store.Table(),
   pub tokens: store.Table<Text, Token, store.InMemory, TokenIndexes> = store.Table(),  // by hash
   pub projects: store.Table<Text, Project, store.InMemory, ProjectIndexes> = store.Table(),
   pub receivers: store.Table<Text, Receiver, store.InMemory, ReceiverIndexes> = store.Table(),
+  pub readonly logs: store.Table<LogKey, Log, store.InMemory, LogIndexes> = store.Table(),
+  batches: store.Table<BatchKey, Heard, store.InMemory, BatchIndexes> = store.Table(),
 }
 
 pub State is store.Tables
@@ -62,7 +100,7 @@ pub State is saved_state.Stored {
 
   fn rules(before: State, after: State, edit tx: Tx) {
     // A new table won't compile until it's listed here.
-    State { users, tokens, projects, receivers } = after
+    State { users, tokens, projects, receivers, logs, batches } = after
     is_admin = tx.role == admin_rank
 
     users_by_admin = users.all_changes(before.users, (_, _, _) => is_admin)
@@ -90,5 +128,33 @@ pub State is saved_state.Stored {
 
     stays_owned = receivers.all_old_rows(before.receivers, _ => is_admin)
     tx.guard_rule("only an administrator transfers a receiver", stays_owned)
+
+    by_owner = logs.all_changes(before.logs, ((serial, _), _, _) => {
+      before.receivers.get(serial)?.owner == tx.user_id
+    })
+
+    tx.guard_rule("only its owner changes a receiver's logs", by_owner)
+
+    apart = logs.all_changes(before.logs, ((serial, _), _, log) => {
+      not (log is some(added) and after.overlaps_another(serial, added.drift))
+    })
+
+    tx.guard_rule("a receiver's logs don't overlap", apart)
+
+    with_their_log = batches.all_changes(
+      before.batches,
+      ((_, _, serial, start), old_row, new_row) => {
+        before.logs.has((serial, start)) == (old_row is not none)
+          and logs.has((serial, start)) == (new_row is not none)
+          and (old_row is none or new_row is none)
+      },
+    )
+    tx.guard_rule("pings are only added or removed along with their log", with_their_log)
+
+    is_whole = logs.all_changes(before.logs, (key, old_log, new_log) => {
+      old_log is none or (new_log is none and batches.count_by(it => it.log, key) == 0)
+    })
+
+    tx.guard_rule("a log is never edited, and is removed with all of its pings", is_whole)
   }
 }

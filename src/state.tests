@@ -1,6 +1,8 @@
 // These tests break each rule in `State.rules` on purpose. The routes never do, so nothing else
 // would notice if a rule were weakened or removed.
 
+import ./drift { Comparison }
+
 fn sample() -> State {
   var state = State {}
   for id in ["ann", "bo"] {
@@ -10,8 +12,21 @@ fn sample() -> State {
   state.tokens.put("hash", token_of("ann"))
   state.projects.put("eels", Project { name: "Eels", members: ["ann"] })
   state.receivers.put("R1", Receiver { owner: "ann" })
+  state.logs.put(("R1", 0), log_from(0, 100))
+  state.batches.put(batch_key("A", 0), Heard { readings: [Reading(5)] })
   state
 }
+
+fn log_from(start: Millis, end: Millis) -> Log {
+  drift = Drift {
+    start: Comparison { reading: Reading(start), true_time: start },
+    end: Comparison { reading: Reading(end), true_time: end },
+  }
+
+  Log { place: none, drift, uploader: "ann", digest: [0; 32], bytes: 0 }
+}
+
+fn batch_key(code: Str, start: Int) -> BatchKey { (code, time.date(Moment.epoch()), "R1", start) }
 
 fn token_of(user: Str) -> Token { Token { id: "t", user, issued: Moment.epoch() } }
 
@@ -52,4 +67,34 @@ test "only its members change a project" {
 test "only an administrator transfers a receiver" {
   expect is_allowed("admin", state => state.receivers.put("R1", Receiver { owner: "bo" }))
   expect not is_allowed("bo", state => state.receivers.put("R1", Receiver { owner: "bo" }))
+}
+
+test "only its owner changes a receiver's logs" {
+  expect is_allowed("ann", state => state.logs.put(("R1", 100), log_from(100, 200)))
+  stranger = each("bo", "admin")
+  expect not is_allowed(stranger, state => state.logs.put(("R1", 100), log_from(100, 200)))
+  expect not is_allowed(stranger, state => state.remove_log("R1", 0))
+}
+
+test "a receiver's logs don't overlap" {
+  expect not is_allowed("ann", state => state.logs.put(("R1", 99), log_from(99, 200)))
+  expect not is_allowed("ann", state => state.logs.put(("R1", -5), log_from(-5, 1)))
+}
+
+test "a log and its pings come and go together" {
+  expect is_allowed("ann", state => state.remove_log("R1", 0))
+  heard = Heard { readings: [Reading(6)] }
+  expect not is_allowed("ann", state => state.batches.put(batch_key(each("A", "B"), 0), heard))
+  expect not is_allowed("ann", state => state.batches.put(batch_key("A", 100), heard))
+  expect not is_allowed("ann", state => state.batches.remove(batch_key("A", 0)))
+  expect not is_allowed("ann", state => state.logs.remove(("R1", 0)))
+  expect not is_allowed("ann", state => state.logs.put(("R1", 0), log_from(0, 50)))
+}
+
+test "an uploader has a quota" {
+  var state = State {}
+  state.logs.put(("R1", 0), Log { ..log_from(0, 100), bytes: max_bytes_per_uploader })
+  file = LogFile { place: none, drift: log_from(100, 200).drift, batches: [], digest: [0; 32] }
+  expect state.add_log("ann", "R1", file) fails e and e.client_code() == "over_quota"
+  expect state.add_log("bo", "R1", file) == :new
 }

@@ -31,3 +31,20 @@ pub fn add_receiver(owner: Person, serial: Str) {
   body = json.object().put("serial", serial).finish()
   expect owner.client.post("/receivers", body).status() == 201
 }
+
+// A log from a receiver whose clock is right. Its days are in 2027, as in "01-31", and so are its
+// pings' times, as in "01-31T23:59".
+pub fn log_of(start: Str, end: Str, pings: [(Str, Str)]) -> Text {
+  place = `{"station":"Weir","latitude":44.5,"longitude":-63.5}`
+  items = pings.map(((code, at)) => {
+    json.object().put("code", code).put("receiver_time", "2027-{at}:00Z").finish()
+  })
+
+  "\{\"place\":{place},\"start\":{midnight(start)},\"end\":{midnight(end)},"
+    + "\"pings\":[{items.join(",")}]}"
+}
+
+fn midnight(day: Str) -> Text {
+  at = "2027-{day}T00:00:00Z"
+  json.object().put("receiver_time", at).put("true_time", at).finish()
+}

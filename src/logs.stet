@@ -1,0 +1,75 @@
+// The routes for a receiver's logs.
+import json { Json }
+import server/http { Request, Response, SignedIn }
+import server/verbs { Verbs }
+import ./drift { Comparison, Drift }
+import ./log_file { Place, SentComparison }
+import ./names { Code }
+import ./paging { Listing, Paging }
+import ./state { database }
+
+// This has room for about a million pings.
+const upload_limits = http.Options { max_body: 64 << 20, memory: 512 << 20, time_limit: 120s }
+
+pub fn add_routes(edit router: http.Router<Text>) {
+  router.with(upload_limits, group => group.write("POST /receivers/:serial/logs", upload))
+  router.read("GET /receivers/:serial/logs", list)
+  router.write("DELETE /receivers/:serial/logs/:start", remove)
+}
+
+// This has no count of pings, since that would include those of embargoed tracks.
+data LogReply is Json { place: Place?, start: SentComparison, end: SentComparison }
+
+fn reply(place: Place?, drift: Drift) -> LogReply {
+  LogReply { place, start: as_sent(drift.start), end: as_sent(drift.end) }
+}
+
+fn as_sent(comparison: Comparison) -> SentComparison {
+  SentComparison {
+    receiver_time: comparison.reading.moment(),
+    true_time: Moment.from_ms(comparison.true_time),
+  }
+}
+
+fn upload(caller: SignedIn<Text>, request: Request, serial: Code, body: http.Body) -> Response {
+  key = names.normalize(serial)
+
+  // This spares the work of reading a stranger's log. The check that counts is in the change.
+  now = Clock.now()
+  database.read(request, state => state.need_own_receiver(state.viewer(caller, now), key))
+
+  file = request.compute(() => Frozen.of(log_file.parse(body.bytes)))
+  database.write(request, caller, (state, tx) => {
+    state.need_own_receiver(state.writer(tx), key)
+    status: u16 = match state.add_log(tx.user_id, key, file) {
+      :new => 201
+      :repeat => 200
+    }
+
+    http.json_of(status, reply(file.place, file.drift))
+  })
+}
+
+fn list(
+  caller: SignedIn<Text>,
+  request: Request,
+  serial: Code,
+  paging: Paging,
+) -> Listing<LogReply> {
+  (key, now) = (names.normalize(serial), Clock.now())
+  database.read(request, state => {
+    state.need_own_receiver(state.viewer(caller, now), key)
+    logs = state.logs.all().under(key)
+    Listing.of(logs.page(paging.cursor, paging.limit, (_, log) => reply(log.place, log.drift)))
+  })
+}
+
+// A log goes by the true time of its first comparison.
+fn remove(caller: SignedIn<Text>, request: Request, serial: Code, start: Moment) -> Response {
+  key = names.normalize(serial)
+  database.write(request, caller, (state, tx) => {
+    state.need_own_receiver(state.writer(tx), key)
+    state.remove_log(key, start.ms())
+    http.empty(204)
+  })
+}
