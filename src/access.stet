@@ -35,9 +35,11 @@ pub fn Viewer.need_role(self, role: Role) {
 
 // A membership only counts while its holder is a researcher.
 fn State.is_member(self, viewer: Viewer, project_id: Str) -> Bool {
-  viewer.roles.has(:researcher)
-    and @projects.get(project_id) is some(project)
-    and project.members.has(viewer.id)
+  viewer.roles.has(:researcher) and @has_member(project_id, viewer.id)
+}
+
+fn State.has_member(self, project_id: Str, user: Str) -> Bool {
+  @projects.read(project_id, project => project.members.has(user)) == true
 }
 
 pub fn State.is_in_a_project(self, user: Str) -> Bool {

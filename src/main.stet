@@ -9,6 +9,7 @@ import server/auth
 import server/config
 import server/http
 import server/saved_state
+import ./deployments
 import ./logs
 import ./projects
 import ./receivers
@@ -20,6 +21,7 @@ fn add_routes(edit router: http.Router<Text>) {
   projects.add_routes(edit router)
   receivers.add_routes(edit router)
   logs.add_routes(edit router)
+  deployments.add_routes(edit router)
   router.health("/healthz", () => true)
 }
 

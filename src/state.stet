@@ -1,6 +1,6 @@
 // The stored data, and the rules that every change has to follow. Rows are kept in memory, and each
 // change is synced to disk before its response is sent.
-part access, archive
+part access, archive, embargo
 
 import error
 import json { Json }
@@ -10,7 +10,8 @@ import server/saved_state { Tx }
 import server/store
 import ./drift { Drift, Millis, Reading }
 import ./log_file { LogFile, Place }
-import ./names { Name }
+import ./names { Code, Name }
+import ./paging { Paging }
 
 // The ranks that signing in gives. Administrators come from a setting, and aren't in `users`.
 pub const user_rank = 0
@@ -35,6 +36,31 @@ pub data ProjectIndexes { member: store.Index<Text> }
 pub ProjectIndexes is store.Indexes<Text, Project> {
   fn add_keys(edit self, _id: Text, project: Project) {
     for member in project.members { @member.add(member) }
+  }
+}
+
+// The days are in UTC. A tag that's still in its animal has no `last_day`, and `embargo_until` is
+// the first day on which the track is public.
+pub data Deployment {
+  project: Text,
+  code: Code,
+  animal: Name,
+  species: Name,
+  first_day: Date,
+  last_day: Date?,
+  embargo_until: Date?,
+}
+
+fn Deployment.is_embargoed(self, now: Moment) -> Bool {
+  @embargo_until is some(day) and now < day.start_of_day()
+}
+
+data DeploymentIndexes { project: store.Index<Text>, project_and_day: store.Index<(Text, Date)> }
+
+DeploymentIndexes is store.Indexes<Text, Deployment> {
+  fn add_keys(edit self, _id: Text, deployment: Deployment) {
+    @project.add(deployment.project)
+    @project_and_day.add((deployment.project, deployment.first_day))
   }
 }
 
@@ -82,6 +108,7 @@ pub type State {
   pub users: store.Table<Text, User> = store.Table(),
   pub tokens: store.Table<Text, Token, store.InMemory, TokenIndexes> = store.Table(),  // by hash
   pub projects: store.Table<Text, Project, store.InMemory, ProjectIndexes> = store.Table(),
+  deployments: store.Table<Text, Deployment, store.InMemory, DeploymentIndexes> = store.Table(),
   pub receivers: store.Table<Text, Receiver, store.InMemory, ReceiverIndexes> = store.Table(),
   pub readonly logs: store.Table<LogKey, Log, store.InMemory, LogIndexes> = store.Table(),
   batches: store.Table<BatchKey, Heard, store.InMemory, BatchIndexes> = store.Table(),
@@ -100,7 +127,7 @@ pub State is saved_state.Stored {
 
   fn rules(before: State, after: State, edit tx: Tx) {
     // A new table won't compile until it's listed here.
-    State { users, tokens, projects, receivers, logs, batches } = after
+    State { users, tokens, projects, deployments, receivers, logs, batches } = after
     is_admin = tx.role == admin_rank
 
     users_by_admin = users.all_changes(before.users, (_, _, _) => is_admin)
@@ -125,6 +152,21 @@ pub State is saved_state.Stored {
 
     by_members = projects.all_old_rows(before.projects, project => project.members.has(tx.user_id))
     tx.guard_rule("only its members change a project", by_members)
+
+    by_project = deployments.all_changes(before.deployments, (_, old_row, new_row) => {
+      match (old_row, new_row) {
+        (some(was), _) => (new_row?.project else was.project) == was.project
+          and (before.has_member(was.project, tx.user_id)
+            or (is_admin and not was.is_embargoed(tx.now)))
+        (none, some(added)) => before.has_member(added.project, tx.user_id)
+        (none, none) => true
+      }
+    })
+
+    tx.guard_rule(
+      "only its project changes a deployment, or an administrator if it's open",
+      by_project,
+    )
 
     stays_owned = receivers.all_old_rows(before.receivers, _ => is_admin)
     tx.guard_rule("only an administrator transfers a receiver", stays_owned)

@@ -14,7 +14,21 @@ fn sample() -> State {
   state.receivers.put("R1", Receiver { owner: "ann" })
   state.logs.put(("R1", 0), log_from(0, 100))
   state.batches.put(batch_key("A", 0), Heard { readings: [Reading(5)] })
+  state.deployments.put("open", eel(none))
+  state.deployments.put("hidden", eel(Date.of(1970, 1, 2)))
   state
+}
+
+fn eel(embargo_until: Date?) -> Deployment {
+  Deployment {
+    project: "eels",
+    code: "A",
+    animal: "Eel 1",
+    species: "Anguilla rostrata",
+    first_day: time.date(Moment.epoch()),
+    last_day: none,
+    embargo_until,
+  }
 }
 
 fn log_from(start: Millis, end: Millis) -> Log {
@@ -97,4 +111,15 @@ test "an uploader has a quota" {
   file = LogFile { place: none, drift: log_from(100, 200).drift, batches: [], digest: [0; 32] }
   expect state.add_log("ann", "R1", file) fails e and e.client_code() == "over_quota"
   expect state.add_log("bo", "R1", file) == :new
+}
+
+test "only its project changes a deployment, or an administrator if it's open" {
+  expect is_allowed("ann", state => state.deployments.put(each("hidden", "new"), eel(none)))
+  expect not is_allowed(each("bo", "admin"), state => state.deployments.put("hidden", eel(none)))
+  expect not is_allowed(each("bo", "admin"), state => state.deployments.put("new", eel(none)))
+  expect not is_allowed("bo", state => state.deployments.remove("open"))
+  expect is_allowed("admin", state => state.deployments.remove("open"))
+
+  moved = Deployment { ..eel(none), project: "another" }
+  expect not is_allowed("ann", state => state.deployments.put("open", moved))
 }

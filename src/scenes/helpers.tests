@@ -48,3 +48,27 @@ fn midnight(day: Str) -> Text {
   at = "2027-{day}T00:00:00Z"
   json.object().put("receiver_time", at).put("true_time", at).finish()
 }
+
+// Registers a deployment, whose days are written as for `log_of`, and returns its path.
+pub fn deploy(
+  member: Person,
+  project: Str,
+  code: Str,
+  first_day: Str,
+  last_day: Str? = none,
+  embargo_until: Str? = none,
+) -> Text {
+  body = deployment_of(code, first_day, last_day, embargo_until)
+  "/deployments/{member.client.post("/projects/{project}/deployments", body).text_at("id")}"
+}
+
+pub fn deployment_of(code: Str, first_day: Str, last_day: Str?, embargo_until: Str?) -> Text {
+  json.object()
+    .put("code", code)
+    .put("animal", "Fish {code}")
+    .put("species", "Salmo salar")
+    .put("first_day", "2027-{first_day}")
+    .put("last_day", last_day.map(day => "2027-{day}"))
+    .put("embargo_until", embargo_until.map(day => "2027-{day}"))
+    .finish()
+}
