@@ -14,6 +14,7 @@ import ./logs
 import ./projects
 import ./receivers
 import ./state { admin_rank, database, user_rank }
+import ./tracks
 import ./users
 
 fn add_routes(edit router: http.Router<Text>) {
@@ -22,6 +23,7 @@ fn add_routes(edit router: http.Router<Text>) {
   receivers.add_routes(edit router)
   logs.add_routes(edit router)
   deployments.add_routes(edit router)
+  tracks.add_routes(edit router)
   router.health("/healthz", () => true)
 }
 

@@ -1,6 +1,6 @@
 // The stored data, and the rules that every change has to follow. Rows are kept in memory, and each
 // change is synced to disk before its response is sent.
-part access, archive, embargo
+part access, archive, embargo, routing
 
 import error
 import json { Json }
@@ -51,14 +51,21 @@ pub data Deployment {
   embargo_until: Date?,
 }
 
+fn Deployment.is_active(self, day: Date) -> Bool { @first_day <= day <= (@last_day else day) }
+
 fn Deployment.is_embargoed(self, now: Moment) -> Bool {
   @embargo_until is some(day) and now < day.start_of_day()
 }
 
-data DeploymentIndexes { project: store.Index<Text>, project_and_day: store.Index<(Text, Date)> }
+data DeploymentIndexes {
+  code: store.Index<Text>,
+  project: store.Index<Text>,
+  project_and_day: store.Index<(Text, Date)>,
+}
 
 DeploymentIndexes is store.Indexes<Text, Deployment> {
   fn add_keys(edit self, _id: Text, deployment: Deployment) {
+    @code.add(deployment.code)
     @project.add(deployment.project)
     @project_and_day.add((deployment.project, deployment.first_day))
   }

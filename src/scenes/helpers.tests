@@ -72,3 +72,25 @@ pub fn deployment_of(code: Str, first_day: Str, last_day: Str?, embargo_until: S
     .put("embargo_until", embargo_until.map(day => "2027-{day}"))
     .finish()
 }
+
+// Registers a receiver, and uploads its log for January and February.
+pub fn upload(owner: Person, serial: Str, pings: [(Str, Str)]) {
+  add_receiver(owner, serial)
+  expect owner.client.post("/receivers/{serial}/logs", log_of("01-01", "03-01", pings)).status()
+    == 201
+}
+
+// Reads every page of a deployment's detections, each as in "01-31T23:59 R1".
+pub fn track(client: TestClient, deployment: Str, limit: Int = 100) -> List<Text> {
+  var found = List<Text>(), cursor = ""
+  loop {
+    page = client.get("{deployment}/detections?limit={limit}&cursor={cursor}")
+    for i in 0..page.int_at("items.size") {
+      found.push("{page.text_at("items.{i}.time")[5..16]} {page.text_at("items.{i}.receiver")}")
+    }
+
+    if page.json_at("next") == "null" { return found }
+    expect page.int_at("items.size") == limit
+    cursor = page.text_at("next")
+  }
+}

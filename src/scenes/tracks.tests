@@ -1,0 +1,82 @@
+import server/scenarios { move_clock }
+import ./helpers {
+  add_person, add_project, add_receiver, admin, deploy, log_of, track, upload, with_server,
+}
+
+with scenarios
+
+test "a detection goes by its corrected time, and not the receiver's" {
+  with_server(() => {
+    (ann, oz) = (add_person("ann"), add_person("oz"))
+    project = add_project(ann)
+    (early, late) =
+      (deploy(ann, project, "A", "01-01", "01-05"), deploy(ann, project, "A", "01-06"))
+
+    // The receiver gains two hours in ten days, so it's an hour ahead when January 6 begins.
+    log = log_of("01-01", "01-11", [("a", "01-06T00:30"), ("a", "01-06T01:00")])
+      .replace(`"receiver_time":"2027-01-11T00`, `"receiver_time":"2027-01-11T02`)
+    add_receiver(oz, "R1")
+    expect oz.client.post("/receivers/R1/logs", log).status() == 201
+
+    expect track(ann.client, early) == ["01-05T23:30 R1"]
+    expect ann.client.get("{late}/detections").json_at("items")
+      == `[{"time":"2027-01-06T00:00:00.000Z","receiver":"R1",`
+        + `"receiver_time":"2027-01-06T01:00:00.000Z",`
+        + `"place":{"station":"Weir","latitude":44.5,"longitude":-63.5}}]`
+  })
+}
+
+test "a held detection gets another look whenever a deployment changes" {
+  with_server(() => {
+    (ann, bo) = (add_person("ann"), add_person("bo"))
+    upload(add_person("oz"), "R1", [
+      ("A", "01-10T00:00"),
+      ("A", "01-20T23:59"),
+      ("AB", "01-10T00:00"),
+    ])
+    first = deploy(ann, add_project(ann), "A", "01-10")
+    expect track(ann.client, first) == ["01-10T00:00 R1", "01-20T23:59 R1"]
+
+    second = deploy(bo, add_project(bo), "A", "01-20", "01-20")
+    expect track(ann.client, first) == ["01-10T00:00 R1"] and track(bo.client, second).is_empty()
+
+    expect ann.client.patch(first, `{"last_day":"2027-01-19"}`).status() == 200
+    expect track(bo.client, second) == ["01-20T23:59 R1"]
+  })
+}
+
+test "a track merges its receivers in time order, whatever the size of a page" {
+  with_server(() => {
+    (ann, oz) = (add_person("ann"), add_person("oz"))
+    path = deploy(ann, add_project(ann), "A", "01-01")
+    upload(oz, "R1", [("A", "01-02T09:00"), ("A", "01-02T11:00"), ("A", "01-04T00:00")])
+    upload(oz, "R2", [("A", "01-02T08:00"), ("A", "01-02T09:00"), ("A", "01-03T00:00")])
+    for limit in 1..=7 {
+      expect track(ann.client, path, limit) == [
+        "01-02T08:00 R2", "01-02T09:00 R1", "01-02T09:00 R2", "01-02T11:00 R1", "01-03T00:00 R2",
+        "01-04T00:00 R1",
+      ]
+    }
+
+    expect ann.client.get("{path}/detections?cursor=nonsense").status() == 400
+  })
+}
+
+test "an embargoed track can't be had by registering the same code" {
+  with_server(() => {
+    (ann, bo) = (add_person("ann"), add_person("bo"))
+    secret = deploy(ann, add_project(ann), "A", "01-01", embargo_until: "03-02")
+    upload(bo, "R1", [("A", "01-10T00:00")])
+    expect track(ann.client, secret) == ["01-10T00:00 R1"]
+    for outsider in [bo.client, admin()] {
+      expect outsider.get("{secret}/detections").status() == 404
+    }
+
+    rival = deploy(bo, add_project(bo), "a", "01-01")
+    expect track(bo.client, rival).is_empty()
+
+    expect bo.client.delete(rival).status() == 204
+    move_clock(15h)
+    expect track(bo.client, secret) == ["01-10T00:00 R1"]
+  })
+}

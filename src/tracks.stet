@@ -1,0 +1,75 @@
+// The route for a deployment's track: its detections, in the order of their corrected times.
+import error
+import json { Json }
+import time
+import server/http { Request, SignedIn }
+import server/verbs { Verbs }
+import ./drift { Millis, Reading }
+import ./log_file { Place }
+import ./paging { Listing, Paging }
+import ./state { database, Sighting, State, Viewer }
+
+pub fn add_routes(edit router: http.Router<Text>) {
+  router.read("GET /deployments/:id/detections", list)
+}
+
+data Detection { time: Moment, receiver: Text, receiver_time: Moment, place: Place? }
+Detection is Json { writes_null = true }
+
+// A detection's place in a track: its corrected time, its receiver, and that receiver's reading.
+// No two detections of a code have the same.
+type Position = (Int, Text, Int)
+
+fn Detection.position(self) -> Position { (@time.ms(), @receiver, @receiver_time.ms()) }
+
+fn Detection.cursor(self) -> Text { "{@time.ms()}~{@receiver}~{@receiver_time.ms()}" }
+
+fn parse_cursor(cursor: Str) -> Position? {
+  [at, receiver, reading] = cursor.split('~').list() else return none
+  (try Millis.of(try at.to_int()), receiver, try reading.to_int())
+}
+
+fn list(caller: SignedIn<Text>, request: Request, id: Str, paging: Paging) -> Listing<Detection> {
+  now = Clock.now()
+  database.read(request, state => track(state, state.viewer(caller, now), id, paging))
+}
+
+fn track(state: State, viewer: Viewer, id: Str, paging: Paging) -> Listing<Detection> {
+  after = parse_cursor(paging.cursor)
+  if after is none and not paging.cursor.is_empty() {
+    fail error.with_field(error.bad_request("must be the `next` of an earlier page"), "cursor")
+  }
+
+  // One more than a page shows whether there's another. A day's sightings come by receiver, so
+  // they're merged here, and the walk only stops between days.
+  wanted = paging.limit + 1
+  var items = List<Detection>()
+  state.walk_track(viewer, id, after.map(it => time.date(Moment.from_ms(it.0))), sighting => {
+    if items.get(wanted - 1) is some(last) and time.date(last.time) < sighting.day { return false }
+    items.append(first_detections(sighting, after, wanted))
+    items.sort_by(item => item.position())
+    items.truncate(wanted)
+    true
+  })
+
+  next: Text? = if items.size == wanted { items[paging.limit - 1].cursor() } else { none }
+  items.truncate(paging.limit)
+  Listing { items, next }
+}
+
+fn first_detections(sighting: Sighting, after: Position?, count: Size) -> List<Detection> {
+  start = sighting.readings.partition_point(reading => {
+    after is some(position) and detection(sighting, reading).position() <= position
+  })
+
+  sighting.readings[start..].first_items(count).map(reading => detection(sighting, reading))
+}
+
+fn detection(sighting: Sighting, reading: Reading) -> Detection {
+  Detection {
+    time: Moment.from_ms(sighting.drift.correct(reading)),
+    receiver: sighting.receiver,
+    receiver_time: reading.moment(),
+    place: sighting.place,
+  }
+}
