@@ -10,6 +10,7 @@ import server/config
 import server/http
 import server/saved_state
 import ./deployments
+import ./held
 import ./logs
 import ./projects
 import ./receivers
@@ -24,6 +25,7 @@ fn add_routes(edit router: http.Router<Text>) {
   logs.add_routes(edit router)
   deployments.add_routes(edit router)
   tracks.add_routes(edit router)
+  held.add_routes(edit router)
   router.health("/healthz", () => true)
 }
 

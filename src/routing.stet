@@ -78,6 +78,12 @@ pub type Sighting {
   pub readonly route: Route,
 }
 
+pub fn Sighting.first_time(self) -> Moment { Moment.from_ms(@drift.correct(@readings[0])) }
+
+pub fn Sighting.last_time(self) -> Moment {
+  Moment.from_ms(@drift.correct(@readings[@readings.size - 1]))
+}
+
 // Every detection that's shown or counted comes through here.
 fn State.sighting(self, viewer: Viewer, key: BatchKey, heard: Heard) -> Sighting? {
   claim result?.route == @route(viewer, key.0, key.1)
@@ -104,6 +110,38 @@ pub fn State.walk_track(self, viewer: Viewer, id: Str, since: Date?, visit: fn(S
     sighting = @sighting(viewer, row.key(), row.value()) else continue
     if sighting.route is :assigned(to) and to == id and not visit(sighting) { return }
   }
+}
+
+// A page of the sightings of one code, or of all. `to_item` returns none to leave one out.
+pub fn State.sightings_of_code<Item: Owned>(
+  self,
+  viewer: Viewer,
+  code: Text?,
+  paging: Paging,
+  to_item: fn(Sighting) -> Item?,
+) -> store.Page<Item> {
+  rows = if code is some(only) { @batches.all().under(only) } else { @batches.all() }
+  rows.page<Item>(
+    paging.cursor,
+    paging.limit,
+    (key, heard) => to_item(try @sighting(viewer, key, heard)),
+  )
+}
+
+// The same for the sightings that a deployment covers, whether or not they're assigned to it.
+pub fn State.sightings_during<Item: Owned>(
+  self,
+  viewer: Viewer,
+  id: Str,
+  paging: Paging,
+  to_item: fn(Sighting) -> Item?,
+) -> store.Page<Item> {
+  rows = @batches_during(@deployment(viewer, id), none)
+  rows.page<Item>(
+    paging.cursor,
+    paging.limit,
+    (key, heard) => to_item(try @sighting(viewer, key, heard)),
+  )
 }
 
 fn State.batches_during(self, deployment: Deployment, since: Date?) -> store.Iter<BatchKey, Heard> {
