@@ -15,6 +15,7 @@ import ./logs
 import ./projects
 import ./receivers
 import ./state { admin_rank, database, user_rank }
+import ./summaries
 import ./tracks
 import ./users
 
@@ -26,6 +27,7 @@ fn add_routes(edit router: http.Router<Text>) {
   deployments.add_routes(edit router)
   tracks.add_routes(edit router)
   held.add_routes(edit router)
+  summaries.add_routes(edit router)
   router.health("/healthz", () => true)
 }
 

@@ -112,6 +112,58 @@ pub fn State.walk_track(self, viewer: Viewer, id: Str, since: Date?, visit: fn(S
   }
 }
 
+pub type Scope = everything | project(Text) | deployment(Text) | receiver(Text)
+
+// Passes `visit` each assigned sighting in the scope, with its deployment's id and row.
+pub fn State.walk_assigned(
+  self,
+  viewer: Viewer,
+  scope: Scope,
+  visit: fn(Sighting, Text, Deployment),
+) {
+  match scope {
+    :everything => for row in @batches.all() {
+      @visit_assigned(viewer, row.key(), row.value(), visit)
+    }
+    :receiver(serial) => {
+      if not @receivers.has(serial) { fail error.not_found() }
+      for row in @batches.all_by(it => it.log).under(serial) {
+        @visit_assigned(viewer, row.key(), row.value(), visit)
+      }
+    }
+    :deployment(id) => {
+      deployment = @deployment(viewer, id)
+      @walk_track(viewer, id, none, sighting => {
+        visit(sighting, id, deployment)
+        true
+      })
+    }
+    :project(project) => {
+      if not @projects.has(project) { fail error.not_found() }
+      for row in @deployments.all_with_key(it => it.project, project) {
+        (id, deployment) = (row.key(), row.value())
+        if not @may_see(viewer, deployment) { continue }
+        @walk_track(viewer, id, none, sighting => {
+          visit(sighting, id, deployment)
+          true
+        })
+      }
+    }
+  }
+}
+
+fn State.visit_assigned(
+  self,
+  viewer: Viewer,
+  key: BatchKey,
+  heard: Heard,
+  visit: fn(Sighting, Text, Deployment),
+) {
+  if @sighting(viewer, key, heard) is some(sighting) and sighting.route is :assigned(id) {
+    visit(sighting, id, @deployment(viewer, id))
+  }
+}
+
 // A page of the sightings of one code, or of all. `to_item` returns none to leave one out.
 pub fn State.sightings_of_code<Item: Owned>(
   self,
