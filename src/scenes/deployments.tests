@@ -1,5 +1,5 @@
 import server/scenarios { move_clock }
-import ./helpers { add_person, add_project, admin, deploy, with_server }
+import ./helpers { add_person, add_project, admin, deploy, upload, with_server }
 
 with scenarios
 
@@ -62,6 +62,9 @@ test "someone who leaves the project or stops being a researcher is an outsider"
     project = add_project(ann)
     path = deploy(ann, project, "A", "01-10", embargo_until: "06-01")
     expect ann.client.put("/projects/{project}/members/{bo.id}", "").status() == 204
+    upload(ann, "R1", [("A", "01-10T00:00")])
+    summaries = ["/projects/{project}/summary", "/receivers/R1/summary"]
+    expect summaries.all(summary => bo.client.get(summary).int_at("total.detections") == 1)
     repeater = bo.client.with_header("idempotency-key", "k")
     expect repeater.patch(path, "\{}").contains("Salmo salar")
 
@@ -72,6 +75,8 @@ test "someone who leaves the project or stops being a researcher is an outsider"
     }
 
     expect bo.client.get(path).status() == 404
+    expect bo.client.get("/projects/{project}/deployments").int_at("items.size") == 0
+    expect summaries.all(summary => bo.client.get(summary).int_at("total.detections") == 0)
     expect not repeater.patch(path, "\{}").contains("Salmo salar")
   })
 }

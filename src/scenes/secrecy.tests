@@ -1,0 +1,113 @@
+// Each `two_worlds` test runs a scene with a secret and without it. The outsiders then try every
+// route, and it fails if they're sent anything different.
+import server/access_test { Customer }
+import server/request_search
+import server/scenarios { anonymous }
+import server/two_worlds
+import ./helpers {
+  add_person, add_project, add_receiver, admin, deploy, deployment_of, log_of, upload, with_server,
+}
+
+with scenarios
+
+test "neither a receiver's owner nor a researcher can tell an embargoed tag from an unknown one" {
+  set_time_limit(5m)
+  two_worlds.run(with_server, worlds => {
+    (ann, bo, oz) = (add_person("ann"), add_person("bo"), add_person("oz"))
+    project = add_project(ann)
+    _ = deploy(ann, project, "OPEN", "01-01")
+    upload(oz, "R1", [("OPEN", "01-02T00:00"), ("SECRET", "01-03T00:00")])
+    _ = worlds.secretly(owner: ann.client, outsiders: [bo.client, oz.client, anonymous()], () => {
+      ann.client.post(
+        "/projects/{project}/deployments",
+        deployment_of("SECRET", "01-01", none, "06-01"),
+      )
+    })
+
+    for outsider in [bo, oz] {
+      expect outsider.client.delete("/projects/{project}/members/{ann.id}").status() == 403
+    }
+
+    worlds.also_get(["/projects/{project}/deployments?limit=1", "/receivers/R1/summary?by=day"])
+  })
+}
+
+test "neither an administrator nor a rival for the code can tell that an embargoed tag was heard" {
+  set_time_limit(5m)
+  two_worlds.run(with_server, worlds => {
+    (ann, bo) = (add_person("ann"), add_person("bo"))
+    _ = deploy(ann, add_project(ann), "SECRET", "01-01", embargo_until: "06-01")
+    rival = deploy(bo, add_project(bo), "SECRET", "01-15")
+    add_receiver(ann, "R1")
+    without = [("OTHER", "01-02T00:00")]
+    heard = [("OTHER", "01-02T00:00"), ("SECRET", "01-03T00:00"), ("SECRET", "01-20T00:00")]
+    _ = worlds.secretly_either(
+      owner: ann.client,
+      outsiders: [admin(), bo.client],
+      () => ann.client.post("/receivers/R1/logs", log_of("01-01", "02-01", heard)),
+      () => ann.client.post("/receivers/R1/logs", log_of("01-01", "02-01", without)),
+    )
+
+    worlds.also_get(["/held?limit=1", "/held?code=SECRET", "{rival}/held", "/summary?by=receiver"])
+  })
+}
+
+// A customer is a researcher with a project, an embargoed track and a receiver. The set-up sends a
+// request to each route that the tests below couldn't make one up for.
+fn set_up_customer(name: Str) -> Customer {
+  // The spare isn't an owner, or the administrator would give them the receiver, and they'd rightly
+  // keep that when they leave the project.
+  (person, spare) = (add_person(name), add_person("{name}-spare", ["researcher"]))
+  project = add_project(person)
+  membership = "/projects/{project}/members/{spare.id}"
+  expect person.client.put(membership, "").status() == 204
+  expect person.client.post("/me/tokens", "").status() == 201
+
+  code = "{name}-tag"
+  _ = deploy(person, project, code, "01-01", embargo_until: "12-31")
+  _ = deploy(person, project, code, "01-15", embargo_until: "12-31")
+  upload(person, "{name}-receiver", [(code, "01-02T00:00"), (code, "01-20T00:00")])
+  Customer {
+    people: [person.client],
+    staff: [admin()],
+    staff_only: ["/users/*", "/held", "/receivers/:serial/owner"],
+    leavers: [(spare.client, person.client.new_request("DELETE", membership, ""))],
+  }
+}
+
+test "each route keeps projects and owners apart" {
+  set_time_limit(5m)
+  access_test.run(with_server, set_up_customer, [
+    // Everyone may see which projects and receivers there are.
+    :shared_reply("GET /projects"),
+    :shared_input("GET /projects/:id", "id"),
+    :shared_reply("GET /receivers"),
+
+    // A project may add any researcher, which shows it nothing of their other projects.
+    :shared_input("PUT /projects/:id/members/:user", "user"),
+
+    // These answer everyone. The two tests above show that they leave out what's embargoed.
+    :shared_input("GET /projects/:id/deployments", "id"),
+    :shared_input("GET /projects/:id/summary", "id"),
+    :shared_input("GET /receivers/:serial/summary", "serial"),
+
+    // So they answer someone who has left, too. deployments.tests checks what that person is shown.
+    :outlives_removal("GET /projects/:id"),
+    :outlives_removal("GET /projects/:id/deployments"),
+    :outlives_removal("GET /projects/:id/summary"),
+    :outlives_removal("GET /receivers/:serial/summary"),
+
+    // Someone who leaves a project keeps their account.
+    :outlives_removal("GET /me"),
+
+    // Anyone may register any code, and the spec has detections held when two deployments cover
+    // them.
+    :shared_input("POST /projects/:id/deployments", "code"),
+    :shared_input("PATCH /deployments/:id", "code"),
+  ])
+}
+
+// This fails if a generated request breaks one of `State.rules`, causes a panic or gets a 500.
+test "no sequence of requests breaks a rule" (seed: request_search.Seed) {
+  request_search.run(with_server, seed, set_up_customer)
+}
