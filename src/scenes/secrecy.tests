@@ -5,7 +5,8 @@ import server/request_search
 import server/scenarios { anonymous }
 import server/two_worlds
 import ./helpers {
-  add_person, add_project, add_receiver, admin, deploy, deployment_of, log_of, upload, with_server,
+  add_person, add_project, add_receiver, admin, deploy, deployment_of, log_of, track, upload,
+  with_server,
 }
 
 with scenarios
@@ -64,9 +65,14 @@ fn set_up_customer(name: Str) -> Customer {
   expect person.client.post("/me/tokens", "").status() == 201
 
   code = "{name}-tag"
-  _ = deploy(person, project, code, "01-01", embargo_until: "12-31")
+  path = deploy(person, project, code, "01-01", embargo_until: "12-31")
   _ = deploy(person, project, code, "01-15", embargo_until: "12-31")
-  upload(person, "{name}-receiver", [(code, "01-02T00:00"), (code, "01-20T00:00")])
+  upload(person, "{name}-receiver", [
+    (code, "01-02T00:00"),
+    (code, "01-03T00:00"),
+    (code, "01-20T00:00"),
+  ])
+  expect track(person.client, path, limit: 1).size == 2
   Customer {
     people: [person.client],
     staff: [admin()],
