@@ -64,9 +64,24 @@ fn covered_reading(drift: Drift, receiver_time: Moment) -> Reading? {
   if drift.covers(reading) { reading } else { none }
 }
 
+spec fn is_on_day(drift: Drift, reading: Reading, day: Date) -> Bool {
+  drift.covers(reading) and time.date(Moment.from_ms(drift.correct(reading))) == day
+}
+
 fn sort_into_batches(pings: [SentPing], drift: Drift) -> List<Batch> {
+  // A ping is filed under the day of its corrected time, which is what it's routed by.
+  claim if succeeds {
+    every batch in result {
+      every reading in batch.readings { is_on_day(drift, reading, batch.day) }
+    }
+  }
+
   var heard = Map<(Text, Date), List<Reading>>()
   for index, ping in pings {
+    invariant every key, readings in heard {
+      every it in readings { is_on_day(drift, it, key.1) }
+    }
+
     reading = covered_reading(drift, ping.receiver_time)
       else fail invalid("pings[{index}].receiver_time", "must be between the two clock comparisons")
     day = time.date(Moment.from_ms(drift.correct(reading)))
@@ -78,6 +93,10 @@ fn sort_into_batches(pings: [SentPing], drift: Drift) -> List<Batch> {
 
   var batches = List<Batch>()
   for (code, day), readings in heard {
+    invariant every batch in batches {
+      every it in batch.readings { is_on_day(drift, it, batch.day) }
+    }
+
     var in_order = readings.sorted()
     in_order.dedup()
     batches.push(Batch { code, day, readings: in_order })

@@ -158,7 +158,8 @@ pub State is saved_state.Stored {
     tx.guard_rule("nobody else gets a token for a project's member", no_way_in)
 
     by_members = projects.all_old_rows(before.projects, project => project.members.has(tx.user_id))
-    tx.guard_rule("only its members change a project", by_members)
+    kept_by_members = tx.keeps_rule("only its members change a project", by_members)
+    proved require kept_by_members
 
     by_project = deployments.all_changes(before.deployments, (_, old_row, new_row) => {
       match (old_row, new_row) {
@@ -170,10 +171,11 @@ pub State is saved_state.Stored {
       }
     })
 
-    tx.guard_rule(
+    kept_by_project = tx.keeps_rule(
       "only its project changes a deployment, or an administrator if it's open",
       by_project,
     )
+    proved require kept_by_project
 
     stays_owned = receivers.all_old_rows(before.receivers, _ => is_admin)
     tx.guard_rule("only an administrator transfers a receiver", stays_owned)
@@ -182,7 +184,8 @@ pub State is saved_state.Stored {
       before.receivers.get(serial)?.owner == tx.user_id
     })
 
-    tx.guard_rule("only its owner changes a receiver's logs", by_owner)
+    kept_by_owner = tx.keeps_rule("only its owner changes a receiver's logs", by_owner)
+    proved require kept_by_owner
 
     apart = logs.all_changes(before.logs, ((serial, _), _, log) => {
       not (log is some(added) and after.overlaps_another(serial, added.drift))
