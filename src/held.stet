@@ -8,7 +8,8 @@ import ./paging { Listing, Paging }
 import ./state { database, Sighting }
 
 pub fn add_routes(edit router: http.Router<Text>) {
-  router.read("GET /held", list_all)
+  // This may read every batch to fill a page, so it gives way to other requests.
+  router.with(http.Options { slow: :cut }, group => group.read("GET /held", list_all))
   router.read("GET /deployments/:id/held", list_contested)
 }
 
