@@ -62,3 +62,18 @@ test "an administrator can't get a token for a project's member" {
     expect admin().post("/users/{bo.id}/token", "").status() == 201
   })
 }
+
+test "when a token is reset just as it starts a project, only one of the two happens" {
+  with_server(() => {
+    ann = add_person("ann")
+    statuses = simulate(
+      only: [],
+      () => tasks.all(
+        () => admin().post("/users/{ann.id}/token", "").status(),
+        () => ann.client.post("/projects", `{"name":"Eels"}`).status(),
+      ),
+    )
+
+    expect statuses == (201, 401) or statuses == (409, 201)
+  })
+}
