@@ -21,3 +21,27 @@
 4. Uploading the same log twice adds nothing.
 5. A log that was accepted is kept whole, whatever crashes, until its owner removes it.
 6. No stranger can change my receiver's logs, my project's members or my project's deployments.
+
+## Other rules
+- Days are in UTC. A deployment covers all of its first and last days, so a tag that's moved to
+  another animal on one day has that day's detections held, unless one deployment leaves it out.
+- An embargo ends as its day begins. It can be set, moved or lifted at any time.
+- An embargoed deployment gets 404 for outsiders. Registering an overlap is never refused, since a
+  refusal would give a hidden deployment away.
+- A receiver's owner is never told how many pings a log had, nor which are unclaimed. Either would
+  give away embargoed ones.
+- An administrator sees a detection as unclaimed until a deployment covers it, and again if that's
+  withdrawn. So a tag has to be registered before its logs come in to be hidden from the start.
+- Codes and serial numbers ignore case, and are shown in capitals. A serial is registered only once.
+- Two logs are the same if their receiver, comparisons, place and pings are. The pings' order and
+  repeats don't matter, and times are kept to a millisecond.
+- A log gets 409 if its true span overlaps another of its receiver's, or if it has another's two
+  receiver times. Logs may meet at an instant, unless both have the same tag's ping at it.
+- To correct a log, its owner removes it and uploads it again.
+- A user with no roles is suspended, and a membership only counts while its holder is a researcher.
+- An administrator can't replace the tokens of a user who's in a project. A colleague has to remove
+  them first, so a project should have two members. Its last member can't leave.
+- A user can't revoke their only token.
+- A log may have 64 MiB and 50,000 different pairs of code and day, and a larger one gets 413.
+- The quotas are 20 tokens, 1,000 projects, 10,000 receivers and about 2 GB of pings for each user,
+  and 100,000 deployments for each project.
