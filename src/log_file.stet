@@ -33,18 +33,38 @@ data SentLog is Json {
 pub data Batch { code: Text, day: Date, readings: List<Reading> }
 
 // `digest` stands for the pings, whatever their order, spelling or repeats in the upload.
-pub data LogFile { place: Place?, drift: Drift, batches: List<Batch>, digest: [u8; 32] }
+pub type LogFile {
+  pub readonly place: Place?,
+  pub readonly drift: Drift,
+  pub readonly batches: List<Batch>,
+  pub readonly digest: [u8; 32],
+}
+  claim are_apart(@batches)
+  claim every batch in @batches { are_of_day(batch.readings, @drift, batch.day) }
+  claim @digest == digest_of(@batches)
 
 pub fn parse(body: [u8]) -> LogFile {
   sent = json.decode_strict<SentLog>(body) catch e { fail invalid(e.path, e.reason_as_sentence()) }
-  (start, end) = (comparison(sent.start, "start"), comparison(sent.end, "end"))
+  sent.to_file()
+}
+
+fn SentLog.to_file(self) -> LogFile {
+  // The file has the place, the comparisons and the pings that were sent.
+  claim if succeeds {
+    identical(result.place, @place)
+      and @start.is_read_as(result.drift.start)
+      and @end.is_read_as(result.drift.end)
+      and have_just(result.batches, @pings)
+  }
+
+  (start, end) = (comparison(@start, "start"), comparison(@end, "end"))
   if start.reading >= end.reading or start.true_time >= end.true_time {
     fail invalid("end", "must be after start by both clocks")
   }
 
   drift = Drift { start, end }
-  batches = sort_into_batches(sent.pings, drift)
-  LogFile { place: sent.place, drift, batches, digest: digest_of(batches) }
+  batches = sort_into_batches(@pings, drift)
+  LogFile { place: @place, drift, batches, digest: digest_of(batches) }
 }
 
 fn invalid(field: Str, take why: error.Sentence) -> error.Error {
@@ -64,23 +84,119 @@ fn covered_reading(drift: Drift, receiver_time: Moment) -> Reading? {
   if drift.covers(reading) { reading } else { none }
 }
 
+// The claims' own wording of "this is a ping of that code at that reading".
+spec fn SentPing.is_of(self, code: Str, reading: Reading) -> Bool {
+  @code.upper_ascii() == code and @receiver_time.ms() == Int(reading)
+}
+
+spec fn SentComparison.is_read_as(self, comparison: Comparison) -> Bool {
+  @receiver_time.ms() == Int(comparison.reading) and @true_time.ms() == comparison.true_time
+}
+
+// Whether the batches have each of these pings, under its own code, and no others.
+spec fn have_just(batches: [Batch], pings: [SentPing]) -> Bool {
+  none_lost = every ping in pings {
+    any batch in batches {
+      any it in batch.readings { ping.is_of(batch.code, it) }
+    }
+  }
+
+  none_lost and every batch in batches {
+    every it in batch.readings {
+      any ping in pings { ping.is_of(batch.code, it) }
+    }
+  }
+}
+
+// Whether there are some readings, in order and without repeats, and all on that corrected day.
+pub spec fn are_of_day(readings: [Reading], drift: Drift, day: Date) -> Bool {
+  readings.size > 0 and is_rising(readings) and every it in readings { is_on_day(drift, it, day) }
+}
+
 spec fn is_on_day(drift: Drift, reading: Reading, day: Date) -> Bool {
   drift.covers(reading) and time.date(Moment.from_ms(drift.correct(reading))) == day
 }
 
+spec fn is_rising(readings: [Reading]) -> Bool {
+  every j in 0..readings.size {
+    every i in 0..j { readings[i] < readings[j] }
+  }
+}
+
+// Whether no two batches have the same code and day.
+spec fn are_apart(batches: [Batch]) -> Bool {
+  every j in 0..batches.size {
+    every i in 0..j {
+      batches[i].code != batches[j].code or batches[i].day != batches[j].day
+    }
+  }
+}
+
+// Whether the pings are between the comparisons, and too few to reach the limit in NOTES.md.
+spec fn are_acceptable(pings: [SentPing], drift: Drift) -> Bool {
+  pings.size <= 50_000 and every ping in pings {
+    Int(drift.start.reading) <= ping.receiver_time.ms() <= Int(drift.end.reading)
+  }
+}
+
 fn sort_into_batches(pings: [SentPing], drift: Drift) -> List<Batch> {
-  // A ping is filed under the day of its corrected time, which is what it's routed by.
+  // No ping is lost, made up or filed under another code.
+  claim if succeeds { have_just(result, pings) }
+
+  // A ping is filed just once, under the day of its corrected time, which is what it's routed by.
   claim if succeeds {
-    every batch in result {
-      every reading in batch.readings { is_on_day(drift, reading, batch.day) }
+    are_apart(result) and every batch in result { are_of_day(batch.readings, drift, batch.day) }
+  }
+
+  claim if are_acceptable(pings, drift) { succeeds }
+
+  heard = group(pings, drift)
+  var batches = List<Batch>()
+  for (code, day), readings in heard {
+    invariant are_apart(batches)
+    invariant every batch in batches {
+      are_of_day(batch.readings, drift, batch.day)
+        and not _rest.has((batch.code, batch.day))
+        and heard.get((batch.code, batch.day)) is some(all)
+        and every it in batch.readings { all.has(it) }
+    }
+
+    invariant every key, all in heard {
+      _rest.has(key) or any batch in batches {
+        batch.code == key.0 and every it in all { batch.readings.has(it) }
+      }
+    }
+
+    batches.push(Batch { code, day, readings: in_order(readings) })
+  }
+
+  batches.sort_by(batch => (batch.code[..], batch.day))
+  batches
+}
+
+type Groups = Map<(Text, Date), List<Reading>>
+
+spec fn are_grouped(pings: [SentPing], drift: Drift, heard: Groups) -> Bool {
+  none_lost = every ping in pings {
+    any key, readings in heard {
+      any it in readings { ping.is_of(key.0, it) }
     }
   }
 
-  var heard = Map<(Text, Date), List<Reading>>()
-  for index, ping in pings {
-    invariant every key, readings in heard {
-      every it in readings { is_on_day(drift, it, key.1) }
+  none_lost and every key, readings in heard {
+    readings.size > 0 and every it in readings {
+      is_on_day(drift, it, key.1) and any ping in pings { ping.is_of(key.0, it) }
     }
+  }
+}
+
+fn group(pings: [SentPing], drift: Drift) -> Groups {
+  claim if succeeds { are_grouped(pings, drift, result) }
+  claim if are_acceptable(pings, drift) { succeeds }
+
+  var heard = Groups()
+  for index, ping in pings {
+    invariant are_grouped(pings[..index], drift, heard) and heard.size <= index
 
     reading = covered_reading(drift, ping.receiver_time)
       else fail invalid("pings[{index}].receiver_time", "must be between the two clock comparisons")
@@ -91,19 +207,17 @@ fn sort_into_batches(pings: [SentPing], drift: Drift) -> List<Batch> {
     }
   }
 
-  var batches = List<Batch>()
-  for (code, day), readings in heard {
-    invariant every batch in batches {
-      every it in batch.readings { is_on_day(drift, it, batch.day) }
-    }
+  heard
+}
 
-    var in_order = readings.sorted()
-    in_order.dedup()
-    batches.push(Batch { code, day, readings: in_order })
-  }
+fn in_order(readings: [Reading]) -> List<Reading> {
+  claim is_rising(result)
+  claim every it in result { readings.has(it) }
+  claim every it in readings { result.has(it) }
 
-  batches.sort_by(batch => (batch.code[..], batch.day))
-  batches
+  var sorted = readings.sorted()
+  sorted.dedup()
+  sorted
 }
 
 fn digest_of(batches: [Batch]) -> [u8; 32] {

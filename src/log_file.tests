@@ -72,3 +72,22 @@ test "every ping is in one batch, for its code and its corrected day" (pings: Li
   expect found.size == Set.of(pings).size
   expect pings.all(((is_a, hour)) => found.has((is_a, hour)))
 }
+
+// The digest alone tells a repeat from a log that has other pings, and no proof can see into it.
+// Each set is some of six pings, whose codes begin alike, and this tries every pair of sets.
+test "logs have the same digest only if they have the same pings" {
+  pings = ["A", "A1", "B"].flat_map(code => {
+    ["2027-01-02T03:00:00Z", "2027-01-02T03:00:00.001Z"].map(at => (code, at))
+  })
+
+  digests = List.filled_by(64, set => {
+    var chosen = List<(Str, Str)>()
+    for i, ping in pings {
+      if ((set >> i) & 1) == 1 { chosen.push(ping) }
+    }
+
+    parse(log_of(chosen)).digest
+  })
+
+  expect Set.of(digests).size == 64
+}

@@ -108,7 +108,11 @@ test "a log and its pings come and go together" {
 test "an uploader has a quota" {
   var state = State {}
   state.logs.put(("R1", 0), Log { ..log_from(0, 100), bytes: max_bytes_per_uploader })
-  file = LogFile { place: none, drift: log_from(100, 200).drift, batches: [], digest: [0; 32] }
+  file = log_file.parse(
+    `{"start":{"receiver_time":"2027-01-01T00:00:00Z","true_time":"2027-01-01T00:00:00Z"},`
+      + `"end":{"receiver_time":"2027-01-02T00:00:00Z","true_time":"2027-01-02T00:00:00Z"},`
+      + `"pings":[]}`
+  )
   expect state.add_log("ann", "R1", file) fails e and e.client_code() == "over_quota"
   expect state.add_log("bo", "R1", file) == :new
 }
