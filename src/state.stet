@@ -1,6 +1,6 @@
 // The stored data, and the rules that every change has to follow. Rows are kept in memory, and each
 // change is synced to disk before its response is sent.
-part access, archive, embargo, routing
+part access, archive, embargo, routing, validity
 
 import error
 import json { Json }
@@ -9,7 +9,7 @@ import server/http
 import server/saved_state { Tx }
 import server/store
 import ./drift { Drift, Millis, Reading }
-import ./log_file { LogFile, Place }
+import ./log_file { Batch, LogFile, Place }
 import ./names { Code, Name }
 import ./paging { Paging }
 
@@ -208,5 +208,10 @@ pub State is saved_state.Stored {
     })
 
     tx.guard_rule("a log is never edited, and is removed with all of its pings", is_whole)
+
+    if not tx.skips_proof {
+      proved require if before.is_valid() { after.is_valid() }
+      proved require if before.is_valid() { with_their_log and is_whole }
+    }
   }
 }
