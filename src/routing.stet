@@ -16,6 +16,10 @@ spec fn State.hides(self, id: Text, viewer: Viewer) -> Bool {
   @deployments.row(id) is some(deployment) and @is_kept_from(viewer, deployment)
 }
 
+pub spec fn State.shows(self, id: Text, viewer: Viewer) -> Bool {
+  @deployments.row(id) is some(deployment) and not @is_kept_from(viewer, deployment)
+}
+
 // Returns where the detections of this code on this day go, or none if the viewer mustn't know of
 // them. Only an administrator is shown unclaimed ones. A receiver's owner knows what's in their own
 // log, and could otherwise tell an embargoed ping by its being neither assigned nor held.
@@ -72,30 +76,84 @@ pub type Sighting {
   pub readonly code: Text,
   pub readonly day: Date,
   pub readonly receiver: Text,
+  log_start: Int,
   pub readonly place: Place?,
   pub readonly drift: Drift,
   pub readonly readings: List<Reading>,  // in order, and never empty
   pub readonly route: Route,
 }
 
-pub fn Sighting.first_time(self) -> Moment { Moment.from_ms(@drift.correct(@readings[0])) }
+// The corrected time of one of its readings. A valid state has none outside its log's comparisons.
+pub spec fn Sighting.time_at(self, at: Int) -> Int? {
+  reading = try @readings.get(at)
+  if @drift.covers(reading) { @drift.correct(reading) } else { none }
+}
+
+pub fn Sighting.first_time(self) -> Moment {
+  claim @time_at(0) == some(result.ms())
+
+  Moment.from_ms(@drift.correct(@readings[0]))
+}
 
 pub fn Sighting.last_time(self) -> Moment {
+  claim @time_at(@readings.size - 1) == some(result.ms())
+
   Moment.from_ms(@drift.correct(@readings[@readings.size - 1]))
+}
+
+spec fn Sighting.key(self) -> BatchKey { (@code, @day, @receiver, @log_start) }
+
+// Whether the sighting has a stored batch's pings, and the drift and place of that batch's log.
+spec fn State.has_stored(self, sighting: Sighting) -> Bool {
+  @batches.row(sighting.key())?.readings == some(sighting.readings)
+    and @logs.row((sighting.receiver, sighting.log_start)) is some(log)
+    and log.drift == sighting.drift
+    and identical(log.place, sighting.place)
+}
+
+// Whether no deployment that covers this code on this day is embargoed from the viewer.
+pub spec fn State.is_open_to(self, viewer: Viewer, code: Str, day: Date) -> Bool {
+  every id: Text { not (@covers(id, code, day) and @hides(id, viewer)) }
+}
+
+// Whether this deployment, and no other, covers this code on this day.
+spec fn State.belongs_to(self, id: Text, code: Str, day: Date) -> Bool {
+  @covers(id, code, day) and every other: Text { other == id or not @covers(other, code, day) }
+}
+
+// Whether the sighting is a stored one that the viewer may know of, and has its true route.
+pub spec fn State.may_show(self, viewer: Viewer, sighting: Sighting) -> Bool {
+  (code, day) = (sighting.code, sighting.day)
+  @has_stored(sighting) and @is_open_to(viewer, code, day) and match sighting.route {
+    :assigned(id) => @belongs_to(id, code, day)
+    :unclaimed => viewer.is_admin and every id: Text { not @covers(id, code, day) }
+    :contested(ids) => ids.size >= 2
+      and ids[0] != ids[1]
+      and every id: Text { @covers(id, code, day) == ids.has(id) }
+  }
 }
 
 // Every detection that's shown or counted comes through here.
 fn State.sighting(self, viewer: Viewer, key: BatchKey, heard: Heard) -> Sighting? {
   claim result?.route == @route(viewer, key.0, key.1)
-  claim if result is some(it) { it.code == key.0 and it.day == key.1 }
+  claim if result is some(it) { it.key() == key }
+  claim if result is some(it) and @batches.row(key) == some(heard) { @may_show(viewer, it) }
 
-  (code, day, receiver, start) = key
+  // A track that the viewer may see loses nothing here.
+  claim every id: Text {
+    if @belongs_to(id, key.0, key.1) and not @hides(id, viewer) {
+      result?.route is some(:assigned(to)) and to == id
+    }
+  }
+
+  (code, day, receiver, log_start) = key
   route = try @route(viewer, code, day)
-  log = @logs.get((receiver, start)) else panic("pings are removed along with their log")
+  log = @log((receiver, log_start))
   Sighting {
     code,
     day,
     receiver,
+    log_start,
     place: log.place,
     drift: log.drift,
     readings: heard.readings,
@@ -164,40 +222,36 @@ fn State.visit_assigned(
   }
 }
 
-// A page of the sightings of one code, or of all. `to_item` returns none to leave one out.
-pub fn State.sightings_of_code<Item: Owned>(
-  self,
-  viewer: Viewer,
-  code: Text?,
-  paging: Paging,
-  to_item: fn(Sighting) -> Item?,
-) -> store.Page<Item> {
-  rows = if code is some(only) { @batches.all().under(only) } else { @batches.all() }
-  rows.page<Item>(
-    paging.cursor,
-    paging.limit,
-    (key, heard) => to_item(try @sighting(viewer, key, heard)),
-  )
+fn day_prefix(code: Str, day: Date) -> store.Prefix<BatchKey> { (code, day) }
+
+spec fn date_prefix(day: Date) -> store.Prefix<Date> { day }
+
+// The store keeps a code's batches in the order of their days.
+proof fn batches_go_by_day(key: BatchKey, day: Date) {
+  require key.0.size <= Size.max_items(),
+    key.2.size <= Size.max_items(),
+    Int.min_value() <= key.3 <= Int.max_value()
+  claim day_prefix(key.0, day).follows(key) == (key.1 < day)
+  claim day_prefix(key.0, day).covers(key) == (key.1 == day)
+
+  prove date_prefix(day).follows(key.1) == (key.1 < day)
 }
 
-// The same for the sightings that a deployment covers, whether or not they're assigned to it.
-pub fn State.sightings_during<Item: Owned>(
-  self,
-  viewer: Viewer,
-  id: Str,
-  paging: Paging,
-  to_item: fn(Sighting) -> Item?,
-) -> store.Page<Item> {
-  rows = @batches_during(@deployment(viewer, id), none)
-  rows.page<Item>(
-    paging.cursor,
-    paging.limit,
-    (key, heard) => to_item(try @sighting(viewer, key, heard)),
-  )
-}
-
+// The batches that the deployment covers, from that day on.
 fn State.batches_during(self, deployment: Deployment, since: Date?) -> store.Iter<BatchKey, Heard> {
   from self
+
+  claim not result.has_started and result.plan.is_exact
+  claim every key: BatchKey {
+    result.plan.rows.get(key)
+      == if key.0 == deployment.code
+          and deployment.is_active(key.1)
+          and (since else key.1) <= key.1 {
+            @batches.row(key)
+          } else {
+            none
+          }
+  }
 
   first_day = if since is some(day) and day > deployment.first_day {
     day
@@ -205,6 +259,24 @@ fn State.batches_during(self, deployment: Deployment, since: Date?) -> store.Ite
     deployment.first_day
   }
 
-  rows = @batches.all().under(deployment.code).from((deployment.code, first_day))
-  if deployment.last_day is some(last) { rows.through((deployment.code, last)) } else { rows }
+  rows = @batches.all().under(deployment.code).from(day_prefix(deployment.code, first_day))
+  prove every key: BatchKey {
+    rows.plan.rows.get(key)
+      == if key.0 == deployment.code and first_day <= key.1 { @batches.row(key) } else { none }
+  } by {
+    batches_go_by_day(key, first_day)
+  }
+
+  last = deployment.last_day else return rows
+  prove every key: BatchKey {
+    if key.0 == deployment.code {
+      (day_prefix(deployment.code, last).follows(key)
+          or day_prefix(deployment.code, last).covers(key))
+        == (key.1 <= last)
+    }
+  } by {
+    batches_go_by_day(key, last)
+  }
+
+  rows.through(day_prefix(deployment.code, last))
 }

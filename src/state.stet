@@ -1,6 +1,6 @@
 // The stored data, and the rules that every change has to follow. Rows are kept in memory, and each
 // change is synced to disk before its response is sent.
-part access, archive, embargo, routing, validity
+part access, archive, embargo, held_pages, routing, validity
 
 import error
 import json { Json }
