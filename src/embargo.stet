@@ -20,6 +20,7 @@ fn State.may_see(self, viewer: Viewer, deployment: Deployment) -> Bool {
 pub fn State.deployment(self, viewer: Viewer, id: Str) -> Deployment {
   claim succeeds == (@deployments.row(id) is some(row) and not @is_kept_from(viewer, row))
   claim if succeeds { @deployments.row(id) == some(result) }
+  claim if fails refusal { identical(refusal, error.not_found()) }
 
   if @deployments.get(id) is some(found) and @may_see(viewer, found) { return found }
   fail error.not_found()

@@ -101,10 +101,10 @@ pub fn Sighting.last_time(self) -> Moment {
   Moment.from_ms(@drift.correct(@readings[@readings.size - 1]))
 }
 
-spec fn Sighting.key(self) -> BatchKey { (@code, @day, @receiver, @log_start) }
+pub spec fn Sighting.key(self) -> BatchKey { (@code, @day, @receiver, @log_start) }
 
 // Whether the sighting has a stored batch's pings, and the drift and place of that batch's log.
-spec fn State.has_stored(self, sighting: Sighting) -> Bool {
+pub spec fn State.has_stored(self, sighting: Sighting) -> Bool {
   @batches.row(sighting.key())?.readings == some(sighting.readings)
     and @logs.row((sighting.receiver, sighting.log_start)) is some(log)
     and log.drift == sighting.drift
@@ -159,124 +159,4 @@ fn State.sighting(self, viewer: Viewer, key: BatchKey, heard: Heard) -> Sighting
     readings: heard.readings,
     route,
   }
-}
-
-// Passes `visit` the deployment's own sightings, by day, until it returns false.
-pub fn State.walk_track(self, viewer: Viewer, id: Str, since: Date?, visit: fn(Sighting) -> Bool) {
-  deployment = @deployment(viewer, id)
-  for row in @batches_during(deployment, since) {
-    sighting = @sighting(viewer, row.key(), row.value()) else continue
-    if sighting.route is :assigned(to) and to == id and not visit(sighting) { return }
-  }
-}
-
-pub type Scope = everything | project(Text) | deployment(Text) | receiver(Text)
-
-// Passes `visit` each assigned sighting in the scope, with its deployment's id and row.
-pub fn State.walk_assigned(
-  self,
-  viewer: Viewer,
-  scope: Scope,
-  visit: fn(Sighting, Text, Deployment),
-) {
-  match scope {
-    :everything => for row in @batches.all() {
-      @visit_assigned(viewer, row.key(), row.value(), visit)
-    }
-    :receiver(serial) => {
-      if not @receivers.has(serial) { fail error.not_found() }
-      for row in @batches.all_by(it => it.log).under(serial) {
-        @visit_assigned(viewer, row.key(), row.value(), visit)
-      }
-    }
-    :deployment(id) => {
-      deployment = @deployment(viewer, id)
-      @walk_track(viewer, id, none, sighting => {
-        visit(sighting, id, deployment)
-        true
-      })
-    }
-    :project(project) => {
-      if not @projects.has(project) { fail error.not_found() }
-      for row in @deployments.all_with_key(it => it.project, project) {
-        (id, deployment) = (row.key(), row.value())
-        if not @may_see(viewer, deployment) { continue }
-        @walk_track(viewer, id, none, sighting => {
-          visit(sighting, id, deployment)
-          true
-        })
-      }
-    }
-  }
-}
-
-fn State.visit_assigned(
-  self,
-  viewer: Viewer,
-  key: BatchKey,
-  heard: Heard,
-  visit: fn(Sighting, Text, Deployment),
-) {
-  if @sighting(viewer, key, heard) is some(sighting) and sighting.route is :assigned(id) {
-    visit(sighting, id, @deployment(viewer, id))
-  }
-}
-
-fn day_prefix(code: Str, day: Date) -> store.Prefix<BatchKey> { (code, day) }
-
-spec fn date_prefix(day: Date) -> store.Prefix<Date> { day }
-
-// The store keeps a code's batches in the order of their days.
-proof fn batches_go_by_day(key: BatchKey, day: Date) {
-  require key.0.size <= Size.max_items(),
-    key.2.size <= Size.max_items(),
-    Int.min_value() <= key.3 <= Int.max_value()
-  claim day_prefix(key.0, day).follows(key) == (key.1 < day)
-  claim day_prefix(key.0, day).covers(key) == (key.1 == day)
-
-  prove date_prefix(day).follows(key.1) == (key.1 < day)
-}
-
-// The batches that the deployment covers, from that day on.
-fn State.batches_during(self, deployment: Deployment, since: Date?) -> store.Iter<BatchKey, Heard> {
-  from self
-
-  claim not result.has_started and result.plan.is_exact
-  claim every key: BatchKey {
-    result.plan.rows.get(key)
-      == if key.0 == deployment.code
-          and deployment.is_active(key.1)
-          and (since else key.1) <= key.1 {
-            @batches.row(key)
-          } else {
-            none
-          }
-  }
-
-  first_day = if since is some(day) and day > deployment.first_day {
-    day
-  } else {
-    deployment.first_day
-  }
-
-  rows = @batches.all().under(deployment.code).from(day_prefix(deployment.code, first_day))
-  prove every key: BatchKey {
-    rows.plan.rows.get(key)
-      == if key.0 == deployment.code and first_day <= key.1 { @batches.row(key) } else { none }
-  } by {
-    batches_go_by_day(key, first_day)
-  }
-
-  last = deployment.last_day else return rows
-  prove every key: BatchKey {
-    if key.0 == deployment.code {
-      (day_prefix(deployment.code, last).follows(key)
-          or day_prefix(deployment.code, last).covers(key))
-        == (key.1 <= last)
-    }
-  } by {
-    batches_go_by_day(key, last)
-  }
-
-  rows.through(day_prefix(deployment.code, last))
 }

@@ -1,6 +1,6 @@
 // The stored data, and the rules that every change has to follow. Rows are kept in memory, and each
 // change is synced to disk before its response is sent.
-part access, archive, embargo, held_pages, routing, validity
+part access, archive, embargo, held_pages, routing, validity, walks
 
 import error
 import json { Json }
@@ -12,6 +12,7 @@ import ./drift { Drift, Millis, Reading }
 import ./log_file { Batch, LogFile, Place }
 import ./names { Code, Name }
 import ./paging { Paging }
+import ./totals { Counted, Grouping, Totals }
 
 // The ranks that signing in gives. Administrators come from a setting, and aren't in `users`.
 pub const user_rank = 0

@@ -1,10 +1,10 @@
 // The routes that count assigned detections. Each count is made afresh from what its viewer may
 // see, so there's no stored total for an embargoed track to be left in.
-import json { Json }
 import server/http { Request, SignedIn }
 import server/verbs { Verbs }
 import ./names { Code }
-import ./state { database, Deployment, Scope, Sighting, State, Viewer }
+import ./state { database, Scope, State, Viewer }
+import ./totals { Counted, Grouping, Summary }
 
 // A summary may read every batch, so it can take longer than other requests, and gives way to them.
 const limits = http.Options { slow: :cut, memory: 1 << 30 }
@@ -18,11 +18,7 @@ pub fn add_routes(edit router: http.Router<Text>) {
   })
 }
 
-type Grouping = species | project | deployment | receiver | day
 data Wanted is http.Query { by: Grouping? }
-
-data Counts { key: Text?, detections: Int, deployments: Int, first: Moment?, last: Moment? }
-data Summary is Json { total: Counts, groups: List<Counts> }
 
 fn of_everything(caller: SignedIn<Text>, request: Request, wanted: Wanted) -> Summary {
   respond(caller, request, :everything, wanted)
@@ -45,53 +41,32 @@ fn respond(caller: SignedIn<Text>, request: Request, scope: Scope, wanted: Wante
   database.read(request, state => summarize(state, state.viewer(caller, now), scope, wanted.by))
 }
 
+// What a summary was made from.
+spec data Sources { counted: List<Counted> }
+
 fn summarize(state: State, viewer: Viewer, scope: Scope, by: Grouping?) -> Summary {
-  var total = Tally {}, groups = Map<Text, Tally>()
-  state.walk_assigned(viewer, scope, (sighting, id, deployment) => {
-    total.add(sighting, id)
-    if by is some(grouping) {
-      groups.get_or_insert(group_key(grouping, sighting, id, deployment), Tally {})
-        .add(sighting, id)
+  claim succeeds == state.has_scope(viewer, scope)
+
+  // It counts each assigned detection in the scope that the viewer may see, once, and nothing else.
+  claim if succeeds {
+    any it: Sources {
+      result.is_of(it.counted, by) and state.are_all_assigned(viewer, scope, it.counted)
     }
-  })
-
-  Summary {
-    total: total.counts(none),
-    groups: groups.map((key, tally) => tally.counts(key)).sorted_by(counts => counts.key else ""),
   }
-}
 
-fn group_key(by: Grouping, sighting: Sighting, id: Str, deployment: Deployment) -> Text {
-  match by {
-    :species => deployment.species
-    :project => deployment.project
-    :deployment => id
-    :receiver => sighting.receiver
-    :day => "{sighting.day}"
+  // No figure in it comes from a detection that an embargo keeps from the viewer.
+  claim if succeeds {
+    any it: Sources {
+      result.is_of(it.counted, by) and every each in it.counted {
+        state.has_stored(each.sighting)
+          and state.is_open_to(viewer, each.sighting.code, each.sighting.day)
+      }
+    }
   }
-}
 
-type Tally {
-  detections: Int = 0,
-  deployments: Set<Text> = Set(),
-  first: Moment? = none,
-  last: Moment? = none,
-}
-
-fn Tally.add(edit self, sighting: Sighting, deployment: Str) {
-  (first, last) = (sighting.first_time(), sighting.last_time())
-  @detections += sighting.readings.size
-  @deployments.add(deployment)
-  @first = min(@first else first, first)
-  @last = max(@last else last, last)
-}
-
-fn Tally.counts(self, take key: Text?) -> Counts {
-  Counts {
-    key,
-    detections: @detections,
-    deployments: @deployments.size,
-    first: @first,
-    last: @last,
-  }
+  sums = state.walk_assigned(viewer, scope, by)
+  summary = sums.summary()
+  spec sources = Sources { counted: sums.counted }
+  prove summary.is_of(sources.counted, by)
+  summary
 }

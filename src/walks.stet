@@ -1,0 +1,310 @@
+// Finds the detections for a track or a summary.
+part of state
+
+// Passes `visit` the deployment's own sightings, by day, until it returns false.
+pub fn State.walk_track(self, viewer: Viewer, id: Str, since: Date?, visit: fn(Sighting) -> Bool) {
+  deployment = @deployment(viewer, id)
+  for row in @batches_during(deployment, since) {
+    sighting = @sighting(viewer, row.key(), row.value()) else continue
+    if sighting.route is :assigned(to) and to == id and not visit(sighting) { return }
+  }
+}
+
+pub type Scope = everything | project(Text) | deployment(Text) | receiver(Text)
+
+// Whether the viewer may ask about this scope.
+pub spec fn State.has_scope(self, viewer: Viewer, scope: Scope) -> Bool {
+  match scope {
+    :everything => true
+    :project(id) => @projects.row(id) is not none
+    :deployment(id) => @shows(id, viewer)
+    :receiver(serial) => @receivers.row(serial) is not none
+  }
+}
+
+// Whether this deployment's detections at this receiver are in the scope.
+spec fn State.is_in_scope(self, scope: Scope, id: Text, receiver: Text) -> Bool {
+  match scope {
+    :everything => true
+    :project(project) => @deployments.row(id) is some(deployment) and deployment.project == project
+    :deployment(only) => id == only
+    :receiver(serial) => receiver == serial
+  }
+}
+
+// Whether this is a stored batch that belongs to this deployment, whose track the viewer may see.
+spec fn State.is_in_track(self, viewer: Viewer, id: Text, key: BatchKey) -> Bool {
+  @batches.row(key) is not none
+    and @logs.row((key.2, key.3)) is not none
+    and @belongs_to(id, key.0, key.1)
+    and @shows(id, viewer)
+}
+
+// Whether it has a stored batch of such a track, and that deployment's own row.
+spec fn State.may_count(self, viewer: Viewer, it: Counted) -> Bool {
+  @has_stored(it.sighting)
+    and @is_in_track(viewer, it.id, it.sighting.key())
+    and @deployments.row(it.id) == some(it.deployment)
+}
+
+spec fn has_batch(counted: [Counted], key: BatchKey) -> Bool {
+  any it in counted { it.sighting.key() == key }
+}
+
+// Whether these are the assigned detections in the scope that the viewer may see, and no others.
+pub spec fn State.are_all_assigned(self, viewer: Viewer, scope: Scope, counted: [Counted]) -> Bool {
+  none_lost = every key: BatchKey {
+    every id: Text {
+      if @is_in_track(viewer, id, key) and @is_in_scope(scope, id, key.2) {
+        has_batch(counted, key)
+      }
+    }
+  }
+
+  none_lost and every it in counted {
+    @may_count(viewer, it) and @is_in_scope(scope, it.id, it.sighting.receiver)
+  }
+}
+
+// Adds up the assigned sightings in the scope.
+pub fn State.walk_assigned(self, viewer: Viewer, scope: Scope, by: Grouping?) -> Totals {
+  claim succeeds == @has_scope(viewer, scope)
+  claim if succeeds {
+    result.by == by and @are_all_assigned(viewer, scope, result.counted)
+  }
+
+  match scope {
+    :everything => @count_everything(viewer, by)
+    :receiver(serial) => {
+      if not @receivers.has(serial) { fail error.not_found() }
+      @count_receiver(viewer, serial, by)
+    }
+    :deployment(id) => {
+      var sums = Totals.new(by)
+      @count_track(viewer, id, @deployment(viewer, id), edit sums)
+      sums
+    }
+    :project(project) => {
+      if not @projects.has(project) { fail error.not_found() }
+      @count_project(viewer, project, by)
+    }
+  }
+}
+
+fn State.count_everything(self, viewer: Viewer, by: Grouping?) -> Totals {
+  claim result.by == by and @are_all_assigned(viewer, :everything, result.counted)
+
+  var totals = Totals.new(by)
+  for row in @batches.all() {
+    invariant totals.by == by
+    invariant every it in totals.counted {
+      @may_count(viewer, it) and not _rest.rows_left().has(it.sighting.key())
+    }
+
+    invariant every key: BatchKey {
+      every id: Text {
+        if @is_in_track(viewer, id, key) {
+          _rest.rows_left().has(key) or has_batch(totals.counted, key)
+        }
+      }
+    }
+
+    @count_batch(viewer, row.key(), row.value(), edit totals)
+  }
+
+  totals
+}
+
+fn State.count_receiver(self, viewer: Viewer, serial: Text, by: Grouping?) -> Totals {
+  claim result.by == by and @are_all_assigned(viewer, :receiver(serial), result.counted)
+
+  var totals = Totals.new(by)
+  for row in @logs.all().under(serial) {
+    invariant totals.by == by
+    invariant every it in totals.counted {
+      @may_count(viewer, it)
+        and it.sighting.receiver == serial
+        and not _rest.rows_left().has((serial, it.sighting.log_start))
+    }
+
+    invariant every key: BatchKey {
+      every id: Text {
+        if @is_in_track(viewer, id, key) and key.2 == serial {
+          _rest.rows_left().has((serial, key.3)) or has_batch(totals.counted, key)
+        }
+      }
+    }
+
+    @count_log(viewer, row.key(), edit totals)
+  }
+
+  totals
+}
+
+fn State.count_log(self, viewer: Viewer, log: LogKey, edit totals: Totals) {
+  proved require every it in totals.counted { it.sighting.log_start != log.1 }
+  claim totals.extends(old totals)
+  claim every it in totals.added_since(old totals) {
+    it.sighting.receiver == log.0 and it.sighting.log_start == log.1 and @may_count(viewer, it)
+  }
+
+  claim every key: BatchKey {
+    every id: Text {
+      if @is_in_track(viewer, id, key) and key.2 == log.0 and key.3 == log.1 {
+        has_batch(totals.counted, key)
+      }
+    }
+  }
+
+  for row in @batches.all_with_key(it => it.log, log) {
+    invariant totals.extends(old totals)
+    invariant every it in totals.added_since(old totals) {
+      it.sighting.receiver == log.0
+        and it.sighting.log_start == log.1
+        and @may_count(viewer, it)
+        and not _rest.rows_left().has(it.sighting.key())
+    }
+
+    invariant every key: BatchKey {
+      every id: Text {
+        if @is_in_track(viewer, id, key) and key.2 == log.0 and key.3 == log.1 {
+          _rest.rows_left().has(key) or has_batch(totals.counted, key)
+        }
+      }
+    }
+
+    @count_batch(viewer, row.key(), row.value(), edit totals)
+  }
+}
+
+fn State.count_project(self, viewer: Viewer, project: Text, by: Grouping?) -> Totals {
+  claim result.by == by and @are_all_assigned(viewer, :project(project), result.counted)
+
+  var totals = Totals.new(by)
+  for row in @deployments.all_with_key(it => it.project, project) {
+    invariant totals.by == by
+    invariant every it in totals.counted {
+      @may_count(viewer, it)
+        and it.deployment.project == project
+        and not _rest.rows_left().has(it.id)
+    }
+
+    invariant every key: BatchKey {
+      every id: Text {
+        if @is_in_track(viewer, id, key) and @is_in_scope(:project(project), id, key.2) {
+          _rest.rows_left().has(id) or has_batch(totals.counted, key)
+        }
+      }
+    }
+
+    (id, deployment) = (row.key(), row.value())
+    if @may_see(viewer, deployment) { @count_track(viewer, id, deployment, edit totals) }
+  }
+
+  totals
+}
+
+fn State.count_batch(self, viewer: Viewer, key: BatchKey, heard: Heard, edit totals: Totals)
+    fails nothing {
+  proved require @batches.row(key) == some(heard) and not has_batch(totals.counted, key)
+  claim totals.extends(old totals)
+  claim every it in totals.added_since(old totals) {
+    it.sighting.key() == key and @may_count(viewer, it)
+  }
+
+  claim every id: Text {
+    if @is_in_track(viewer, id, key) { has_batch(totals.counted, key) }
+  }
+
+  if @sighting(viewer, key, heard) is some(sighting) and sighting.route is :assigned(id) {
+    totals.add(sighting, id, @deployments.get(id) else panic("a route only names deployments"))
+  }
+}
+
+fn State.count_track(self, viewer: Viewer, id: Text, deployment: Deployment, edit totals: Totals) {
+  proved require @deployments.row(id) == some(deployment)
+  proved require every it in totals.counted {
+    not @belongs_to(id, it.sighting.code, it.sighting.day)
+  }
+
+  claim totals.extends(old totals)
+  claim every it in totals.added_since(old totals) { it.id == id and @may_count(viewer, it) }
+  claim every key: BatchKey {
+    if @is_in_track(viewer, id, key) { has_batch(totals.counted, key) }
+  }
+
+  for row in @batches_during(deployment, none) {
+    invariant totals.extends(old totals)
+    invariant every it in totals.added_since(old totals) {
+      it.id == id and @may_count(viewer, it) and not _rest.rows_left().has(it.sighting.key())
+    }
+
+    invariant every key: BatchKey {
+      if @is_in_track(viewer, id, key) and not _rest.rows_left().has(key) {
+        has_batch(totals.counted, key)
+      }
+    }
+
+    sighting = @sighting(viewer, row.key(), row.value()) else continue
+    if sighting.route is :assigned(to) and to == id { totals.add(sighting, id, deployment) }
+  }
+}
+
+fn day_prefix(code: Str, day: Date) -> store.Prefix<BatchKey> { (code, day) }
+
+spec fn date_prefix(day: Date) -> store.Prefix<Date> { day }
+
+// The store keeps a code's batches in the order of their days.
+proof fn batches_go_by_day(key: BatchKey, day: Date) {
+  require key.0.size <= Size.max_items(),
+    key.2.size <= Size.max_items(),
+    Int.min_value() <= key.3 <= Int.max_value()
+  claim day_prefix(key.0, day).follows(key) == (key.1 < day)
+  claim day_prefix(key.0, day).covers(key) == (key.1 == day)
+
+  prove date_prefix(day).follows(key.1) == (key.1 < day)
+}
+
+// The batches that the deployment covers, from that day on.
+fn State.batches_during(self, deployment: Deployment, since: Date?) -> store.Iter<BatchKey, Heard> {
+  from self
+
+  claim not result.has_started and result.plan.is_exact
+  claim every key: BatchKey {
+    result.plan.rows.get(key)
+      == if key.0 == deployment.code
+          and deployment.is_active(key.1)
+          and (since else key.1) <= key.1 {
+            @batches.row(key)
+          } else {
+            none
+          }
+  }
+
+  first_day = if since is some(day) and day > deployment.first_day {
+    day
+  } else {
+    deployment.first_day
+  }
+
+  rows = @batches.all().under(deployment.code).from(day_prefix(deployment.code, first_day))
+  prove every key: BatchKey {
+    rows.plan.rows.get(key)
+      == if key.0 == deployment.code and first_day <= key.1 { @batches.row(key) } else { none }
+  } by {
+    batches_go_by_day(key, first_day)
+  }
+
+  last = deployment.last_day else return rows
+  prove every key: BatchKey {
+    if key.0 == deployment.code {
+      (day_prefix(deployment.code, last).follows(key)
+          or day_prefix(deployment.code, last).covers(key))
+        == (key.1 <= last)
+    }
+  } by {
+    batches_go_by_day(key, last)
+  }
+
+  rows.through(day_prefix(deployment.code, last))
+}
