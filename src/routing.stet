@@ -121,6 +121,10 @@ spec fn State.belongs_to(self, id: Text, code: Str, day: Date) -> Bool {
   @covers(id, code, day) and every other: Text { other == id or not @covers(other, code, day) }
 }
 
+pub spec fn State.was_alone_at(self, id: Text, at: Moment) -> Bool {
+  @deployments.row(id) is some(deployment) and @belongs_to(id, deployment.code, time.date(at))
+}
+
 // Whether the sighting is a stored one that the viewer may know of, and has its true route.
 pub spec fn State.may_show(self, viewer: Viewer, sighting: Sighting) -> Bool {
   (code, day) = (sighting.code, sighting.day)

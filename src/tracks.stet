@@ -34,7 +34,36 @@ fn list(caller: SignedIn<Text>, request: Request, id: Str, paging: Paging) -> Li
   database.read(request, state => track(state, state.viewer(caller, now), id, paging))
 }
 
+// Whether this is one of the sighting's pings, at its corrected time.
+spec fn Detection.is_from(self, sighting: Sighting) -> Bool {
+  @receiver == sighting.receiver
+    and identical(@place, sighting.place)
+    and any at in 0..sighting.readings.size {
+      @receiver_time.ms() == Int(sighting.readings[at]) and sighting.time_at(at) == some(@time.ms())
+    }
+}
+
+spec fn is_in_track(state: State, viewer: Viewer, id: Text, item: Detection) -> Bool {
+  any sighting: Sighting {
+    state.is_from_track(viewer, id, sighting) and item.is_from(sighting)
+  }
+}
+
 fn track(state: State, viewer: Viewer, id: Str, paging: Paging) -> Listing<Detection> {
+  claim if succeeds { state.shows(id, viewer) }
+  claim if state.shows(id, viewer) and paging.cursor.is_empty() { succeeds }
+
+  // Each item is a stored ping of this deployment's, which no embargo keeps from the viewer.
+  claim if succeeds {
+    every item in result.items { is_in_track(state, viewer, id, item) }
+  }
+
+  // No animal is given a detection from a time when its tag wasn't in it, or may have been in
+  // another.
+  claim if succeeds and state.is_valid() {
+    every item in result.items { state.was_alone_at(id, item.time) }
+  }
+
   after = parse_cursor(paging.cursor)
   if after is none and not paging.cursor.is_empty() {
     fail error.with_field(error.bad_request("must be the `next` of an earlier page"), "cursor")
@@ -45,6 +74,11 @@ fn track(state: State, viewer: Viewer, id: Str, paging: Paging) -> Listing<Detec
   wanted = paging.limit + 1
   var items = List<Detection>()
   state.walk_track(viewer, id, after.map(it => time.date(Moment.from_ms(it.0))), sighting => {
+    invariant every item in items { is_in_track(state, viewer, id, item) }
+    invariant if state.is_valid() {
+      every item in items { state.was_alone_at(id, item.time) }
+    }
+
     if items.get(wanted - 1) is some(last) and time.date(last.time) < sighting.day { return false }
     items.append(first_detections(sighting, after, wanted))
     items.sort_by(item => item.position())
@@ -58,6 +92,8 @@ fn track(state: State, viewer: Viewer, id: Str, paging: Paging) -> Listing<Detec
 }
 
 fn first_detections(sighting: Sighting, after: Position?, count: Size) -> List<Detection> {
+  claim every item in result { item.is_from(sighting) }
+
   start = sighting.readings.partition_point(reading => {
     after is some(position) and detection(sighting, reading).position() <= position
   })

@@ -3,11 +3,37 @@ part of state
 
 // Passes `visit` the deployment's own sightings, by day, until it returns false.
 pub fn State.walk_track(self, viewer: Viewer, id: Str, since: Date?, visit: fn(Sighting) -> Bool) {
+  claim succeeds == @shows(id, viewer)
+
+  // It only passes on stored detections that are this deployment's alone, and that the viewer may
+  // see.
+  claim before pass_on(sighting, _) { @is_from_track(viewer, id, sighting) }
+
+  // And it passes on all of those from that day, unless it's told to stop.
+  claim every key: BatchKey {
+    if @is_in_track(viewer, id, key) and (since else key.1) <= key.1 {
+      pass_on returned false or any pass_on(sighting, _) returned _ { sighting.key() == key }
+    }
+  }
+
   deployment = @deployment(viewer, id)
   for row in @batches_during(deployment, since) {
+    invariant every key: BatchKey {
+      if @is_in_track(viewer, id, key) and (since else key.1) <= key.1 {
+        _rest.rows_left().has(key) or any pass_on(sighting, _) returned _ { sighting.key() == key }
+      }
+    }
+
     sighting = @sighting(viewer, row.key(), row.value()) else continue
-    if sighting.route is :assigned(to) and to == id and not visit(sighting) { return }
+    if sighting.route is :assigned(to) and to == id and not pass_on(sighting, visit) { return }
   }
+}
+
+// A claim can name this call, but not a call of `visit` itself.
+fn pass_on(sighting: Sighting, visit: fn(Sighting) -> Bool) -> Bool { visit(sighting) }
+
+pub spec fn State.is_from_track(self, viewer: Viewer, id: Text, sighting: Sighting) -> Bool {
+  @has_stored(sighting) and @is_in_track(viewer, id, sighting.key())
 }
 
 pub type Scope = everything | project(Text) | deployment(Text) | receiver(Text)
