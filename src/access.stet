@@ -3,6 +3,13 @@ part of state
 
 // The user whom this token signs in, unless it's been revoked or they're suspended.
 pub fn State.holder_of(self, token_hash: Str) -> Text? {
+  claim every id: Text {
+    (result == some(id))
+      == (@tokens.row(token_hash)?.user == some(id)
+        and @users.row(id) is some(user)
+        and user.roles.size > 0)
+  }
+
   token = try @tokens.get(token_hash)
   user = try @users.get(token.user)
   if user.roles.is_empty() { none } else { token.user }
@@ -17,6 +24,10 @@ pub fn State.account(self, id: Str) -> User {
 pub check Viewer { id: Text, is_admin: Bool, roles: List<Role>, now: Moment }
 
 pub fn State.viewer(self, caller: http.SignedIn<Text>, now: Moment) -> Viewer {
+  claim result.id == caller.id
+    and result.now == now
+    and result.is_admin == (caller.role == admin_rank)
+
   @viewer_of(caller.id, caller.role, now)
 }
 
@@ -24,6 +35,14 @@ pub fn State.viewer(self, caller: http.SignedIn<Text>, now: Moment) -> Viewer {
 pub fn State.writer(self, tx: Tx) -> Viewer { @viewer_of(tx.user_id, tx.role, tx.now) }
 
 fn State.viewer_of(self, id: Str, rank: Int, now: Moment) -> Viewer {
+  // An administrator has no roles, and so is in no project. Anyone else has those that are stored.
+  claim result.id == id and result.now == now and result.is_admin == (rank == admin_rank)
+  claim if result.is_admin {
+    result.roles.is_empty()
+  } else {
+    @users.row(id)?.roles == some(result.roles)
+  }
+
   if rank == admin_rank { return Viewer { id, is_admin: true, roles: [], now } }
   user = @users.get(id) else panic("a user is never removed")
   Viewer { id, is_admin: false, roles: user.roles, now }

@@ -19,6 +19,11 @@ import ./summaries
 import ./tracks
 import ./users
 
+// A read judges embargoes by the clock, and never by a time of the caller's choosing.
+claim before state.State.viewer(_, _, now) {
+  any Clock.now returned read { read == now }
+}
+
 fn add_routes(edit router: http.Router<Text>) {
   users.add_routes(edit router)
   projects.add_routes(edit router)
