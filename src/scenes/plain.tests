@@ -1,0 +1,180 @@
+// A plain model of the exchange, which is written from SPEC.md and NOTES.md and calls none of its
+// code. It keeps every ping in a list, and works each reply out from all of them.
+import json { Json }
+import time
+
+pub const day_ms = 86_400_000
+
+// Times are in milliseconds since 1970. The two ends are each a receiver's time and a true time.
+pub data Log { receiver: Text, start: (Int, Int), end: (Int, Int), pings: Set<(Text, Int)> }
+
+// The last millisecond that isn't further through the true span than the reading is through the
+// receiver's. It's found by a search, so as not to share the server's formula.
+pub fn Log.true_time(self, reading: Int) -> Int {
+  var low = @start.1, high = @end.1
+  while low < high {
+    middle = high - (high - low) / 2
+    if (middle - @start.1) * (@end.0 - @start.0) <= (reading - @start.0) * (@end.1 - @start.1) {
+      low = middle
+    } else {
+      high = middle - 1
+    }
+  }
+
+  low
+}
+
+fn Log.true_pings(self) -> Set<(Text, Int)> {
+  Set.of(@pings.keys().map(((code, reading)) => (code, @true_time(reading))))
+}
+
+fn Log.clashes_with(self, other: Log) -> Bool {
+  @receiver == other.receiver
+    and (max(@start.1, other.start.1) < min(@end.1, other.end.1)
+      or (@start.0 == other.start.0 and @end.0 == other.end.0)
+      or @true_pings().has_any(other.true_pings()))
+}
+
+// Its days are written as in "2027-01-31", so they compare as text.
+pub data Fields {
+  code: Text,
+  animal: Text,
+  species: Text,
+  first_day: Text,
+  last_day: Text?,
+  embargo_until: Text?,
+}
+
+pub Fields is Json { writes_null = true }
+
+pub data Deployment { id: Text, project: Text, fields: Fields }
+
+pub data Model {
+  today: Text = "2027-03-01",
+  members: Set<(Text, Text)> = Set(),  // a project's id and a user's
+  deployments: List<Deployment> = [],
+  logs: List<Log> = [],
+}
+
+// Returns the status that an upload gets.
+pub fn Model.upload(edit self, log: Log) -> Int {
+  if @logs.has(log) { return 200 }
+  if @logs.any(other => other.clashes_with(log)) { return 409 }
+  @logs.push(log)
+  201
+}
+
+pub fn Model.is_member(self, user: Text, project: Text) -> Bool { @members.has((project, user)) }
+
+pub fn Model.is_hidden(self, deployment: Deployment, viewer: Text) -> Bool {
+  deployment.fields.embargo_until is some(day)
+    and @today < day
+    and not @is_member(viewer, deployment.project)
+}
+
+pub data Ping {
+  code: Text,
+  time: Moment,
+  day: Text,
+  receiver: Text,
+  receiver_time: Moment,
+  log_start: Int,
+  claimants: List<Deployment>,
+}
+
+// The pings that no embargo keeps from the viewer, in the order of a track.
+pub fn Model.pings_for(self, viewer: Text) -> List<Ping> {
+  var pings = List<Ping>()
+  for log in @logs {
+    for (code, reading) in log.pings {
+      at = Moment.from_ms(log.true_time(reading))
+      day = "{time.date(at)}"
+      claimants = @deployments.filter(it => {
+        it.fields.code.upper_ascii() == code
+          and it.fields.first_day <= day <= (it.fields.last_day else day)
+      })
+
+      if claimants.any(it => @is_hidden(it, viewer)) { continue }
+      pings.push(Ping {
+        code,
+        time: at,
+        day,
+        receiver: log.receiver,
+        receiver_time: Moment.from_ms(reading),
+        log_start: log.start.1,
+        claimants,
+      })
+    }
+  }
+
+  pings.sorted_by(ping => (ping.time, ping.receiver[..], ping.receiver_time))
+}
+
+data Counts { key: Text?, detections: Int, deployments: Int, first: Moment?, last: Moment? }
+data Summary is Json { total: Counts, groups: List<Counts> }
+
+fn counts(key: Text?, pings: [Ping]) -> Counts {
+  Counts {
+    key,
+    detections: pings.size,
+    deployments: Set.of(pings.map(ping => ping.claimants[0].id)).size,
+    first: pings.first()?.time,
+    last: pings.last()?.time,
+  }
+}
+
+// The body of a summary of these assigned pings. `by` is empty if it has no groups.
+pub fn summary(pings: [Ping], by: Str) -> Text {
+  var groups = List<Counts>()
+  if not by.is_empty() {
+    for key, group in pings.group_by(ping => ping.group(by)) { groups.push(counts(key, group)) }
+  }
+
+  json.encode(Summary {
+    total: counts(none, pings),
+    groups: groups.sorted_by(it => it.key else ""),
+  })
+}
+
+fn Ping.group(self, by: Str) -> Text {
+  match by {
+    "species" => @claimants[0].fields.species
+    "project" => @claimants[0].project
+    "deployment" => @claimants[0].id
+    "receiver" => @receiver
+    "day" => @day
+    else => panic("that isn't a grouping")
+  }
+}
+
+data Detection { time: Moment, receiver: Text, receiver_time: Moment, place: Text? = none }
+Detection is Json { writes_null = true }
+
+// The items of a track that has these pings.
+pub fn track(pings: [Ping]) -> List<Text> {
+  pings.map(ping => {
+    json.encode(Detection {
+      time: ping.time,
+      receiver: ping.receiver,
+      receiver_time: ping.receiver_time,
+    })
+  })
+}
+
+// The items of a list of these held pings.
+pub fn held(pings: [Ping]) -> List<Text> {
+  batches = pings.group_by(ping => (ping.code, ping.day, ping.receiver, ping.log_start))
+  batches.entry_list().sorted_by(it => it.key).map(batch => {
+    (first, last) = (batch.value[0], batch.value[batch.value.size - 1])
+    json.object()
+      .put("code", first.code)
+      .put("day", first.day)
+      .put("receiver", first.receiver)
+      .put("detections", batch.value.size)
+      .put("first", first.time)
+      .put("last", last.time)
+      .put("reason", if first.claimants.is_empty() { "unclaimed" } else { "contested" })
+      .put("deployments", first.claimants.map(it => it.id).sorted())
+      .finish()
+  })
+}
