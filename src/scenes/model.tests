@@ -1,9 +1,9 @@
 // Takes generated steps on both the server and the model in plain.tests, and compares their
 // replies.
 import json
-import server/scenarios { TestClient, move_clock }
+import server/scenarios { Reply, TestClient, kill, move_clock, start }
 import ./helpers { Person, add_person, add_project, add_receiver, admin, with_server }
-import ./plain { day_ms, Deployment, Fields, Log, Model }
+import ./plain { admin_id, day_ms, Deployment, Fields, Log, Model }
 
 // Logs and deployments are in the first days of January, and embargoes end in the first of March.
 // With so few days, logs often meet or overlap, and so do deployments.
@@ -29,11 +29,11 @@ data Upload {
 }
 
 fn Upload.log(self) -> Log {
-  start = january + @start * day_ms / 2
-  end = start + @length * day_ms / 2
+  begin = january + @start * day_ms / 2
+  end = begin + @length * day_ms / 2
   var log = Log {
     receiver: "R{@receiver}",
-    start: (start + @lead, start),
+    start: (begin + @lead, begin),
     end: (end + @lead + 101 * Int(@gain), end),
     pings: Set(),
   }
@@ -43,7 +43,7 @@ fn Upload.log(self) -> Log {
     elapsed = match spot {
       :part_way(part) => span * Int(part) / 255
       :by_midnight(day, nudge) =>
-        ((january + (day - 1) * day_ms - start) * span).ceil_div(end - start) + nudge
+        ((january + (day - 1) * day_ms - begin) * span).ceil_div(end - begin) + nudge
     }
 
     _ = log.pings.add((code_of(code), log.start.0 + elapsed.clamp(0, span)))
@@ -81,26 +81,59 @@ fn Tagging.fields(self) -> Fields {
     species: "Species {@species}",
     first_day: "2027-01-0{@first_day}",
     last_day: @last_day.map(day => "2027-01-0{max(day, @first_day)}"),
-    embargo_until: @embargo_until.map(day => "2027-03-0{day}"),
+    embargo_until: in_march(@embargo_until),
   }
 }
 
-// A u8 picks one of the deployments or logs that there are.
+fn in_march(day: Day?) -> Text? { day.map(it => "2027-03-0{it}") }
+
+// Who sends a request about a project. `founder` is the researcher who started it.
+type Sender = founder | researcher(Pair) | admin
+
+// A u8 picks one of the deployments or logs that there are. A Pair before a Tagging is a project.
 type Step =
-  | tag(Pair, Tagging)
-  | withdraw(u8)
+  | tag(Sender, Pair, Tagging)
+  | correct(Sender, u8, Tagging)
+  | move_embargo(Sender, u8, Day?)
+  | withdraw(Sender, u8)
+  | join(by: Sender, project: Pair, user: Pair)
+  | leave(by: Sender, project: Pair, user: Pair)
+  | set_is_researcher(Pair, Bool)
   | upload(Upload)
   | upload_again(u8)
   | remove_log(u8)
   | next_day
+  | restart
 
 // Each researcher starts with a project of their own.
 data World { researchers: [Person; 2], projects: [Text; 2], owner: Person, admin: Person }
 
 fn World.everyone(self) -> List<Person> { @researchers + [@owner, @admin] }
 
-fn World.member_of(self, model: Model, project: Text) -> Person {
-  @researchers.first_where(it => model.is_member(it.id, project)) else panic("it has a member")
+fn World.person(self, sender: Sender, project: Text) -> Person {
+  match sender {
+    :founder => @researchers[if project == @projects[0] { 0 } else { 1 }]
+    :researcher(number) => @researchers[number]
+    :admin => @admin
+  }
+}
+
+// Sends a request about one of the deployments, if there are any. `fields` gives what it should be
+// left with, or none if it should be gone.
+fn World.change(
+  self,
+  edit model: Model,
+  sender: Sender,
+  pick: u8,
+  send: fn(TestClient, Str) -> Reply,
+  fields: fn(Fields) -> Fields?,
+) {
+  if model.deployments.is_empty() { return }
+  at = Int(pick) % model.deployments.size
+  deployment = model.deployments[at]
+  by = @person(sender, deployment.project)
+  expect send(by.client, "/deployments/{deployment.id}").status()
+    == model.correct(by.id, at, fields(deployment.fields))
 }
 
 fn World.upload(self, edit model: Model, log: Log) {
@@ -110,16 +143,48 @@ fn World.upload(self, edit model: Model, log: Log) {
 
 fn World.take_step(self, edit model: Model, step: Step) {
   match step {
-    :tag(number, tagging) => {
+    :tag(sender, number, tagging) => {
       (project, fields) = (@projects[number], tagging.fields())
-      client = @member_of(model, project).client
-      id = client.post("/projects/{project}/deployments", json.encode(fields)).text_at("id")
-      model.deployments.push(Deployment { id, project, fields })
+      by = @person(sender, project)
+      reply = by.client.post("/projects/{project}/deployments", json.encode(fields))
+      id = if reply.status() == 201 { reply.text_at("id") } else { "" }
+      expect reply.status() == model.register(by.id, Deployment { id, project, fields })
     }
-    :withdraw(pick) => if not model.deployments.is_empty() {
-      Deployment { id, project, fields: _ } =
-        model.deployments.remove(Int(pick) % model.deployments.size)
-      expect @member_of(model, project).client.delete("/deployments/{id}").status() == 204
+    :correct(sender, pick, tagging) => @change(
+      edit model,
+      sender,
+      pick,
+      (client, path) => client.patch(path, json.encode(tagging.fields())),
+      _ => tagging.fields(),
+    )
+    :move_embargo(sender, pick, day) => @change(
+      edit model,
+      sender,
+      pick,
+      (client, path) => client.patch(path, "\{\"embargo_until\":{json.encode(in_march(day))}}"),
+      fields => Fields { ..fields, embargo_until: in_march(day) },
+    )
+    :withdraw(sender, pick) =>
+      @change(edit model, sender, pick, (client, path) => client.delete(path), _ => none)
+    :join(sender, number, member) => {
+      (project, user) = (@projects[number], @researchers[member].id)
+      by = @person(sender, project)
+      expect by.client.put("/projects/{project}/members/{user}", "").status()
+        == model.add_member(by.id, project, user)
+    }
+    :leave(sender, number, member) => {
+      (project, user) = (@projects[number], @researchers[member].id)
+      by = @person(sender, project)
+      expect by.client.delete("/projects/{project}/members/{user}").status()
+        == model.remove_member(by.id, project, user)
+    }
+    :set_is_researcher(number, is_researcher) => {
+      user = @researchers[number].id
+      role = if is_researcher { "researcher" } else { "owner" }
+      body = json.object().put("name", "Renamed").put("roles", [role]).finish()
+      expect @admin.client.put("/users/{user}", body).status() == 200
+      model.former_researchers.retain(it => it != user)
+      if not is_researcher { _ = model.former_researchers.add(user) }
     }
     :upload(upload) => @upload(edit model, upload.log())
     :upload_again(pick) => if not model.logs.is_empty() {
@@ -136,6 +201,10 @@ fn World.take_step(self, edit model: Model, step: Step) {
       move_clock(if model.today == "2027-03-01" { 15h } else { 24h })
       model.today =
         "2027-03-{((model.today[8..].to_int() else panic("it's a day")) + 1).zero_pad(2)}"
+    }
+    :restart => {
+      kill()
+      start([])
     }
   }
 }
@@ -171,6 +240,11 @@ fn World.expect_view(self, model: Model, viewer: Person) {
   for project in @projects {
     own = assigned.filter(ping => ping.claimants[0].project == project)
     expect_summaries(client, "/projects/{project}", own)
+
+    listed = all_items(client, "/projects/{project}/deployments?")
+    shown =
+      model.deployments.filter(it => it.project == project and not model.is_hidden(it, viewer.id))
+    expect listed.sorted() == shown.map(it => it.body()).sorted()
   }
 
   for deployment in model.deployments {
@@ -190,7 +264,7 @@ fn World.expect_view(self, model: Model, viewer: Person) {
       == plain.held(held.filter(ping => ping.claimants.has(deployment)))
   }
 
-  if viewer.id == @admin.id {
+  if viewer.id == admin_id {
     expect all_items(client, "/held?") == plain.held(held)
     expect all_items(client, "/held?code=c1&") == plain.held(held.filter(it => it.code == "C1"))
   }
@@ -203,7 +277,7 @@ fn play(steps: [Step]) {
       researchers,
       projects: [add_project(researchers[0]), add_project(researchers[1])],
       owner: add_person("oz", ["owner"]),
-      admin: Person { id: "root", client: admin() },
+      admin: Person { id: admin_id, client: admin() },
     }
 
     var model = Model {}
@@ -212,7 +286,16 @@ fn play(steps: [Step]) {
       _ = model.members.add((world.projects[i], researchers[i].id))
     }
 
-    for step in steps { world.take_step(edit model, step) }
+    // One summary is checked after each step, and everything after the last.
+    for step in steps {
+      world.take_step(edit model, step)
+      for viewer in world.everyone() {
+        assigned = model.pings_for(viewer.id).filter(ping => ping.claimants.size == 1)
+        expect viewer.client.get("/summary?by=deployment").body
+          == plain.summary(assigned, "deployment")
+      }
+    }
+
     for viewer in world.everyone() { world.expect_view(model, viewer) }
   })
 }
@@ -220,8 +303,10 @@ fn play(steps: [Step]) {
 test "everyone sees what the model says" (
   uploads: [Upload; 4],
   taggings: [(Pair, Tagging); 3],
-  steps: [Step; 6],
+  steps: [Step; 10],
 ) with scenarios {
   set_time_limit(5m)
-  play(uploads.map(it => Step.upload(it)) + taggings.map(it => Step.tag(it.0, it.1)) + steps)
+  play(
+    uploads.map(it => Step.upload(it)) + taggings.map(it => Step.tag(:founder, it.0, it.1)) + steps
+  )
 }

@@ -3,6 +3,7 @@
 import json { Json }
 import time
 
+pub const admin_id = "root"
 pub const day_ms = 86_400_000
 
 // Times are in milliseconds since 1970. The two ends are each a receiver's time and a true time.
@@ -49,9 +50,15 @@ pub Fields is Json { writes_null = true }
 
 pub data Deployment { id: Text, project: Text, fields: Fields }
 
+pub fn Deployment.body(self) -> Text {
+  fields = json.encode(Fields { ..@fields, code: @fields.code.upper_ascii() })
+  "\{\"id\":\"{@id}\",\"project\":\"{@project}\",{fields[1..]}"
+}
+
 pub data Model {
   today: Text = "2027-03-01",
   members: Set<(Text, Text)> = Set(),  // a project's id and a user's
+  former_researchers: Set<Text> = Set(),
   deployments: List<Deployment> = [],
   logs: List<Log> = [],
 }
@@ -64,7 +71,44 @@ pub fn Model.upload(edit self, log: Log) -> Int {
   201
 }
 
-pub fn Model.is_member(self, user: Text, project: Text) -> Bool { @members.has((project, user)) }
+pub fn Model.is_member(self, user: Text, project: Text) -> Bool {
+  @members.has((project, user)) and not @former_researchers.has(user)
+}
+
+// This and the three below each return the status that the request gets.
+pub fn Model.register(edit self, by: Text, deployment: Deployment) -> Int {
+  if not @is_member(by, deployment.project) { return 403 }
+  @deployments.push(deployment)
+  201
+}
+
+// With no fields, it withdraws the deployment.
+pub fn Model.correct(edit self, by: Text, at: Size, fields: Fields?) -> Int {
+  if @is_hidden(@deployments[at], by) { return 404 }
+  if by != admin_id and not @is_member(by, @deployments[at].project) { return 403 }
+  if fields is some(corrected) {
+    @deployments[at].fields = corrected
+    return 200
+  }
+
+  _ = @deployments.remove(at)
+  204
+}
+
+pub fn Model.add_member(edit self, by: Text, project: Text, user: Text) -> Int {
+  if not @is_member(by, project) { return 403 }
+  if @former_researchers.has(user) { return 409 }
+  _ = @members.add((project, user))
+  204
+}
+
+pub fn Model.remove_member(edit self, by: Text, project: Text, user: Text) -> Int {
+  if not @is_member(by, project) { return 403 }
+  if not @members.has((project, user)) { return 404 }
+  if @members.count(it => it.0 == project) == 1 { return 409 }
+  _ = @members.swap_remove((project, user))
+  204
+}
 
 pub fn Model.is_hidden(self, deployment: Deployment, viewer: Text) -> Bool {
   deployment.fields.embargo_until is some(day)
