@@ -2,11 +2,11 @@
 // route, and it fails if they're sent anything different.
 import server/access_test { Customer }
 import server/request_search
-import server/scenarios { anonymous }
+import server/scenarios { Reply, anonymous, move_clock }
 import server/two_worlds
 import ./helpers {
-  add_person, add_project, add_receiver, admin, deploy, deployment_of, log_of, track, upload,
-  with_server,
+  Person, add_person, add_project, add_receiver, admin, deploy, deployment_of, log_of, track,
+  upload, with_server,
 }
 
 with scenarios
@@ -50,6 +50,103 @@ test "neither an administrator nor a rival for the code can tell that an embargo
     )
 
     worlds.also_get(["/held?limit=1", "/held?code=SECRET", "{rival}/held", "/summary?by=receiver"])
+  })
+}
+
+// Uploads a log in which the tag SECRET was heard at these times, among other tags.
+fn send_heard(owner: Person, times: [Str], also: [(Str, Str)] = []) -> Reply {
+  others = [("OPEN", "01-12T12:00"), ("UNCLAIMED", "01-12T12:00")] + also
+  pings = others + times.map(at => ("SECRET", at))
+  owner.client.post("/receivers/R1/logs", log_of("01-01", "02-01", pings))
+}
+
+// What's asked for besides each route's plain form.
+const closer_looks: List<Text> = [
+  "/held?limit=1", "/held?code=SECRET", "/summary?by=day", "/summary?by=species",
+  "/summary?by=project", "/summary?by=deployment", "/receivers/R1/summary?by=receiver",
+]
+
+// How a track that has already been heard comes to be embargoed until June.
+type Hiding = set | moved_in_time | moved_once_ended | registered_late | dates_corrected
+
+test "an embargo that's set or moved later hides what had already been heard" {
+  set_time_limit(10m)
+  hiding = each(Hiding.all)
+
+  // The secret is whether the animal was heard, or when.
+  other_times: List<Str> = each([], ["01-11T06:00", "01-11T07:00"])
+  two_worlds.run(with_server, worlds => {
+    (ann, bo) = (add_person("ann"), add_person("bo"))
+    project = add_project(ann)
+    _ = deploy(ann, project, "OPEN", "01-01")
+    add_receiver(ann, "R1")
+    path = match hiding {
+      :set => deploy(ann, project, "SECRET", "01-10", "01-20")
+      :moved_in_time | :moved_once_ended =>
+        deploy(ann, project, "SECRET", "01-10", "01-20", "03-02")
+      :registered_late => ""
+      :dates_corrected => deploy(ann, project, "SECRET", "01-15", "01-15", "06-01")
+    }
+
+    _ = worlds.secretly_either(
+      owner: ann.client,
+      outsiders: [admin(), bo.client],
+      () => send_heard(ann, ["01-10T00:00", "01-20T23:59"]),
+      () => send_heard(ann, other_times),
+    )
+
+    // This would fill any cache of totals while the track is still open.
+    expect ann.client.get("/summary?by=day").status() == 200
+
+    if hiding == :moved_once_ended { move_clock(24h) }
+    if hiding == :registered_late {
+      _ = deploy(ann, project, "SECRET", "01-10", "01-20", "06-01")
+    } else {
+      change = if hiding == :dates_corrected {
+        `{"first_day":"2027-01-10","last_day":"2027-01-20"}`
+      } else {
+        `{"embargo_until":"2027-06-01"}`
+      }
+
+      expect ann.client.patch(path, change).status() == 200
+    }
+
+    move_clock(24h)
+    worlds.also_get(closer_looks)
+  })
+}
+
+test "two embargoed deployments of one code each keep their days from the other's project" {
+  set_time_limit(10m)
+
+  // Ann's animal has the code from the 10th to the 20th. Bo's has it just after, for some of those
+  // days or for all of them, and Bo's embargo may end before hers.
+  bo_from = each("01-21", "01-15", "01-01")
+  bo_until = each("06-01", "03-02")
+  two_worlds.run(with_server, worlds => {
+    (ann, bo, cy) = (add_person("ann"), add_person("bo"), add_person("cy"))
+    project = add_project(ann)
+    _ = deploy(ann, project, "SECRET", "01-10", "01-20", "06-01")
+    rival = deploy(bo, add_project(bo), "SECRET", bo_from, embargo_until: bo_until)
+    add_receiver(ann, "R1")
+
+    // Bo's embargo hides the days that they share from Ann too, so she needs another tag to tell
+    // the two worlds apart by.
+    _ = deploy(ann, project, "ANNS", "01-01", embargo_until: "06-01")
+    heard = ["01-10T00:00", "01-15T12:00", "01-20T23:59", "01-21T00:00"]
+    _ = worlds.secretly_either(
+      owner: ann.client,
+      outsiders: [admin(), bo.client, cy.client],
+      () => send_heard(ann, heard, also: [("ANNS", "01-02T00:00")]),
+      () => send_heard(ann, ["01-21T00:00"]),
+    )
+
+    // Bo still has the day that's his alone, and others see it only once his embargo has ended.
+    move_clock(24h)
+    expect bo.client.get("{rival}/summary").int_at("total.detections") == 1
+    expect cy.client.get("/summary").int_at("total.detections")
+      == if bo_until == "03-02" { 1 } else { 0 }
+    worlds.also_get(closer_looks + ["{rival}/held?limit=1"])
   })
 }
 
