@@ -6,11 +6,13 @@ const max_bytes_per_uploader = 2 << 30
 pub type Added = new | repeat
 
 // Why a log can't be added beside those that its receiver has.
-pub type Clash = overlaps | same_readings | shares_a_ping
+pub type Clash = overlaps | same_readings | shares_a_ping | may_repeat_anothers
 
-// Whether the receiver has a log with this file's comparisons, place and digest.
-spec fn State.has_log(self, serial: Str, file: LogFile) -> Bool {
+// Whether the receiver has a log from this uploader, with this file's comparisons, place and
+// digest.
+spec fn State.has_log(self, uploader: Str, serial: Str, file: LogFile) -> Bool {
   @logs.row((serial, file.drift.start.true_time)) is some(log)
+    and log.uploader == uploader
     and log.drift == file.drift
     and log.place == file.place
     and log.digest == file.digest
@@ -55,11 +57,11 @@ pub fn State.add_log(edit self, uploader: Str, serial: Str, file: LogFile) -> Ad
   spec key = (serial, file.drift.start.true_time)
 
   // Once a log has been accepted, sending it again changes nothing.
-  claim if succeeds { @has_log(serial, file) }
+  claim if succeeds { @has_log(uploader, serial, file) }
   claim if fails or (old @logs).row(key) is not none { identical(self, old self) }
 
   // Only the same log is called a repeat. Any other with that start is refused.
-  claim (succeeds and result == :repeat) == (old self).has_log(serial, file)
+  claim (succeeds and result == :repeat) == (old self).has_log(uploader, serial, file)
   claim if succeeds and result == :new { (old @logs).row(key) is none }
 
   // A new log is stored with all of its pings, and no other log gains or loses any.
@@ -78,6 +80,8 @@ pub fn State.add_log(edit self, uploader: Str, serial: Str, file: LogFile) -> Ad
 
   start = file.drift.start.true_time
   if @logs.get((serial, start)) is some(log) {
+    // Comparing them would let a receiver's new owner test a guess at an embargoed ping.
+    if log.uploader != uploader { fail clash_error(:may_repeat_anothers) }
     if log.drift == file.drift and log.place == file.place and log.digest == file.digest {
       return :repeat
     }
@@ -85,7 +89,7 @@ pub fn State.add_log(edit self, uploader: Str, serial: Str, file: LogFile) -> Ad
     fail clash_error(:overlaps)
   }
 
-  if @clash(serial, file) is some(clash) { fail clash_error(clash) }
+  if @clash(uploader, serial, file) is some(clash) { fail clash_error(clash) }
   bytes = estimate_bytes(file)
   if not @is_within_quota(uploader, bytes) {
     fail error.conflict("You've stored too many pings.", code: "over_quota")
@@ -157,10 +161,12 @@ fn clash_error(clash: Clash) -> error.Error {
       "The log before or after has a ping that's also in this one.",
       code: "overlaps",
     )
+    :may_repeat_anothers =>
+      error.conflict("Another owner's log may have some of those pings.", code: "overlaps")
   }
 }
 
-fn State.clash(self, serial: Str, file: LogFile) -> Clash? {
+fn State.clash(self, uploader: Str, serial: Str, file: LogFile) -> Clash? {
   claim if @logs_are_apart() and @has_room_for(serial, file.drift) { result is none }
   claim if @logs_are_apart() and result is none { not @has_overlap(serial, file.drift) }
 
@@ -183,15 +189,18 @@ fn State.clash(self, serial: Str, file: LogFile) -> Clash? {
 
   // One log may begin at the instant that another ends, and both may list a ping from that instant.
   for key in @neighbors(serial, start.true_time) {
-    other = @log(key).drift
+    log = @log(key)
+    other = log.drift
     for instant in [start.true_time, end.true_time] {
       if instant != other.start.true_time and instant != other.end.true_time { continue }
       day = time.date(Moment.from_ms(instant))
       for batch in file.batches {
-        if batch.day == day
-            and @batches.get((batch.code, day, serial, other.start.true_time)) is some(heard)
-            and has_ping_at(instant, other, heard.readings)
-            and has_ping_at(instant, file.drift, batch.readings) {
+        if batch.day != day or not has_ping_at(instant, file.drift, batch.readings) { continue }
+
+        // Only a log's uploader may learn what it heard.
+        if log.uploader != uploader { return :may_repeat_anothers }
+        if @batches.get((batch.code, day, serial, other.start.true_time)) is some(heard)
+            and has_ping_at(instant, other, heard.readings) {
           return :shares_a_ping
         }
       }

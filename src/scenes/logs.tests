@@ -1,5 +1,8 @@
+import json
 import server/scenarios { stored_rows }
-import ./helpers { add_person, add_receiver, admin, log_of, with_server }
+import ./helpers {
+  add_person, add_project, add_receiver, admin, deploy, log_of, upload, with_server,
+}
 
 with scenarios
 
@@ -66,5 +69,40 @@ test "only its owner uploads, lists or removes a receiver's logs" {
     expect oz.client.delete("{logs}/{start}").status() == 204
     expect oz.client.delete("{logs}/{start}").status() == 404
     expect stored_rows("batches").is_empty() and oz.client.post(logs, log).status() == 201
+  })
+}
+
+// Returns what a receiver's new owner is told when they upload `guess`.
+fn answer_to_guess(serial: Str, earlier_pings: [(Str, Str)], guess: Str) -> Text {
+  (oz, pat) = (add_person("oz"), add_person("pat"))
+  upload(oz, serial, earlier_pings)
+  expect admin()
+      .put("/receivers/{serial}/owner", json.object().put("owner", pat.id).finish())
+      .status()
+    == 200
+  reply = pat.client.post("/receivers/{serial}/logs", guess)
+  "{reply.status()} {reply.body}"
+}
+
+// An administrator could do the same, by giving the receiver to a user that they've made.
+test "a receiver's new owner can't test a guess at what an earlier owner's log heard" {
+  with_server(() => {
+    ann = add_person("ann")
+    _ = deploy(ann, add_project(ann), "SECRET", "01-01", embargo_until: "06-01")
+    open = ("OPEN", "01-02T00:00")
+    secret = ("SECRET", "03-01T00:00")
+    guess = each(
+      log_of("01-01", "03-01", [open]),
+      log_of("01-01", "03-01", [open, secret]),
+      log_of("03-01", "04-01", [secret]),
+    )
+
+    answer = answer_to_guess("R1", [open, secret], guess)
+    expect answer == answer_to_guess("R2", [open], guess)
+    expect answer.starts_with("409")
+
+    // They can still carry on from where that log ended.
+    next = log_of("03-01", "04-01", [("SECRET", "03-01T00:01")])
+    expect answer_to_guess("R3", [open, secret], next).starts_with("201")
   })
 }
