@@ -61,3 +61,32 @@ test "when two logs that overlap are sent at once, one is refused" {
     expect statuses.sorted() == [201, 409] and detections(ann) == 1
   })
 }
+
+test "whatever fails, a log is removed whole, and an embargo that was accepted holds" {
+  set_time_limit(5m)
+  with_server(() => {
+    (ann, bo) = (add_person("ann"), add_person("bo"))
+    path = deploy(ann, add_project(ann), "A", "01-01")
+    add_receiver(ann, "R1")
+    for month in 1..=2 { expect send_month(ann, month).status() == 201 }
+
+    replies = simulate(() => tasks.map_index(3, i => match i {
+      0 => ann.client.delete("/receivers/R1/logs/2027-01-01T00:00:00Z")
+      1 => ann.client.patch(path, `{"embargo_until":"2028-01-01"}`)
+      else => bo.client.get("/summary")
+    }))
+
+    // A summary that's read meanwhile never has part of a log.
+    if replies[2].end is :status(200) { expect replies[2].int_at("total.detections") is 0 | 3 | 6 }
+
+    power_loss()
+    start([])
+    kept = ann.client.get("/receivers/R1/logs").int_at("items.size")
+    expect kept == 1 or (kept == 2 and replies[0].end is not :status(204))
+    expect detections(ann) == 3 * kept
+
+    is_embargoed = ann.client.get(path).json_at("embargo_until") != "null"
+    expect is_embargoed or replies[1].end is not :status(200)
+    expect detections(bo) == if is_embargoed { 0 } else { 3 * kept }
+  })
+}

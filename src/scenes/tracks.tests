@@ -1,6 +1,7 @@
 import server/scenarios { move_clock }
 import ./helpers {
-  add_person, add_project, add_receiver, admin, deploy, log_of, track, upload, with_server,
+  add_person, add_project, add_receiver, admin, deploy, deployment_of, log_of, track, upload,
+  with_server,
 }
 
 with scenarios
@@ -78,5 +79,37 @@ test "an embargoed track can't be had by registering the same code" {
     expect bo.client.delete(rival).status() == 204
     move_clock(15h)
     expect track(bo.client, secret) == ["01-10T00:00 R1"]
+  })
+}
+
+test "a track can be paged in any year, with pings that are corrected to the same millisecond" {
+  with_server(() => {
+    year = each("0000", "1969", "9999")
+    ann = add_person("ann")
+    body = deployment_of("A", "12-30", "12-31", "12-31").replace("2027", year)
+    id = ann.client.post("/projects/{add_project(ann)}/deployments", body).text_at("id")
+
+    // The receiver's clock runs for most of a year in one true millisecond.
+    log = log_of("01-01", "12-01", [
+      ("A", "02-01T00:00"),
+      ("A", "03-01T00:00"),
+      ("A", "12-01T00:00"),
+    ])
+      .replace(`"true_time":"2027-01-01T00:00:00Z`, "\"true_time\":\"{year}-12-30T23:59:59.999Z")
+      .replace(`"true_time":"2027-12-01T00:00:00Z`, "\"true_time\":\"{year}-12-31T00:00:00Z")
+    add_receiver(ann, "R1")
+    expect ann.client.post("/receivers/R1/logs", log).status() == 201
+
+    expect track(ann.client, "/deployments/{id}", limit: 1)
+      == ["12-30T23:59 R1", "12-30T23:59 R1", "12-31T00:00 R1"]
+    expect admin().get("/summary").int_at("total.detections") == if year == "9999" { 0 } else { 3 }
+
+    // A cursor from after the last day is at the end of the track.
+    next = ann.client.get("/deployments/{id}/detections?limit=2").text_at("next")
+    expect ann.client.patch(
+      "/deployments/{id}",
+      "\{\"first_day\":\"{year}-01-01\",\"last_day\":\"{year}-01-02\"}",
+    ).status() == 200
+    expect ann.client.get("/deployments/{id}/detections?cursor={next}").int_at("items.size") == 0
   })
 }
