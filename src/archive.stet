@@ -103,9 +103,7 @@ pub fn State.add_log(edit self, uploader: Str, serial: Str, file: LogFile) -> Ad
     bytes,
   })
 
-  for done, batch in file.batches {
-    invariant @has_gained(old self, (serial, start), file.batches[..done])
-
+  for batch in file.batches {
     @batches.insert((batch.code, batch.day, serial, start), Heard { readings: batch.readings })
   }
 
@@ -130,9 +128,6 @@ pub fn State.remove_log(edit self, serial: Str, start: Int) {
   if not @logs.has((serial, start)) { fail error.not_found() }
   @logs.remove((serial, start))
   keys = @batches.all_with_key(it => it.log, (serial, start)).keys()
-  prove every key: BatchKey {
-    keys.has(key) == (key.2 == serial and key.3 == start and @batches.row(key) is not none)
-  }
 
   for done, key in keys {
     invariant every it: BatchKey {

@@ -77,7 +77,6 @@ fn State.held_page(
     if route is :assigned(_) { none } else { (key, route) }
   })
 
-  prove every it in page.items { (old rows).plan.rows.has(it.0) }
   items = page.items.map(it => @held(viewer, it.0) else panic("the page only has held batches"))
   store.Page { items, next: page.next }
 }

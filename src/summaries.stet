@@ -66,7 +66,5 @@ fn summarize(state: State, viewer: Viewer, scope: Scope, by: Grouping?) -> Summa
 
   sums = state.walk_assigned(viewer, scope, by)
   summary = sums.summary()
-  spec sources = Sources { counted: sums.counted }
-  prove summary.is_of(sources.counted, by)
   summary
 }

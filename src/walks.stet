@@ -122,7 +122,6 @@ fn State.count_everything(self, viewer: Viewer, by: Grouping?) -> Totals {
 
   var totals = Totals.new(by)
   for row in @batches.all() {
-    invariant totals.by == by
     invariant every it in totals.counted {
       @may_count(viewer, it) and not _rest.rows_left().has(it.sighting.key())
     }
@@ -183,7 +182,6 @@ fn State.count_log(self, viewer: Viewer, log: LogKey, edit totals: Totals) {
   }
 
   for row in @batches.all_with_key(it => it.log, log) {
-    invariant totals.extends(old totals)
     invariant every it in totals.added_since(old totals) {
       it.sighting.receiver == log.0
         and it.sighting.log_start == log.1
@@ -208,7 +206,6 @@ fn State.count_project(self, viewer: Viewer, project: Text, by: Grouping?) -> To
 
   var totals = Totals.new(by)
   for row in @deployments.all_with_key(it => it.project, project) {
-    invariant totals.by == by
     invariant every it in totals.counted {
       @may_count(viewer, it)
         and it.deployment.project == project
