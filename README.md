@@ -66,7 +66,7 @@ Every route but `GET /healthz` needs a bearer token. A list takes `limit` and `c
 | `POST /receivers` | Owner | Registers a receiver `{serial}` |
 | `GET /receivers` | Everyone | Lists receivers and their owners |
 | `PUT /receivers/:serial/owner` | Administrator | Transfers it and its logs to `{owner}` |
-| `POST /receivers/:serial/logs` | Its owner | Uploads a log. `place` is optional. A new log gets 201, and a repeat 200 |
+| `POST /receivers/:serial/logs` | Its owner | Uploads a log. `place` is optional. A new log gets 201, and a repeat of your own 200 |
 | `GET /receivers/:serial/logs` | Its owner | Lists its logs' places and comparisons |
 | `DELETE /receivers/:serial/logs/:start` | Its owner | Removes the log that has this `start.true_time` |
 | `GET /summary`, also under `/projects/:id`, `/deployments/:id` and `/receivers/:serial` | Everyone* | Counts assigned detections. `?by=` groups them by `species`, `project`, `deployment`, `receiver` or `day` |
@@ -74,32 +74,61 @@ Every route but `GET /healthz` needs a bearer token. A list takes `limit` and `c
 \* Apart from what's embargoed, which only the project's members see.
 
 ## What's proved, and what's tested
-The proofs assume that the library's store and its indexes work as documented.
+The proofs assume that the library's store and its indexes work as documented. They say nothing of a
+request that panics or runs out of time, which gets an error.
 
-**Proved**
+**Proved about logs**
 - A corrected time is where steady drift puts it, rounded down to a millisecond. It lies between the
   log's comparisons, and correcting never reverses two pings.
-- When a log is read, no ping is filed under any day but that of its corrected time.
+- Once a log's JSON has been read, each of its pings is filed just once, under its own code and the
+  day of its corrected time. None is lost or made up. Filing never refuses up to 50,000 pings that
+  are between the comparisons.
+- A new log is stored with all of its pings, and removing one removes just its own. Neither changes
+  another log.
+- Adding a log changes nothing if its receiver already has one with the same true start. It's called
+  a repeat if its uploader, comparisons, place and the digest of its pings are the same, and is
+  refused otherwise.
+- A log that doesn't touch any of its receiver's others, or have the same two receiver times as one,
+  is only refused for its uploader's quota.
+- No route can make a receiver's logs overlap, edit a log, or add or remove pings apart from their
+  log. Every stored ping stays under its corrected day. This starts from an empty store, and isn't
+  checked of the data that's found on disk.
+
+**Proved about routing and embargoes**
 - A code's detections on a day are assigned only to the sole deployment that covers them. They're
   called unclaimed only if none does, and contested only if several do.
-- The function that hands out detections gives none to someone outside a project whose embargoed
-  deployment covers them, even if their own deployment covers them too. It withholds nothing else,
-  except unclaimed detections from those who aren't administrators.
-- Looking up or listing deployments never returns an embargoed one to an outsider.
-- Adding a log changes nothing if its receiver already has one with the same true start.
+- No summary, track or list of held detections includes one that a deployment covers, if that
+  deployment is embargoed from the viewer. That holds even if the viewer's own covers it too.
+- A summary counts every other assigned detection in its scope, once. Its total and each of its
+  groups have the right numbers of detections and deployments, and the right first and last times.
+- Each detection in a track is a stored ping, with its own receiver, place and corrected time. At
+  that time the tag was in that animal, and in no other.
+- Each item in a list of held detections is really held, and has the right count, times and reason.
+  Only an administrator is shown unclaimed ones.
+- Looking up or listing deployments never returns an embargoed one to an outsider. Looking one up
+  fails with the same error as for one that doesn't exist.
+
+**Proved about access**
+- A token's hash finds only the user that it's stored for, and nobody if they're suspended. A request
+  is judged by its user's stored roles, and a read by a time that came from the clock.
 - No route lets anyone but a member change a project or its deployments, except that an
   administrator may change a deployment that isn't embargoed. No route lets anyone but a receiver's
   owner add or remove its logs.
 
-**Checked at every change:** a receiver's logs don't overlap, pings are only added or removed with
-their log, only administrators change users or transfer receivers, and nobody else gets a token for
-a project's member.
+**Checked at every change, and not proved:** only administrators change users or transfer receivers,
+only a token's user or an administrator changes it, and nobody else gets a token for a project's
+member.
 
 **Only tested**
-- That each route passes the real caller and time to those functions, and that tracks, pages and
-  totals are built correctly from their answers, with no ping lost or doubled. A plain model checks
-  those. Two scenes also check that outsiders get the same reply from every route, with an
-  embargoed track and without it. How long a reply takes isn't covered.
-- That an accepted log is kept whole through crashes, power failures and a bad disk, and that
-  uploads at the same time don't double it.
-- Signing in, reading JSON, and the largest log, which goes through the built server.
+- That each route passes on the request's own caller, time and inputs, and sends what the proved
+  functions return. That tracks and lists are in order, and their pages lose and repeat nothing. That
+  two logs which meet don't share a ping. A plain model checks those, through generated uploads,
+  corrections, embargoes, and changes of members and roles.
+- That nothing else gives an embargoed track away, such as a cursor, a refusal or a write's reply.
+  Scenes compare what outsiders get from every route with two different secrets, including when the
+  embargo comes after the track was heard, and when two embargoed deployments share a code. How long
+  a reply takes isn't covered, and NOTES.md's open questions have two ways to learn something of one.
+- That logs with different pings have different digests, and how a quota is added up.
+- That an accepted log or embargo is kept through crashes, power failures and a bad disk, that a log
+  is added or removed whole, and that uploads at the same time don't double it.
+- Signing in, reading and writing JSON, and the largest log, which goes through the built server.

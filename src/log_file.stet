@@ -176,6 +176,7 @@ fn sort_into_batches(pings: [SentPing], drift: Drift) -> List<Batch> {
 
 type Groups = Map<(Text, Date), List<Reading>>
 
+// Whether the groups have just these pings, each under its own code and corrected day.
 spec fn are_grouped(pings: [SentPing], drift: Drift, heard: Groups) -> Bool {
   none_lost = every ping in pings {
     any key, readings in heard {

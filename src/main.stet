@@ -19,7 +19,7 @@ import ./summaries
 import ./tracks
 import ./users
 
-// A read judges embargoes by the clock, and never by a time of the caller's choosing.
+// A read judges embargoes by a time that came from the clock. That it's fresh is only tested.
 claim before state.State.viewer(_, _, now) {
   any Clock.now returned read { read == now }
 }

@@ -16,6 +16,7 @@ spec fn State.hides(self, id: Text, viewer: Viewer) -> Bool {
   @deployments.row(id) is some(deployment) and @is_kept_from(viewer, deployment)
 }
 
+// Whether there's such a deployment, and no embargo keeps it from the viewer.
 pub spec fn State.shows(self, id: Text, viewer: Viewer) -> Bool {
   @deployments.row(id) is some(deployment) and not @is_kept_from(viewer, deployment)
 }
@@ -121,6 +122,7 @@ spec fn State.belongs_to(self, id: Text, code: Str, day: Date) -> Bool {
   @covers(id, code, day) and every other: Text { other == id or not @covers(other, code, day) }
 }
 
+// Whether the deployment's code was in its animal at that time, and in no other.
 pub spec fn State.was_alone_at(self, id: Text, at: Moment) -> Bool {
   @deployments.row(id) is some(deployment) and @belongs_to(id, deployment.code, time.date(at))
 }

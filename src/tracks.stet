@@ -43,6 +43,7 @@ spec fn Detection.is_from(self, sighting: Sighting) -> Bool {
     }
 }
 
+// Whether it's a ping from this deployment's track, which the viewer may see.
 spec fn is_in_track(state: State, viewer: Viewer, id: Text, item: Detection) -> Bool {
   any sighting: Sighting {
     state.is_from_track(viewer, id, sighting) and item.is_from(sighting)

@@ -32,6 +32,7 @@ pub fn State.walk_track(self, viewer: Viewer, id: Str, since: Date?, visit: fn(S
 // A claim can name this call, but not a call of `visit` itself.
 fn pass_on(sighting: Sighting, visit: fn(Sighting) -> Bool) -> Bool { visit(sighting) }
 
+// Whether the sighting is a stored one from this deployment's track, which the viewer may see.
 pub spec fn State.is_from_track(self, viewer: Viewer, id: Text, sighting: Sighting) -> Bool {
   @has_stored(sighting) and @is_in_track(viewer, id, sighting.key())
 }
