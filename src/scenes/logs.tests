@@ -1,7 +1,7 @@
 import json
 import server/scenarios { stored_rows }
 import ./helpers {
-  add_person, add_project, add_receiver, admin, deploy, log_of, upload, with_server,
+  add_person, add_project, add_receiver, admin, deploy, log_of, upload, with_server, with_token,
 }
 
 with scenarios
@@ -104,5 +104,19 @@ test "a receiver's new owner can't test a guess at what an earlier owner's log h
     // They can still carry on from where that log ended.
     next = log_of("03-01", "04-01", [("SECRET", "03-01T00:01")])
     expect answer_to_guess("R3", [open, secret], next).starts_with("201")
+  })
+}
+
+test "an administrator who resets an owner's token can't tell which log heard an embargoed tag" {
+  with_server(() => {
+    (ann, oz) = (add_person("ann"), add_person("oz", ["owner"]))
+    _ = deploy(ann, add_project(ann), "SECRET", "01-01", embargo_until: "06-01")
+    open = ("OPEN", "01-02T00:00")
+    upload(oz, "R1", [open, ("SECRET", "01-03T00:00")])
+    upload(oz, "R2", [open])
+
+    as_oz = with_token("as-oz", admin().post("/users/{oz.id}/token", "").text_at("token"))
+    guess = log_of("01-01", "03-01", [open])
+    expect as_oz.post(logs, guess).status() == as_oz.post("/receivers/R2/logs", guess).status()
   })
 }
