@@ -72,38 +72,69 @@ test "only its owner uploads, lists or removes a receiver's logs" {
   })
 }
 
-// Returns what a receiver's new owner is told when they upload `guess`.
-fn answer_to_guess(serial: Str, earlier_pings: [(Str, Str)], guess: Str) -> Text {
+// What an administrator can do to a receiver, or to its owner's account.
+type Move = transfer | transfer_back | reset_token | suspend_and_restore | change_token
+
+// Oz uploads a log with these pings, and an administrator then makes these moves. Returns what
+// they're told when they upload `guess`, or none if the moves don't leave them the receiver.
+fn answer_to_guess(serial: Str, pings: [(Str, Str)], moves: [Move], guess: Str) -> Text? {
   (oz, pat) = (add_person("oz"), add_person("pat"))
-  upload(oz, serial, earlier_pings)
-  expect admin()
-      .put("/receivers/{serial}/owner", json.object().put("owner", pat.id).finish())
-      .status()
-    == 200
-  reply = pat.client.post("/receivers/{serial}/logs", guess)
-  "{reply.status()} {reply.body}"
+  add_receiver(oz, serial)
+
+  // The key is one that could be guessed too.
+  send = "/receivers/{serial}/logs"
+  first = oz.client.with_header("idempotency-key", "1").post(send, log_of("01-01", "03-01", pings))
+  expect first.status() == 201
+
+  // The administrator made Pat's account for themself.
+  var owner = oz.id, taken = Map.of_pairs([(pat.id, pat.client)])
+  for move in moves {
+    match move {
+      :transfer | :transfer_back => {
+        owner = if move == :transfer { pat.id } else { oz.id }
+        body = json.object().put("owner", owner).finish()
+        expect admin().put("/receivers/{serial}/owner", body).status() == 200
+      }
+      :reset_token =>
+        taken[owner] = with_token("eve", admin().post("/users/{owner}/token", "").text_at("token"))
+      :suspend_and_restore => for body in [
+        `{"name":"Eve","roles":[]}`,
+        `{"name":"Eve","roles":["owner"]}`,
+      ] {
+        expect admin().put("/users/{owner}", body).status() == 200
+      }
+      :change_token => if edit taken.get(owner) is some(client) {
+        client = with_token("eve", client.post("/me/tokens", "").text_at("token"))
+      }
+    }
+  }
+
+  client = try taken.get(owner)
+  replies = [client.with_header("idempotency-key", "1").post(send, guess), client.post(send, guess)]
+  replies.map(reply => "{reply.status()} {reply.body}").join("\n")
 }
 
-// An administrator could do the same, by giving the receiver to a user that they've made.
-test "a receiver's new owner can't test a guess at what an earlier owner's log heard" {
+test "whoever is handed a receiver or its owner's account can't test a guess at what it heard" {
+  set_time_limit(5m)
+  moves = [each(Move.all), each(Move.all), each(Move.all)]
   with_server(() => {
     ann = add_person("ann")
     _ = deploy(ann, add_project(ann), "SECRET", "01-01", embargo_until: "06-01")
     open = ("OPEN", "01-02T00:00")
     secret = ("SECRET", "03-01T00:00")
-    guess = each(
+    for i, guess in [
       log_of("01-01", "03-01", [open]),
       log_of("01-01", "03-01", [open, secret]),
       log_of("03-01", "04-01", [secret]),
-    )
-
-    answer = answer_to_guess("R1", [open, secret], guess)
-    expect answer == answer_to_guess("R2", [open], guess)
-    expect answer.starts_with("409")
+    ] {
+      answer = answer_to_guess("HEARD-{i}", [open, secret], moves, guess) else return
+      expect answer == answer_to_guess("SILENT-{i}", [open], moves, guess)
+      expect answer.starts_with("409")
+    }
 
     // They can still carry on from where that log ended.
     next = log_of("03-01", "04-01", [("SECRET", "03-01T00:01")])
-    expect answer_to_guess("R3", [open, secret], next).starts_with("201")
+    expect answer_to_guess("R1", [open, secret], moves, next)?.starts_with("201") == true
   })
 }
 
