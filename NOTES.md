@@ -6,10 +6,6 @@
 - **Is the deployment itself secret, or only its detections?** Taken as both. So when an embargoed
   deployment overlaps another project's, the detections that both cover are held, and that project
   is neither shown them nor told why. If both are embargoed, nobody is told until one embargo ends.
-- **Should an administrator be able to replace the token of an owner who has uploaded logs?** Taken as
-  yes, or an owner who loses theirs is stranded. But that locks the owner out and lets the
-  administrator act as them. By sending a guess at one of their logs, and seeing whether it's called a
-  repeat, the administrator can tell whether it heard an embargoed tag, and test a guess at when.
 - **Who may see a track that isn't embargoed?** Taken as anyone who is signed in.
 - **What about a log that partly repeats another,** as a second download without a reset does? Two
   sets of comparisons would give one ping two times, so it's refused. The owner either removes the
@@ -41,9 +37,12 @@
   repeats don't matter, and times are kept to a millisecond.
 - A log gets 409 if its true span overlaps another of its receiver's, or if it has another's two
   receiver times. Logs may meet at an instant, unless both have the same tag's ping at it.
-- A log is only compared with those that the same user uploaded, or a receiver's new owner could test
-  guesses at embargoed pings. So sending another user's log again gets 409, and so does a log that has
-  any ping at the instant where it meets another user's.
+- A log is only compared with those of the same uploader, or whoever took over a receiver or an account
+  could test guesses at embargoed pings. So sending another's log again gets 409, and so does a log that
+  has any ping at the instant where it meets another's.
+- Once an administrator has replaced a user's tokens, they count as a new uploader, with a new quota of
+  pings. They can still list and remove their earlier logs.
+- An upload ignores the idempotency-key header.
 - To correct a log, its owner removes it and uploads it again.
 - A user with no roles is suspended, and a membership only counts while its holder is a researcher.
 - An administrator can't replace the tokens of a user who's in a project. A colleague has to remove

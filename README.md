@@ -117,7 +117,7 @@ request that panics or runs out of time, which gets an error.
 
 **Checked at every change, and not proved:** only administrators change users or transfer receivers,
 only a token's user or an administrator changes it, and nobody else gets a token for a project's
-member.
+member. A user who is given a token by someone else counts as a new uploader.
 
 **Only tested**
 - That each route passes on the request's own caller, time and inputs, and sends what the proved
@@ -127,7 +127,7 @@ member.
 - That nothing else gives an embargoed track away, such as a cursor, a refusal or a write's reply.
   Scenes compare what outsiders get from every route with two different secrets, including when the
   embargo comes after the track was heard, and when two embargoed deployments share a code. How long
-  a reply takes isn't covered, and NOTES.md's open questions have two ways to learn something of one.
+  a reply takes isn't covered, and NOTES.md's open questions say what else can be learned.
 - That logs with different pings have different digests, and how a quota is added up.
 - That an accepted log or embargo is kept through crashes, power failures and a bad disk, that a log
   is added or removed whole, and that uploads at the same time don't double it.

@@ -20,6 +20,8 @@ pub fn State.account(self, id: Str) -> User {
   @users.get(id) else fail error.forbidden("An administrator has no account.")
 }
 
+pub fn State.uploader(self, id: Str) -> Uploader { (id, @account(id).resets) }
+
 // Who is asking, and when. It can't be saved, so each read or change looks the caller up afresh.
 pub check Viewer { id: Text, is_admin: Bool, roles: List<Role>, now: Moment }
 

@@ -10,9 +10,9 @@ pub type Clash = overlaps | same_readings | shares_a_ping | may_repeat_anothers
 
 // Whether the receiver has a log from this uploader, with this file's comparisons, place and
 // digest.
-spec fn State.has_log(self, uploader: Str, serial: Str, file: LogFile) -> Bool {
+spec fn State.has_log(self, uploader: Uploader, serial: Str, file: LogFile) -> Bool {
   @logs.row((serial, file.drift.start.true_time)) is some(log)
-    and log.uploader == uploader
+    and log.sent_by() == uploader
     and log.drift == file.drift
     and log.place == file.place
     and log.digest == file.digest
@@ -53,7 +53,7 @@ spec fn State.has_overlap(self, serial: Str, drift: Drift) -> Bool {
   }
 }
 
-pub fn State.add_log(edit self, uploader: Str, serial: Str, file: LogFile) -> Added {
+pub fn State.add_log(edit self, uploader: Uploader, serial: Str, file: LogFile) -> Added {
   spec key = (serial, file.drift.start.true_time)
 
   // Once a log has been accepted, sending it again changes nothing.
@@ -80,8 +80,9 @@ pub fn State.add_log(edit self, uploader: Str, serial: Str, file: LogFile) -> Ad
 
   start = file.drift.start.true_time
   if @logs.get((serial, start)) is some(log) {
-    // Comparing them would let a receiver's new owner test a guess at an embargoed ping.
-    if log.uploader != uploader { fail clash_error(:may_repeat_anothers) }
+    // Comparing them would let whoever took over the receiver or the account test a guess at an
+    // embargoed ping.
+    if log.sent_by() != uploader { fail clash_error(:may_repeat_anothers) }
     if log.drift == file.drift and log.place == file.place and log.digest == file.digest {
       return :repeat
     }
@@ -96,7 +97,8 @@ pub fn State.add_log(edit self, uploader: Str, serial: Str, file: LogFile) -> Ad
   }
 
   @logs.insert((serial, start), Log {
-    uploader,
+    uploader: uploader.0,
+    uploader_resets: uploader.1,
     place: file.place,
     drift: file.drift,
     digest: file.digest,
@@ -138,7 +140,7 @@ pub fn State.remove_log(edit self, serial: Str, start: Int) {
   }
 }
 
-fn State.is_within_quota(self, uploader: Str, more_bytes: Size) -> Bool {
+fn State.is_within_quota(self, uploader: Uploader, more_bytes: Size) -> Bool {
   @logs.sum_by(it => it.uploader, uploader) + more_bytes <= max_bytes_per_uploader
 }
 
@@ -156,12 +158,14 @@ fn clash_error(clash: Clash) -> error.Error {
       "The log before or after has a ping that's also in this one.",
       code: "overlaps",
     )
-    :may_repeat_anothers =>
-      error.conflict("Another owner's log may have some of those pings.", code: "overlaps")
+    :may_repeat_anothers => error.conflict(
+      "A log from before a transfer or a token's reset may have some of those pings.",
+      code: "overlaps",
+    )
   }
 }
 
-fn State.clash(self, uploader: Str, serial: Str, file: LogFile) -> Clash? {
+fn State.clash(self, uploader: Uploader, serial: Str, file: LogFile) -> Clash? {
   claim if @logs_are_apart() and @has_room_for(serial, file.drift) { result is none }
   claim if @logs_are_apart() and result is none { not @has_overlap(serial, file.drift) }
 
@@ -193,7 +197,7 @@ fn State.clash(self, uploader: Str, serial: Str, file: LogFile) -> Clash? {
         if batch.day != day or not has_ping_at(instant, file.drift, batch.readings) { continue }
 
         // Only a log's uploader may learn what it heard.
-        if log.uploader != uploader { return :may_repeat_anothers }
+        if log.sent_by() != uploader { return :may_repeat_anothers }
         if @batches.get((batch.code, day, serial, other.start.true_time)) is some(heard)
             and has_ping_at(instant, other, heard.readings) {
           return :shares_a_ping

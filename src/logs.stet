@@ -39,15 +39,20 @@ fn upload(caller: SignedIn<Text>, request: Request, serial: Code, body: http.Bod
   database.read(request, state => state.need_own_receiver(state.viewer(caller, now), key))
 
   file = request.compute(() => Frozen.of(log_file.parse(body.bytes)))
-  database.write(request, caller, (state, tx) => {
-    state.need_own_receiver(state.writer(tx), key)
-    status: u16 = match state.add_log(tx.user_id, key, file) {
-      :new => 201
-      :repeat => 200
-    }
 
-    http.json_of(status, reply(file.place, file.drift))
+  // Unlike `write`, this ignores an idempotency key. A repeat adds nothing anyway, and a stored key
+  // would tell the account's next holder whether they'd guessed the log.
+  added = database.change(caller, (state, tx) => {
+    state.need_own_receiver(state.writer(tx), key)
+    state.add_log(state.uploader(tx.user_id), key, file)
   })
+
+  status: u16 = match added {
+    :new => 201
+    :repeat => 200
+  }
+
+  http.json_of(status, reply(file.place, file.drift))
 }
 
 fn list(

@@ -21,8 +21,9 @@ pub const admin_rank = 1
 pub type Role = owner | researcher
 pub Role is Json
 
-// A user with no roles is suspended.
-pub data User { name: Name, roles: List<Role> }
+// A user with no roles is suspended. `resets` is how often an administrator has replaced their
+// tokens.
+pub data User { name: Name, roles: List<Role>, resets: Int = 0 }
 
 pub data Token { id: Text, user: Text, issued: Moment }
 pub data TokenIndexes { user: store.Index<Text> }
@@ -82,22 +83,33 @@ pub ReceiverIndexes is store.Indexes<Text, Receiver> {
 // A receiver's serial number, and the true time at which the log starts.
 pub type LogKey = (Text, Int)
 
-// `digest` and `bytes` depend on the log's pings, so no reply may show them.
+// A user's id and their `resets`. After a reset the account may be in other hands, so it counts as
+// another uploader.
+pub type Uploader = (Text, Int)
+
+// `digest` and `bytes` depend on the log's pings, so only its Uploader's replies may depend on
+// them.
 pub type Log {
   pub readonly place: Place?,
   pub readonly drift: Drift,
   uploader: Text,
+  uploader_resets: Int = 0,
   digest: [u8; 32],
   bytes: Size,
 }
 
 pub Log is store.Row
 
-pub data LogIndexes { uploader: store.Index<Text>, readings: store.Index<(Text, Reading, Reading)> }
+fn Log.sent_by(self) -> Uploader { (@uploader, @uploader_resets) }
+
+pub data LogIndexes {
+  uploader: store.Index<Uploader>,
+  readings: store.Index<(Text, Reading, Reading)>,
+}
 
 pub LogIndexes is store.Indexes<LogKey, Log> {
   fn add_keys(edit self, key: LogKey, log: Log) {
-    @uploader.add_amount(log.uploader, log.bytes)
+    @uploader.add_amount(log.sent_by(), log.bytes)
     @readings.add_unique((key.0, log.drift.start.reading, log.drift.end.reading))
   }
 }
@@ -157,6 +169,19 @@ pub State is saved_state.Stored {
       id => { id == tx.user_id or not after.is_in_a_project(id) },
     )
     tx.guard_rule("nobody else gets a token for a project's member", no_way_in)
+
+    // Otherwise an administrator could test guesses at the embargoed pings in that user's logs.
+    counts_resets = users.all_changes(before.users, (_, old_user, new_user) => {
+      (old_user?.resets else 0) <= (new_user?.resets else 0)
+    })
+      and tokens.all_new_values(
+        before.tokens,
+        token => token.user,
+        id => {
+          id == tx.user_id or before.users.get(id)?.resets != users.get(id)?.resets
+        },
+      )
+    tx.guard_rule("a token from someone else makes its user a new uploader", counts_resets)
 
     by_members = projects.all_old_rows(before.projects, project => project.members.has(tx.user_id))
     kept_by_members = tx.keeps_rule("only its members change a project", by_members)

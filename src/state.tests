@@ -68,8 +68,17 @@ test "only its user or an administrator changes a token" {
 
 test "nobody else gets a token for a project's member" {
   expect is_allowed("ann", state => state.tokens.put("other", token_of("ann")))
-  expect is_allowed("admin", state => state.tokens.put("other", token_of("bo")))
-  expect not is_allowed("admin", state => state.tokens.put("other", token_of("ann")))
+  expect is_allowed("admin", state => reset(edit state, "bo", 1))
+  expect not is_allowed("admin", state => reset(edit state, "ann", 1))
+}
+
+fn reset(edit state: State, user: Str, resets: Int) {
+  expect state.users.update(user, row => { row.resets = resets })
+  state.tokens.put("other", token_of(user))
+}
+
+test "a token from someone else makes its user a new uploader" {
+  expect not is_allowed("admin", state => reset(edit state, "bo", each(0, -1)))
 }
 
 test "only its members change a project" {
@@ -113,8 +122,10 @@ test "an uploader has a quota" {
       + `"end":{"receiver_time":"2027-01-02T00:00:00Z","true_time":"2027-01-02T00:00:00Z"},`
       + `"pings":[]}`
   )
-  expect state.add_log("ann", "R1", file) fails e and e.client_code() == "over_quota"
-  expect state.add_log("bo", "R1", file) == :new
+  expect state.add_log(("ann", 0), "R1", file) fails e and e.client_code() == "over_quota"
+
+  // The room that's left would tell whoever holds the account after a reset how many pings it has.
+  expect state.add_log(each(("bo", 0), ("ann", 1)), "R1", file) == :new
 }
 
 test "only its project changes a deployment, or an administrator if it's open" {

@@ -56,8 +56,7 @@ fn list(_: Staff<Text>, request: Request, paging: Paging) -> Listing<UserReply> 
 
 fn change(admin: Staff<Text>, request: Request, id: Str, fields: UserFields) -> Response {
   database.write(request, admin, (state, tx) => {
-    if not state.users.has(id) { fail error.not_found() }
-    user = fields.user()
+    user = User { ..fields.user(), resets: error.found(state.users.get(id)).resets }
     state.users.put(id, user)
     tx.withhold_stored_responses(id)
     http.json_of(200, reply(id, user))
@@ -72,6 +71,7 @@ fn reset_token(admin: Staff<Text>, request: Request, id: Str) -> Response {
       fail error.conflict("Their projects have to remove them first.", code: "in_a_project")
     }
 
+    state.users.put(id, User { ..user, resets: user.resets + 1 })
     for hash in state.tokens.all_with_key(it => it.user, id).keys() { state.tokens.remove(hash) }
     tx.withhold_stored_responses(id)
     issue_token(edit state, tx, id, names.new_id(), Created(reply(id, user)).respond())

@@ -138,6 +138,20 @@ test "whoever is handed a receiver or its owner's account can't test a guess at 
   })
 }
 
+test "an owner's repeats are known under a token of their own, and from a reset on" {
+  with_server(() => {
+    oz = add_person("oz")
+    upload(oz, "R1", [])
+    own = with_token("oz", oz.client.post("/me/tokens", "").text_at("token"))
+    expect own.post(logs, log_of("01-01", "03-01", [])).status() == 200
+
+    fresh = with_token("oz", admin().post("/users/{oz.id}/token", "").text_at("token"))
+    later = log_of("03-01", "04-01", [("A", "03-02T00:00")])
+    expect fresh.post(logs, later).status() == 201 and fresh.post(logs, later).status() == 200
+    expect fresh.delete("{logs}/2027-01-01T00:00:00Z").status() == 204
+  })
+}
+
 test "an administrator who resets an owner's token can't tell which log heard an embargoed tag" {
   with_server(() => {
     (ann, oz) = (add_person("ann"), add_person("oz", ["owner"]))
