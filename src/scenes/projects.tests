@@ -77,3 +77,17 @@ test "when a token is reset just as it starts a project, only one of the two hap
     expect statuses == (201, 401) or statuses == (409, 201)
   })
 }
+
+test "a stranger can't stop a researcher from starting a project" {
+  set_time_limit(5m)
+  with_server(() => {
+    (ann, eve) = (add_person("ann"), add_person("eve"))
+    for _ in 0..1_000 {
+      members = "/projects/{add_project(eve)}/members"
+      expect eve.client.put("{members}/{ann.id}", "").status() == 204
+      expect eve.client.delete("{members}/{eve.id}").status() == 204
+    }
+
+    expect ann.client.post("/projects", `{"name":"Eels"}`).status() == 201
+  })
+}
