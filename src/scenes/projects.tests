@@ -91,3 +91,29 @@ test "a stranger can't stop a researcher from starting a project" {
     expect ann.client.post("/projects", `{"name":"Eels"}`).status() == 201
   })
 }
+
+// Who is in a project once its founder has done with it.
+type Members = founder | both | other
+
+test "each researcher can start 1,000 projects, whoever joins or leaves them" {
+  set_time_limit(5m)
+  left = each(Members.all)
+  with_server(() => {
+    (ann, bo) = (add_person("ann"), add_person("bo"))
+    for (founder, other) in [(ann, bo), (bo, ann)] {
+      for _ in 0..1_000 {
+        members = "/projects/{add_project(founder)}/members"
+        if left != :founder {
+          expect founder.client.put("{members}/{other.id}", "").status() == 204
+        }
+
+        if left == :other {
+          expect other.client.delete("{members}/{founder.id}").status() == 204
+        }
+      }
+
+      refusal = founder.client.post("/projects", `{"name":"Eels"}`)
+      expect refusal.status() == 409 and refusal.text_at("error") == "over_quota"
+    }
+  })
+}
