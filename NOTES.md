@@ -50,4 +50,5 @@
 - A user can't revoke their only token.
 - A log may have 64 MiB and 50,000 different pairs of code and day, and a larger one gets 413.
 - The quotas are 20 tokens, 1,000 projects, 10,000 receivers and about 2 GB of pings for each user,
-  and 100,000 deployments for each project.
+  and 100,000 deployments for each project. A project counts for the user who started it, even after
+  they leave, and not for its other members. A transfer can take an owner past their 10,000.

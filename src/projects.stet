@@ -27,11 +27,12 @@ fn reply(id: Str, project: Project) -> ProjectReply {
 fn create(caller: SignedIn<Text>, request: Request, new: NewProject) -> Response {
   database.write(request, caller, (state, tx) => {
     state.writer(tx).need_role(:researcher)
-    if state.projects.count_by(it => it.member, tx.user_id) >= max_projects_per_researcher {
-      fail error.conflict("You're in too many projects.", code: "over_quota")
+    if state.projects.count_by(it => it.founder, tx.user_id) >= max_projects_per_researcher {
+      fail error.conflict("You've started too many projects.", code: "over_quota")
     }
 
-    (id, project) = (names.new_id(), Project { name: new.name, members: [tx.user_id] })
+    (id, project) =
+      (names.new_id(), Project { name: new.name, members: [tx.user_id], founder: tx.user_id })
     state.projects.insert(id, project)
     Created(reply(id, project)).respond()
   })

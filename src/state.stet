@@ -32,12 +32,15 @@ pub TokenIndexes is store.Indexes<Text, Token> {
   fn add_keys(edit self, _hash: Text, token: Token) { @user.add(token.user) }
 }
 
-pub data Project { name: Name, members: List<Text> }
-pub data ProjectIndexes { member: store.Index<Text> }
+// A project is in its founder's quota, and gives them no other standing. One that was saved without
+// a founder is in nobody's.
+pub data Project { name: Name, members: List<Text>, founder: Text? = none }
+pub data ProjectIndexes { member: store.Index<Text>, founder: store.Index<Text> }
 
 pub ProjectIndexes is store.Indexes<Text, Project> {
   fn add_keys(edit self, _id: Text, project: Project) {
     for member in project.members { @member.add(member) }
+    if project.founder is some(founder) { @founder.add(founder) }
   }
 }
 
