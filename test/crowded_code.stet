@@ -1,4 +1,5 @@
-// Has a stranger register a much-heard code thousands of times, and checks that reads stay quick.
+// Has a stranger register a much-heard code thousands of times, in each of several ways, and checks
+// that every route which reads detections stays quick and right.
 //
 // This starts in an empty folder, with the program's path in PROGRAM and its address in URL.
 import exec
@@ -10,11 +11,11 @@ import web
 data Made is Json { id: Text }
 data Joined is Json { token: Text }
 data Total { detections: Int }
-data Summary is Json { total: Total }
+data Reply is Json { total: Total?, items: List<json.RawJson> = [] }  // a summary or a page
 
 const admin_token = "the-administrators-token"
 
-// The code is heard once on each of these days, so it has as many batches as a log may.
+// Each code is heard once on each of these days, so it has as many batches as a log may.
 const days = 50_000
 const crowd = 3_000
 
@@ -82,21 +83,58 @@ fn Person.upload(self, code: Str) {
   _ = @api.post("/receivers/{code}/logs", :json(json.encode(log)))
 }
 
-fn expect_total(api: web.Client, path: Url, detections: Int) {
+// Fails unless the read is quick, and finds that many detections or items.
+fn expect_read(api: web.Client, path: Url, wanted: Int) {
   began = Clock.monotonic()
-  found = api.get_json<Summary>(path).total.detections
+  reply = api.get_json<Reply>(path)
   if Clock.monotonic() - began > patience { panic("{path} is slow") }
-  if found != detections { panic("{path} counted {found}, and not {detections}") }
+  found = reply.total?.detections else reply.items.size
+  if found != wanted { panic("{path} found {found}, and not {wanted}") }
+}
+
+// Where the stranger's deployments lie, and how many of Ann's days that leaves her or contests in
+// the open. Each way has its own code.
+table Crowding     | assigned: Int | contested: Int {
+  hidden_elsewhere | days          | 0
+  open_elsewhere   | days          | 0
+  hidden_day_each  | days - crowd  | 0
+  open_day_each    | days - crowd  | crowd
+  open_throughout  | 0             | days
+  one_hidden       | 0             | 0
+}
+
+fn Person.crowd_in(self, code: Str, crowding: Crowding, at: Int) -> Text {
+  match crowding {
+    :hidden_elsewhere => @deploy(code, -2 - at, -1, is_hidden: true)
+    :open_elsewhere => @deploy(code, days + at, days + at, is_hidden: false)
+    :hidden_day_each => @deploy(code, at, at, is_hidden: true)
+    :open_day_each => @deploy(code, days - 1 - at, days - 1 - at, is_hidden: false)
+    :open_throughout => @deploy(code, -at, days, is_hidden: false)
+    :one_hidden => @deploy(code, -at, days, is_hidden: at == crowd / 2)
+  }
 }
 
 fn main() {
   server = start()
   admin = signed_in(admin_token)
-  (ann, stranger) = (add_person(admin), add_person(admin))
-  ann.upload("A")
-  _ = ann.deploy("A", 0, days, is_hidden: false)
-  for _ in 0..crowd { _ = stranger.deploy("A", -20, -10, is_hidden: true) }
+  var assigned = 0
+  for crowding in Crowding.all {
+    (ann, stranger, code) = (add_person(admin), add_person(admin), "C{Int(crowding)}")
+    ann.upload(code)
+    fish = ann.deploy(code, 0, days - 1, is_hidden: false)
+    for at in 0..crowd { _ = stranger.crowd_in(code, crowding, at) }
 
-  expect_total(ann.api, "/summary", days)
+    assigned += crowding.assigned
+    expect_read(ann.api, "/summary", assigned)
+    expect_read(ann.api, "/projects/{ann.project}/summary", crowding.assigned)
+    expect_read(ann.api, "/projects/{stranger.project}/summary", 0)
+    expect_read(ann.api, "/deployments/{fish}/summary", crowding.assigned)
+    expect_read(ann.api, "/receivers/{code}/summary", crowding.assigned)
+    expect_read(ann.api, "/deployments/{fish}/detections?limit=5", min(crowding.assigned, 5))
+    expect_read(ann.api, "/deployments/{fish}/held?limit=5", min(crowding.contested, 5))
+    expect_read(admin, "/held?code={code}&limit=5", min(crowding.contested, 5))
+  }
+
+  expect_read(admin, "/held?limit=5", 5)
   if exec.stop(server, :term, 30s) is not :exited(0) { panic("the server didn't stop cleanly") }
 }
