@@ -6,8 +6,9 @@ import ./paging { Listing, Paging }
 import ./state { database, Held }
 
 pub fn add_routes(edit router: http.Router<Text>) {
-  // This may read every batch to fill a page, so it gives way to other requests.
-  router.with(http.Options { slow: :cut }, group => group.read("GET /held", list_all))
+  // This may read every deployment and batch to fill a page, so it gives way to other requests.
+  limits = http.Options { slow: :cut, memory: 1 << 30 }
+  router.with(limits, group => group.read("GET /held", list_all))
   router.read("GET /deployments/:id/held", list_contested)
 }
 

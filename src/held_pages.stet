@@ -24,14 +24,16 @@ spec fn Held.is_of(self, sighting: Sighting) -> Bool {
     and sighting.time_at(sighting.readings.size - 1) == some(@last.ms())
     and match sighting.route {
       :assigned(_) => false
-      :unclaimed => @reason == :unclaimed and @deployments.is_empty()
-      :contested(ids) => @reason == :contested and @deployments == ids
+      :unclaimed => @reason == :unclaimed
+      :contested => @reason == :contested
     }
 }
 
 // Whether it describes stored detections that are held, and that no embargo keeps from the viewer.
 spec fn State.may_list(self, viewer: Viewer, held: Held) -> Bool {
-  any sighting: Sighting { @may_show(viewer, sighting) and held.is_of(sighting) }
+  held.deployments.all_distinct(id => id)
+    and (every id: Text { held.deployments.has(id) == @covers(id, held.code, held.day) })
+    and any sighting: Sighting { @may_show(viewer, sighting) and held.is_of(sighting) }
 }
 
 // A page of what's held for one code, or for all.
@@ -41,8 +43,19 @@ pub fn State.held_of_code(self, viewer: Viewer, code: Text?, paging: Paging) -> 
     every held in result.items { held.code == only }
   }
 
-  rows = if code is some(only) { @batches.all().under(only) } else { @batches.all() }
-  @held_page(viewer, rows, paging)
+  var calendars = Calendars()
+  if code is some(only) {
+    @add_calendar(viewer, only, edit calendars)
+    return @held_page(viewer, edit calendars, @batches.all().under(only), paging)
+  }
+
+  for row in @deployments.all() {
+    invariant @are_calendars(viewer, calendars)
+
+    @add_calendar(viewer, row.value().code, edit calendars)
+  }
+
+  @held_page(viewer, edit calendars, @batches.all(), paging)
 }
 
 // A page of what a deployment covers, and another contests.
@@ -52,17 +65,23 @@ pub fn State.held_during(self, viewer: Viewer, id: Str, paging: Paging) -> store
     every held in result.items { @may_list(viewer, held) and @covers(id, held.code, held.day) }
   }
 
-  rows = @batches_during(@deployment(viewer, id), none)
-  @held_page(viewer, rows, paging)
+  deployment = @deployment(viewer, id)
+  var calendars = Calendars()
+  @add_calendar(viewer, deployment.code, edit calendars)
+  @held_page(viewer, edit calendars, @batches_during(deployment, none), paging)
 }
 
+// `calendars` has to have each of the rows' codes that has any deployments. They're made beforehand
+// since the store's claim about a page only covers a closure that edits nothing.
 fn State.held_page(
   self,
   viewer: Viewer,
+  edit calendars: Calendars,
   take rows: store.Iter<BatchKey, Heard>,
   paging: Paging,
 ) -> store.Page<Held> {
   require not rows.has_started
+  proved require @are_calendars(viewer, calendars)
   claim every held in result.items { @may_list(viewer, held) }
   claim every held in result.items {
     any key: BatchKey {
@@ -70,27 +89,49 @@ fn State.held_page(
     }
   }
 
-  // Each key has its route beside it, so that a page of much-contested ones ends early for its
+  // Each key has its claimants beside it, so that a page of much-contested ones ends early for its
   // size.
-  page = rows.page<(BatchKey, Route)>(paging.cursor, paging.limit, (key, _) => {
-    route = try @route(viewer, key.0, key.1)
-    if route is :assigned(_) { none } else { (key, route) }
+  page = rows.page<(BatchKey, List<Text>)>(paging.cursor, paging.limit, (key, _) => {
+    (key, try claimants_if_held(viewer, calendars, key))
   })
 
-  items = page.items.map(it => @held(viewer, it.0) else panic("the page only has held batches"))
+  prove every it in page.items { (old rows).plan.rows.has(it.0) }
+  var items = List<Held>()
+  for (key, _) in page.items {
+    invariant @are_calendars(viewer, calendars)
+    invariant every held in items { @may_list(viewer, held) }
+    invariant every held in items {
+      any row: BatchKey {
+        (old rows).plan.rows.has(row) and row.0 == held.code and row.1 == held.day
+      }
+    }
+
+    @add_calendar(viewer, key.0, edit calendars)
+    items.push(@held(viewer, calendars[key.0], key) else panic("the page only has held batches"))
+  }
+
   store.Page { items, next: page.next }
 }
 
-fn State.held(self, viewer: Viewer, key: BatchKey) -> Held? {
+fn claimants_if_held(viewer: Viewer, calendars: Calendars, key: BatchKey) -> List<Text>? {
+  match calendars.get(key.0)?.cover(key.1) else :nobody {
+    :hidden | :only(_) => none
+    :nobody => if viewer.is_admin { [] } else { none }
+    :several => calendars[key.0].claimants(key.1)
+  }
+}
+
+fn State.held(self, viewer: Viewer, calendar: Calendar, key: BatchKey) -> Held? {
+  proved require @is_calendar(viewer, key.0, calendar)
   claim if result is some(held) {
     @may_list(viewer, held) and held.code == key.0 and held.day == key.1
   }
 
-  sighting = try @sighting(viewer, key, try @batches.get(key))
-  deployments: List<Text> = match sighting.route {
+  sighting = try @sighting(viewer, calendar, key, try @batches.get(key))
+  reason: Reason = match sighting.route {
     :assigned(_) => return none
-    :unclaimed => []
-    :contested(ids) => ids
+    :unclaimed => :unclaimed
+    :contested => :contested
   }
 
   Held {
@@ -100,7 +141,7 @@ fn State.held(self, viewer: Viewer, key: BatchKey) -> Held? {
     detections: sighting.readings.size,
     first: sighting.first_time(),
     last: sighting.last_time(),
-    reason: if deployments.is_empty() { :unclaimed } else { :contested },
-    deployments,
+    reason,
+    deployments: calendar.claimants(sighting.day),
   }
 }

@@ -2,7 +2,7 @@
 // each read, so a held detection gets another look as soon as a deployment changes.
 part of state
 
-pub type Route = assigned(Text) | unclaimed | contested(List<Text>)
+pub type Route = assigned(Text) | unclaimed | contested
 
 // The claims' own wording of "this deployment covers that code on that day".
 spec fn State.covers(self, id: Text, code: Str, day: Date) -> Bool {
@@ -21,10 +21,118 @@ pub spec fn State.shows(self, id: Text, viewer: Viewer) -> Bool {
   @deployments.row(id) is some(deployment) and not @is_kept_from(viewer, deployment)
 }
 
+// Whether two different deployments cover this code on this day.
+spec fn State.is_contested(self, code: Str, day: Date) -> Bool {
+  any one: Text {
+    any other: Text {
+      one != other and @covers(one, code, day) and @covers(other, code, day)
+    }
+  }
+}
+
+// Whether the calendar has just this code's deployments, and hides what's kept from the viewer.
+spec fn State.is_calendar(self, viewer: Viewer, code: Str, calendar: Calendar) -> Bool {
+  opaque
+  every day: Date {
+    calendar.hides(day) == (not @is_open_to(viewer, code, day))
+      and every id: Text { calendar.has(id, day) == @covers(id, code, day) }
+  }
+}
+
+const last_possible_day = Date { year: 9999, month: 12, day: 31 }
+
+// This reads every deployment of the code, so a request should call it once for each code.
+fn State.calendar(self, viewer: Viewer, code: Str) -> Calendar {
+  claim @is_calendar(viewer, code, result)
+
+  spans = @spans(viewer, code)
+  calendar = Calendar.of(spans)
+  prove every span in calendar.spans { @has_span(viewer, code, span) }
+  prove every id: Text {
+    if @has_code(id, code) {
+      any span in calendar.spans { span.id == id }
+    }
+  }
+
+  proof spans_make_a_calendar(self, viewer, code, calendar)
+  calendar
+}
+
+spec fn State.has_code(self, id: Text, code: Str) -> Bool {
+  @deployments.row(id) is some(deployment) and deployment.code == code
+}
+
+spec fn State.has_span(self, viewer: Viewer, code: Str, span: Span) -> Bool {
+  span.is_hidden == @hides(span.id, viewer)
+    and every day: Date { span.covers(day) == @covers(span.id, code, day) }
+}
+
+proof fn spans_make_a_calendar(state: State, viewer: Viewer, code: Str, calendar: Calendar) {
+  require every span in calendar.spans { state.has_span(viewer, code, span) }
+  require every id: Text {
+    if state.has_code(id, code) {
+      any span in calendar.spans { span.id == id }
+    }
+  }
+
+  claim state.is_calendar(viewer, code, calendar)
+}
+
+fn State.spans(self, viewer: Viewer, code: Str) -> List<Span> {
+  claim result.all_distinct(span => span.id)
+  claim every span in result { @has_span(viewer, code, span) }
+  claim every id: Text {
+    if @has_code(id, code) {
+      any span in result { span.id == id }
+    }
+  }
+
+  var spans = List<Span>()
+  for row in @deployments.all_with_key(it => it.code, code) {
+    invariant spans.all_distinct(span => span.id)
+    invariant every span in spans {
+      @has_span(viewer, code, span) and not _rest.rows_left().has(span.id)
+    }
+
+    invariant every id: Text {
+      if @has_code(id, code) {
+        _rest.rows_left().has(id) or any span in spans { span.id == id }
+      }
+    }
+
+    deployment = row.value()
+    spans.push(Span {
+      id: row.key(),
+      first_day: deployment.first_day,
+      last_day: deployment.last_day else last_possible_day,
+      is_hidden: not @may_see(viewer, deployment),
+    })
+  }
+
+  spans
+}
+
+// The calendars that one request has made so far, by code.
+type Calendars = Map<Text, Calendar>
+
+spec fn State.are_calendars(self, viewer: Viewer, calendars: Calendars) -> Bool {
+  every code: Text {
+    if calendars.get(code) is some(calendar) { @is_calendar(viewer, code, calendar) }
+  }
+}
+
+fn State.add_calendar(self, viewer: Viewer, code: Str, edit calendars: Calendars) {
+  proved require @are_calendars(viewer, calendars)
+  claim @are_calendars(viewer, calendars) and calendars.has(code)
+
+  if not calendars.has(code) { calendars.put(code, @calendar(viewer, code)) }
+}
+
 // Returns where the detections of this code on this day go, or none if the viewer mustn't know of
 // them. Only an administrator is shown unclaimed ones. A receiver's owner knows what's in their own
 // log, and could otherwise tell an embargoed ping by its being neither assigned nor held.
-fn State.route(self, viewer: Viewer, code: Str, day: Date) -> Route? {
+fn State.route(self, viewer: Viewer, calendar: Calendar, code: Str, day: Date) -> Route? {
+  proved require @is_calendar(viewer, code, calendar)
   claim if result is some(:assigned(only)) {
     every id: Text { @covers(id, code, day) == (id == only) }
   }
@@ -33,9 +141,7 @@ fn State.route(self, viewer: Viewer, code: Str, day: Date) -> Route? {
     viewer.is_admin and every id: Text { not @covers(id, code, day) }
   }
 
-  claim if result is some(:contested(ids)) {
-    ids.size >= 2 and ids[0] != ids[1] and every id: Text { @covers(id, code, day) == ids.has(id) }
-  }
+  claim if result is some(:contested) { @is_contested(code, day) }
 
   // Nobody gets around an embargo by registering the same code.
   claim every id: Text {
@@ -48,28 +154,12 @@ fn State.route(self, viewer: Viewer, code: Str, day: Date) -> Route? {
       or (not viewer.is_admin and every id: Text { not @covers(id, code, day) })
   }
 
-  ids = @claimants(code, day)
-  if ids.any(id => @is_hidden(id, viewer)) { return none }
-  match ids {
-    [] => if viewer.is_admin { :unclaimed } else { none }
-    [id] => :assigned(id)
-    else => :contested(ids)
+  match calendar.cover(day) {
+    :hidden => none
+    :nobody => if viewer.is_admin { :unclaimed } else { none }
+    :only(id) => :assigned(id)
+    :several => :contested
   }
-}
-
-// The ids of all the deployments that cover this code on this day, including hidden ones.
-fn State.claimants(self, code: Str, day: Date) -> List<Text> {
-  claim every id: Text { result.has(id) == @covers(id, code, day) }
-  claim result.size < 2 or result[0] != result[1]
-
-  of_code = @deployments.all_with_key(it => it.code, code).keys()
-  of_code.filter(id => @deployments.read(id, deployment => deployment.is_active(day)) == true)
-}
-
-fn State.is_hidden(self, id: Str, viewer: Viewer) -> Bool {
-  claim result == @hides(id, viewer)
-
-  @deployments.read(id, deployment => @may_see(viewer, deployment)) == false
 }
 
 // One code's detections on one day, from one log, which the viewer may know of.
@@ -133,15 +223,20 @@ pub spec fn State.may_show(self, viewer: Viewer, sighting: Sighting) -> Bool {
   @has_stored(sighting) and @is_open_to(viewer, code, day) and match sighting.route {
     :assigned(id) => @belongs_to(id, code, day)
     :unclaimed => viewer.is_admin and every id: Text { not @covers(id, code, day) }
-    :contested(ids) => ids.size >= 2
-      and ids[0] != ids[1]
-      and every id: Text { @covers(id, code, day) == ids.has(id) }
+    :contested => @is_contested(code, day)
   }
 }
 
 // Every detection that's shown or counted comes through here.
-fn State.sighting(self, viewer: Viewer, key: BatchKey, heard: Heard) -> Sighting? {
-  claim result?.route == @route(viewer, key.0, key.1)
+fn State.sighting(
+  self,
+  viewer: Viewer,
+  calendar: Calendar,
+  key: BatchKey,
+  heard: Heard,
+) -> Sighting? {
+  proved require @is_calendar(viewer, key.0, calendar)
+  claim result?.route == @route(viewer, calendar, key.0, key.1)
   claim if result is some(it) { it.key() == key }
   claim if result is some(it) and @batches.row(key) == some(heard) { @may_show(viewer, it) }
 
@@ -153,7 +248,7 @@ fn State.sighting(self, viewer: Viewer, key: BatchKey, heard: Heard) -> Sighting
   }
 
   (code, day, receiver, log_start) = key
-  route = try @route(viewer, code, day)
+  route = try @route(viewer, calendar, code, day)
   log = @log((receiver, log_start))
   Sighting {
     code,

@@ -8,6 +8,7 @@ import time { Date }
 import server/http
 import server/saved_state { Tx }
 import server/store
+import ./calendar { Calendar, Span }
 import ./drift { Drift, Millis, Reading }
 import ./log_file { Batch, LogFile, Place }
 import ./names { Code, Name }

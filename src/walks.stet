@@ -17,6 +17,7 @@ pub fn State.walk_track(self, viewer: Viewer, id: Str, since: Date?, visit: fn(S
   }
 
   deployment = @deployment(viewer, id)
+  calendar = @calendar(viewer, deployment.code)
   for row in @batches_during(deployment, since) {
     invariant every key: BatchKey {
       if @is_in_track(viewer, id, key) and (since else key.1) <= key.1 {
@@ -24,7 +25,7 @@ pub fn State.walk_track(self, viewer: Viewer, id: Str, since: Date?, visit: fn(S
       }
     }
 
-    sighting = @sighting(viewer, row.key(), row.value()) else continue
+    sighting = @sighting(viewer, calendar, row.key(), row.value()) else continue
     if sighting.route is :assigned(to) and to == id and not pass_on(sighting, visit) { return }
   }
 }
@@ -100,178 +101,205 @@ pub fn State.walk_assigned(self, viewer: Viewer, scope: Scope, by: Grouping?) ->
     result.by == by and @are_all_assigned(viewer, scope, result.counted)
   }
 
+  var totals = Totals.new(by), calendars = Calendars()
   match scope {
-    :everything => @count_everything(viewer, by)
+    :everything => @count_rows(viewer, scope, @batches.all(), edit calendars, edit totals)
     :receiver(serial) => {
       if not @receivers.has(serial) { fail error.not_found() }
-      @count_receiver(viewer, serial, by)
+      return @count_receiver(viewer, serial, by)
     }
     :deployment(id) => {
-      var sums = Totals.new(by)
-      @count_track(viewer, id, @deployment(viewer, id), edit sums)
-      sums
+      rows = @batches_during(@deployment(viewer, id), none)
+      @count_rows(viewer, scope, rows, edit calendars, edit totals)
     }
     :project(project) => {
       if not @projects.has(project) { fail error.not_found() }
-      @count_project(viewer, project, by)
+      return @count_project(viewer, project, by)
     }
-  }
-}
-
-fn State.count_everything(self, viewer: Viewer, by: Grouping?) -> Totals {
-  claim result.by == by and @are_all_assigned(viewer, :everything, result.counted)
-
-  var totals = Totals.new(by)
-  for row in @batches.all() {
-    invariant every it in totals.counted {
-      @may_count(viewer, it) and not _rest.rows_left().has(it.sighting.key())
-    }
-
-    invariant every key: BatchKey {
-      every id: Text {
-        if @is_in_track(viewer, id, key) {
-          _rest.rows_left().has(key) or has_batch(totals.counted, key)
-        }
-      }
-    }
-
-    @count_batch(viewer, row.key(), row.value(), edit totals)
   }
 
   totals
+}
+
+// Whether this is a stored batch in the scope, from a track that the viewer may see.
+spec fn State.is_due(self, viewer: Viewer, scope: Scope, key: BatchKey) -> Bool {
+  any id: Text {
+    @is_in_track(viewer, id, key) and @is_in_scope(scope, id, key.2)
+  }
+}
+
+spec fn State.counts_in(self, viewer: Viewer, scope: Scope, it: Counted) -> Bool {
+  @may_count(viewer, it) and @is_in_scope(scope, it.id, it.sighting.receiver)
 }
 
 fn State.count_receiver(self, viewer: Viewer, serial: Text, by: Grouping?) -> Totals {
   claim result.by == by and @are_all_assigned(viewer, :receiver(serial), result.counted)
 
-  var totals = Totals.new(by)
+  spec scope = Scope.receiver(serial)
+  var totals = Totals.new(by), calendars = Calendars()
   for row in @logs.all().under(serial) {
-    invariant totals.by == by
+    invariant totals.by == by and @are_calendars(viewer, calendars)
     invariant every it in totals.counted {
-      @may_count(viewer, it)
-        and it.sighting.receiver == serial
-        and not _rest.rows_left().has((serial, it.sighting.log_start))
+      @counts_in(viewer, scope, it) and not _rest.rows_left().has((serial, it.sighting.log_start))
     }
 
     invariant every key: BatchKey {
-      every id: Text {
-        if @is_in_track(viewer, id, key) and key.2 == serial {
-          _rest.rows_left().has((serial, key.3)) or has_batch(totals.counted, key)
-        }
+      if @is_due(viewer, scope, key) {
+        _rest.rows_left().has((serial, key.3)) or has_batch(totals.counted, key)
       }
     }
 
-    @count_log(viewer, row.key(), edit totals)
+    @count_log(viewer, row.key(), edit calendars, edit totals)
   }
 
   totals
 }
 
-fn State.count_log(self, viewer: Viewer, log: LogKey, edit totals: Totals) {
+fn State.count_log(
+  self,
+  viewer: Viewer,
+  log: LogKey,
+  edit calendars: Calendars,
+  edit totals: Totals,
+) {
   proved require every it in totals.counted { it.sighting.log_start != log.1 }
-  claim totals.extends(old totals)
+  proved require @are_calendars(viewer, calendars)
+  claim totals.extends(old totals) and @are_calendars(viewer, calendars)
   claim every it in totals.added_since(old totals) {
-    it.sighting.receiver == log.0 and it.sighting.log_start == log.1 and @may_count(viewer, it)
+    it.sighting.log_start == log.1 and @counts_in(viewer, :receiver(log.0), it)
   }
 
   claim every key: BatchKey {
-    every id: Text {
-      if @is_in_track(viewer, id, key) and key.2 == log.0 and key.3 == log.1 {
-        has_batch(totals.counted, key)
-      }
-    }
+    if @is_due(viewer, :receiver(log.0), key) and key.3 == log.1 { has_batch(totals.counted, key) }
   }
 
+  scope = Scope.receiver(log.0)
   for row in @batches.all_with_key(it => it.log, log) {
+    invariant totals.extends(old totals) and @are_calendars(viewer, calendars)
     invariant every it in totals.added_since(old totals) {
-      it.sighting.receiver == log.0
-        and it.sighting.log_start == log.1
-        and @may_count(viewer, it)
+      it.sighting.log_start == log.1
+        and @counts_in(viewer, scope, it)
         and not _rest.rows_left().has(it.sighting.key())
     }
 
     invariant every key: BatchKey {
-      every id: Text {
-        if @is_in_track(viewer, id, key) and key.2 == log.0 and key.3 == log.1 {
-          _rest.rows_left().has(key) or has_batch(totals.counted, key)
-        }
+      if @is_due(viewer, scope, key) and key.3 == log.1 {
+        _rest.rows_left().has(key) or has_batch(totals.counted, key)
       }
     }
 
-    @count_batch(viewer, row.key(), row.value(), edit totals)
+    @count_batch(viewer, scope, row.key(), row.value(), edit calendars, edit totals)
   }
 }
 
+// This goes by code, since any number of the project's deployments may cover the same batches.
 fn State.count_project(self, viewer: Viewer, project: Text, by: Grouping?) -> Totals {
   claim result.by == by and @are_all_assigned(viewer, :project(project), result.counted)
 
-  var totals = Totals.new(by)
+  scope = Scope.project(project)
+  var totals = Totals.new(by), calendars = Calendars(), done = Set<Text>()
   for row in @deployments.all_with_key(it => it.project, project) {
+    invariant totals.by == by and @are_calendars(viewer, calendars)
     invariant every it in totals.counted {
-      @may_count(viewer, it)
-        and it.deployment.project == project
-        and not _rest.rows_left().has(it.id)
+      @counts_in(viewer, scope, it) and done.has(it.sighting.code)
     }
 
     invariant every key: BatchKey {
-      every id: Text {
-        if @is_in_track(viewer, id, key) and @is_in_scope(:project(project), id, key.2) {
-          _rest.rows_left().has(id) or has_batch(totals.counted, key)
-        }
+      if @is_due(viewer, scope, key) and done.has(key.0) { has_batch(totals.counted, key) }
+    }
+
+    invariant every id: Text {
+      if @shows(id, viewer) and @deployments.row(id) is some(it) and it.project == project {
+        _rest.rows_left().has(id) or done.has(it.code)
       }
     }
 
-    (id, deployment) = (row.key(), row.value())
-    if @may_see(viewer, deployment) { @count_track(viewer, id, deployment, edit totals) }
+    deployment = row.value()
+    if not @may_see(viewer, deployment) or done.has(deployment.code) { continue }
+    done.add(deployment.code)
+    @count_rows(viewer, scope, @batches.all().under(deployment.code), edit calendars, edit totals)
   }
 
   totals
 }
 
-fn State.count_batch(self, viewer: Viewer, key: BatchKey, heard: Heard, edit totals: Totals)
-    fails nothing {
-  proved require @batches.row(key) == some(heard) and not has_batch(totals.counted, key)
-  claim totals.extends(old totals)
+// Counts those of the rows that are assigned, and in the scope.
+fn State.count_rows(
+  self,
+  viewer: Viewer,
+  scope: Scope,
+  take rows: store.Iter<BatchKey, Heard>,
+  edit calendars: Calendars,
+  edit totals: Totals,
+) {
+  spec given = (old rows).plan.rows
+  proved require rows.plan.is_exact
+    and not rows.plan.is_limited
+    and identical(rows.rows_left(), given)
+  proved require @are_calendars(viewer, calendars)
+  proved require every key: BatchKey {
+    if given.has(key) {
+      given.get(key) == @batches.row(key) and not has_batch(totals.counted, key)
+    }
+  }
+
+  claim totals.extends(old totals) and @are_calendars(viewer, calendars)
   claim every it in totals.added_since(old totals) {
-    it.sighting.key() == key and @may_count(viewer, it)
+    @counts_in(viewer, scope, it) and given.has(it.sighting.key())
   }
 
-  claim every id: Text {
-    if @is_in_track(viewer, id, key) { has_batch(totals.counted, key) }
-  }
-
-  if @sighting(viewer, key, heard) is some(sighting) and sighting.route is :assigned(id) {
-    totals.add(sighting, id, @deployments.get(id) else panic("a route only names deployments"))
-  }
-}
-
-fn State.count_track(self, viewer: Viewer, id: Text, deployment: Deployment, edit totals: Totals) {
-  proved require @deployments.row(id) == some(deployment)
-  proved require every it in totals.counted {
-    not @belongs_to(id, it.sighting.code, it.sighting.day)
-  }
-
-  claim totals.extends(old totals)
-  claim every it in totals.added_since(old totals) { it.id == id and @may_count(viewer, it) }
   claim every key: BatchKey {
-    if @is_in_track(viewer, id, key) { has_batch(totals.counted, key) }
+    if given.has(key) and @is_due(viewer, scope, key) { has_batch(totals.counted, key) }
   }
 
-  for row in @batches_during(deployment, none) {
-    invariant totals.extends(old totals)
+  for row in take rows {
+    invariant totals.extends(old totals) and @are_calendars(viewer, calendars)
     invariant every it in totals.added_since(old totals) {
-      it.id == id and @may_count(viewer, it) and not _rest.rows_left().has(it.sighting.key())
+      @counts_in(viewer, scope, it)
+        and given.has(it.sighting.key())
+        and not _rest.rows_left().has(it.sighting.key())
     }
 
     invariant every key: BatchKey {
-      if @is_in_track(viewer, id, key) and not _rest.rows_left().has(key) {
-        has_batch(totals.counted, key)
+      if given.has(key) and @is_due(viewer, scope, key) {
+        _rest.rows_left().has(key) or has_batch(totals.counted, key)
       }
     }
 
-    sighting = @sighting(viewer, row.key(), row.value()) else continue
-    if sighting.route is :assigned(to) and to == id { totals.add(sighting, id, deployment) }
+    @count_batch(viewer, scope, row.key(), row.value(), edit calendars, edit totals)
   }
+}
+
+fn State.count_batch(
+  self,
+  viewer: Viewer,
+  scope: Scope,
+  key: BatchKey,
+  heard: Heard,
+  edit calendars: Calendars,
+  edit totals: Totals,
+) fails nothing {
+  proved require @batches.row(key) == some(heard) and not has_batch(totals.counted, key)
+  proved require @are_calendars(viewer, calendars)
+  claim totals.extends(old totals) and @are_calendars(viewer, calendars)
+  claim every it in totals.added_since(old totals) {
+    it.sighting.key() == key and @counts_in(viewer, scope, it)
+  }
+
+  claim if @is_due(viewer, scope, key) { has_batch(totals.counted, key) }
+
+  @add_calendar(viewer, key.0, edit calendars)
+  sighting = @sighting(viewer, calendars[key.0], key, heard) else return
+  :assigned(id) = sighting.route else return
+  deployment = @deployments.get(id) else panic("a route only names deployments")
+  is_wanted = match scope {
+    :everything => true
+    :project(project) => deployment.project == project
+    :deployment(only) => id == only
+    :receiver(serial) => sighting.receiver == serial
+  }
+
+  if is_wanted { totals.add(sighting, id, deployment) }
 }
 
 fn day_prefix(code: Str, day: Date) -> store.Prefix<BatchKey> { (code, day) }
@@ -293,7 +321,8 @@ proof fn batches_go_by_day(key: BatchKey, day: Date) {
 fn State.batches_during(self, deployment: Deployment, since: Date?) -> store.Iter<BatchKey, Heard> {
   from self
 
-  claim not result.has_started and result.plan.is_exact
+  claim not result.has_started and result.plan.is_exact and not result.plan.is_limited
+  claim identical(result.rows_left(), result.plan.rows)
   claim every key: BatchKey {
     result.plan.rows.get(key)
       == if key.0 == deployment.code
