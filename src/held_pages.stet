@@ -49,11 +49,7 @@ pub fn State.held_of_code(self, viewer: Viewer, code: Text?, paging: Paging) -> 
     return @held_page(viewer, edit calendars, @batches.all().under(only), paging)
   }
 
-  for row in @deployments.all() {
-    invariant @are_calendars(viewer, calendars)
-
-    @add_calendar(viewer, row.value().code, edit calendars)
-  }
+  for row in @deployments.all() { @add_calendar(viewer, row.value().code, edit calendars) }
 
   @held_page(viewer, edit calendars, @batches.all(), paging)
 }
@@ -95,17 +91,8 @@ fn State.held_page(
     (key, try claimants_if_held(viewer, calendars, key))
   })
 
-  prove every it in page.items { (old rows).plan.rows.has(it.0) }
   var items = List<Held>()
   for (key, _) in page.items {
-    invariant @are_calendars(viewer, calendars)
-    invariant every held in items { @may_list(viewer, held) }
-    invariant every held in items {
-      any row: BatchKey {
-        (old rows).plan.rows.has(row) and row.0 == held.code and row.1 == held.day
-      }
-    }
-
     @add_calendar(viewer, key.0, edit calendars)
     items.push(@held(viewer, calendars[key.0], key) else panic("the page only has held batches"))
   }

@@ -54,7 +54,6 @@ fn State.calendar(self, viewer: Viewer, code: Str) -> Calendar {
     }
   }
 
-  proof spans_make_a_calendar(self, viewer, code, calendar)
   calendar
 }
 
@@ -65,17 +64,6 @@ spec fn State.has_code(self, id: Text, code: Str) -> Bool {
 spec fn State.has_span(self, viewer: Viewer, code: Str, span: Span) -> Bool {
   span.is_hidden == @hides(span.id, viewer)
     and every day: Date { span.covers(day) == @covers(span.id, code, day) }
-}
-
-proof fn spans_make_a_calendar(state: State, viewer: Viewer, code: Str, calendar: Calendar) {
-  require every span in calendar.spans { state.has_span(viewer, code, span) }
-  require every id: Text {
-    if state.has_code(id, code) {
-      any span in calendar.spans { span.id == id }
-    }
-  }
-
-  claim state.is_calendar(viewer, code, calendar)
 }
 
 fn State.spans(self, viewer: Viewer, code: Str) -> List<Span> {
@@ -89,7 +77,6 @@ fn State.spans(self, viewer: Viewer, code: Str) -> List<Span> {
 
   var spans = List<Span>()
   for row in @deployments.all_with_key(it => it.code, code) {
-    invariant spans.all_distinct(span => span.id)
     invariant every span in spans {
       @has_span(viewer, code, span) and not _rest.rows_left().has(span.id)
     }

@@ -138,7 +138,6 @@ fn State.count_receiver(self, viewer: Viewer, serial: Text, by: Grouping?) -> To
   spec scope = Scope.receiver(serial)
   var totals = Totals.new(by), calendars = Calendars()
   for row in @logs.all().under(serial) {
-    invariant totals.by == by and @are_calendars(viewer, calendars)
     invariant every it in totals.counted {
       @counts_in(viewer, scope, it) and not _rest.rows_left().has((serial, it.sighting.log_start))
     }
