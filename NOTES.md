@@ -1,8 +1,22 @@
 # Notes
 
 ## Open questions about the spec
+- **Who may register a code?** Taken as any researcher, with no proof that the tag is theirs. That
+  allows two harms, and closing either needs someone to vouch for a code, or to see hidden overlaps.
+  - A stranger can blank another project's track, by registering its code with a long embargo. The
+    project isn't told why. An administrator can't see or remove that deployment, and suspending its
+    author doesn't lift it.
+  - Someone who is both a researcher and an owner can learn a hidden deployment's days, though not
+    its detections. They register its code, upload a log with a ping on each day, and see which days
+    are missing from their own track.
 - **Are administrators outside an embargo?** Taken as yes. They can't see an embargoed track, and
-  can't add anyone to a project.
+  can't add anyone to a project. But they do see each user's first token, and can act as that user,
+  in any project, until the user revokes it. Should a first token only be good for getting another?
+- **Does joining a project need consent?** Taken as no. So any researcher can add another to a project
+  and then leave it. Its last member can't leave, so an administrator can never again replace that
+  user's tokens. Invitations would close that.
+- **How much drift is too much?** The spec gives no limit, so there is none. A wrong year in one
+  comparison is accepted, and stretches the log's times until its owner removes it.
 - **Is the deployment itself secret, or only its detections?** Taken as both. So when an embargoed
   deployment overlaps another project's, the detections that both cover are held, and that project
   is neither shown them nor told why. If both are embargoed, nobody is told until one embargo ends.

@@ -103,8 +103,8 @@ request that panics or runs out of time, which gets an error.
   groups have the right numbers of detections and deployments, and the right first and last times.
 - Each detection in a track is a stored ping, with its own receiver, place and corrected time. At
   that time the tag was in that animal, and in no other.
-- Each item in a list of held detections is really held, and has the right count, times and reason.
-  Only an administrator is shown unclaimed ones.
+- Each item in a list of held detections is really held, and has the right count, times, reason
+  and deployments. Only an administrator is shown unclaimed ones.
 - Looking up or listing deployments never returns an embargoed one to an outsider. Looking one up
   fails with the same error as for one that doesn't exist.
 
@@ -131,4 +131,5 @@ member. A user who is given a token by someone else counts as a new uploader.
 - That logs with different pings have different digests, and how a quota is added up.
 - That an accepted log or embargo is kept through crashes, power failures and a bad disk, that a log
   is added or removed whole, and that uploads at the same time don't double it.
+- That reads stay quick when a code has thousands of deployments, which goes through the built server.
 - Signing in, reading and writing JSON, and the largest log, which goes through the built server.
