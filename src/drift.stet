@@ -12,8 +12,24 @@ pub fn Reading.moment(self) -> Moment { Moment.from_ms(Int(self)) }
 // The receiver's clock beside a trusted one.
 pub data Comparison { reading: Reading, true_time: Millis }
 
+// How far ahead the receiver's clock is.
+spec fn Comparison.lead(self) -> Int { Int(@reading) - @true_time }
+
 pub data Drift { start: Comparison, end: Comparison }
   where start.reading < end.reading and start.true_time < end.true_time
+
+// Whether a real clock could have gained or lost this much. Drift itself allows any amount, since
+// logs that were stored before there was a limit are still corrected.
+pub fn Drift.is_plausible(self) -> Bool {
+  // It's out by no more than ten minutes and a thousandth of the true span, with nothing rounded.
+  claim result
+    == (1_000 * (@end.lead() - @start.lead()).abs()
+      <= 600_000_000 + @end.true_time - @start.true_time)
+
+  true_span = @end.true_time - @start.true_time
+  gain = Int(@end.reading) - Int(@start.reading) - true_span
+  gain.abs() <= 10m.ms() + true_span / 1_000
+}
 
 // The drift is only known between the two comparisons.
 pub fn Drift.covers(self, reading: Reading) -> Bool { @start.reading <= reading <= @end.reading }
@@ -40,4 +56,27 @@ pub fn Drift.correct(self, reading: Reading) -> Millis {
 pub proof fn keeps_order(drift: Drift, earlier: Reading, later: Reading) {
   require drift.covers(earlier), drift.covers(later), earlier <= later
   claim drift.correct(earlier) <= drift.correct(later)
+}
+
+// With a plausible drift, a ping is never far from where the first comparison alone would put it.
+// So no slip in the second can move it by more than the limit.
+pub proof fn stays_near(drift: Drift, reading: Reading) {
+  require drift.is_plausible(), drift.covers(reading)
+  claim (drift.correct(reading) - (Int(reading) - drift.start.lead())).abs()
+    <= 600_000 + (drift.end.true_time - drift.start.true_time) / 1_000
+
+  elapsed = Int(reading) - Int(drift.start.reading)
+  receiver_span = Int(drift.end.reading) - Int(drift.start.reading)
+  true_span = drift.end.true_time - drift.start.true_time
+  moved = drift.correct(reading) - drift.start.true_time
+  scales_within(elapsed, receiver_span, true_span, moved, 600_000 + true_span / 1_000)
+}
+
+proof fn scales_within(part: Int, whole: Int, new_whole: Int, new_part: Int, limit: Int) {
+  require 0 <= part <= whole, whole > 0, (new_whole - whole).abs() <= limit
+  require new_part * whole <= part * new_whole < (new_part + 1) * whole
+  claim (new_part - part).abs() <= limit
+
+  prove part * (whole - limit) <= part * new_whole <= part * (whole + limit)
+  prove part * limit <= whole * limit
 }

@@ -39,6 +39,7 @@ pub type LogFile {
   pub readonly batches: List<Batch>,
   pub readonly digest: [u8; 32],
 }
+  claim @drift.is_plausible()
   claim are_apart(@batches)
   claim every batch in @batches { are_of_day(batch.readings, @drift, batch.day) }
   claim @digest == digest_of(@batches)

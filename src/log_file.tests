@@ -1,6 +1,6 @@
-// This receiver is an hour ahead at the start, and three hours ahead two days later.
+// This receiver is an hour ahead at the start, and has gained ten minutes two days later.
 const clock = `"start":{"receiver_time":"2027-01-01T01:00:00Z","true_time":"2027-01-01T00:00:00Z"},`
-  + `"end":{"receiver_time":"2027-01-03T03:00:00Z","true_time":"2027-01-03T00:00:00Z"}`
+  + `"end":{"receiver_time":"2027-01-03T01:10:00Z","true_time":"2027-01-03T00:00:00Z"}`
 
 fn log_of(pings: [(Str, Str)]) -> Text {
   items =
@@ -17,7 +17,7 @@ fn bad_field(body: Str) -> Text? {
 }
 
 test "a ping's day is that of its corrected time" {
-  file = parse(log_of([("a", "2027-01-02T02:00:00Z"), ("A", "2027-01-02T01:59:59.999Z")]))
+  file = parse(log_of([("a", "2027-01-02T01:05:00Z"), ("A", "2027-01-02T01:04:59.999Z")]))
   expect file.batches.map(batch => "{batch.code} {batch.day} {batch.readings.size}")
     == ["A 2027-01-01 1", "A 2027-01-02 1"]
 }
@@ -31,22 +31,53 @@ test "order, case, repeats and time zones make no difference" {
 }
 
 test "a ping may be at a comparison, but not outside them" {
-  expect bad_field(log_of([("A", "2027-01-01T01:00:00Z"), ("A", "2027-01-03T03:00:00Z")])) is none
+  expect bad_field(log_of([("A", "2027-01-01T01:00:00Z"), ("A", "2027-01-03T01:10:00Z")])) is none
   outside =
-    each("2027-01-01T00:59:59.999Z", "2027-01-03T03:00:00.001Z", "9999-12-31T23:00:00-10:00")
+    each("2027-01-01T00:59:59.999Z", "2027-01-03T01:10:00.001Z", "9999-12-31T23:00:00-10:00")
   expect bad_field(log_of([("A", outside)])) == "pings[0].receiver_time"
 }
 
 test "a bad log is refused with the field that's wrong" {
   empty = log_of([])
   expect bad_field(empty) is none
-  expect bad_field(empty.replace("2027-01-03T03", "2027-01-01T01")) == "end"
+  expect bad_field(empty.replace("2027-01-03T01:10", "2027-01-01T01:00")) == "end"
   expect bad_field(empty.replace("2027-01-03T00", "2027-01-01T00")) == "end"
   expect bad_field(empty.replace("2027-01-03T00:00:00Z", "9999-12-31T23:00:00-10:00"))
     == "end.true_time"
   expect bad_field(log_of([("a b", "2027-01-02T00:00:00Z")])) == "pings[0].code"
   place = `{"place":{"station":"Weir","latitude":91,"longitude":0},`
   expect bad_field(place + empty[1..]) == "place.latitude"
+}
+
+type Nudge = Int where -1 <= it <= 1
+
+// The true span is up to about 140 years, and the clock starts up to as far ahead or behind.
+test "a log is refused just when its drift is over the limit, whatever its offset" (
+  seconds: u32,
+  millis: u8,
+  lead_seconds: i32,
+  is_gaining: Bool,
+  beyond_limit: Nudge,
+) {
+  true_span = 11m + 1s * Int(seconds) + 1ms * Int(millis)
+  gap = 10m + 1ms * (true_span.ms() / 1_000 + beyond_limit)
+  receiver_span = if is_gaining { true_span + gap } else { true_span - gap }
+  began = Moment.epoch() + 1s * Int(lead_seconds)
+  sent = SentLog {
+    place: none,
+    start: SentComparison { receiver_time: began, true_time: Moment.epoch() },
+    end: SentComparison {
+      receiver_time: began + receiver_span,
+      true_time: Moment.epoch() + true_span,
+    },
+    pings: [],
+  }
+
+  if beyond_limit > 0 {
+    expect sent.to_file() fails e and e.status == 400 and e.client_code() == "implausible_drift"
+  } else {
+    expect sent.to_file().drift.end.true_time == true_span.ms()
+  }
 }
 
 type Hour = Int where 0 <= it <= 50

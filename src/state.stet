@@ -223,6 +223,10 @@ pub State is saved_state.Stored {
 
     tx.guard_rule("a receiver's logs don't overlap", apart)
 
+    plausible = logs.all_new_values(before.logs, log => log.drift, drift => drift.is_plausible())
+    kept_plausible = tx.keeps_rule("no new log drifts beyond the limit", plausible)
+    proved require kept_plausible
+
     with_their_log = batches.all_changes(
       before.batches,
       ((_, _, serial, start), old_row, new_row) => {

@@ -104,6 +104,38 @@ test "a receiver's logs don't overlap" {
   expect not is_allowed("ann", state => state.logs.put(("R1", -5), log_from(-5, 1)))
 }
 
+// The receiver's clock runs for a tenth of a second in this log's year.
+fn stretched_log() -> Log {
+  start = Comparison { reading: Reading(100), true_time: 100 }
+  end = Comparison { reading: Reading(200), true_time: 100 + 365 * 24h.ms() }
+  Log { ..log_from(100, 200), drift: Drift { start, end } }
+}
+
+test "no new log drifts beyond the limit" {
+  expect not is_allowed("ann", state => state.logs.put(("R1", 100), stretched_log()))
+}
+
+test "a log that was stored before the limit is still corrected and routed, and can be removed" {
+  var before = sample(), tx = saved_state.fake_tx("ann", Moment.epoch(), user_rank)
+  halfway = Moment.from_ms(100 + 365 * 12h.ms())
+  before.logs.put(("R1", 100), stretched_log())
+  before.batches.put(("A", time.date(halfway), "R1", 100), Heard { readings: [Reading(150)] })
+  before.deployments.remove("hidden")
+
+  var times = List<Moment>()
+  before.walk_track(before.writer(tx), "open", none, sighting => {
+    times.push(sighting.first_time())
+    true
+  })
+
+  expect times == [Moment.from_ms(5), halfway]
+
+  var after = copy before
+  after.remove_log("R1", 100)
+  saved_state.run_rules(before, after, edit tx)
+  expect tx.broken_rule is none
+}
+
 test "a log and its pings come and go together" {
   expect is_allowed("ann", state => state.remove_log("R1", 0))
   heard = Heard { readings: [Reading(6)] }

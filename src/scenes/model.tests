@@ -18,7 +18,8 @@ type Pair = Int where 0 <= it <= 1
 // reading at which a day truly begins.
 type Spot = part_way(u8) | by_midnight(Day, Nudge)
 
-// `lead` is how many milliseconds ahead the clock starts, and it gains `gain` times 101 more.
+// `lead` is how many milliseconds ahead the clock starts, and it gains `gain` times 23 more. That's
+// over the limit for a few logs.
 data Upload {
   receiver: Pair,
   start: HalfDays,
@@ -34,7 +35,7 @@ fn Upload.log(self) -> Log {
   var log = Log {
     receiver: "R{@receiver}",
     start: (begin + @lead, begin),
-    end: (end + @lead + 101 * Int(@gain), end),
+    end: (end + @lead + 23 * Int(@gain), end),
     pings: Set(),
   }
 

@@ -65,6 +65,8 @@ pub data Model {
 
 // Returns the status that an upload gets.
 pub fn Model.upload(edit self, log: Log) -> Int {
+  (receiver_span, true_span) = (log.end.0 - log.start.0, log.end.1 - log.start.1)
+  if 1_000 * ((receiver_span - true_span).abs() - 10 * 60_000) > true_span { return 400 }
   if @logs.has(log) { return 200 }
   if @logs.any(other => other.clashes_with(log)) { return 409 }
   @logs.push(log)

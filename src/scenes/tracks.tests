@@ -13,16 +13,16 @@ test "a detection goes by its corrected time, and not the receiver's" {
     (early, late) =
       (deploy(ann, project, "A", "01-01", "01-05"), deploy(ann, project, "A", "01-06"))
 
-    // The receiver gains two hours in ten days, so it's an hour ahead when January 6 begins.
-    log = log_of("01-01", "01-11", [("a", "01-06T00:30"), ("a", "01-06T01:00")])
-      .replace(`"receiver_time":"2027-01-11T00`, `"receiver_time":"2027-01-11T02`)
+    // The receiver gains twenty minutes in ten days, so it's ten ahead when January 6 begins.
+    log = log_of("01-01", "01-11", [("a", "01-06T00:05"), ("a", "01-06T00:10")])
+      .replace(`"receiver_time":"2027-01-11T00:00`, `"receiver_time":"2027-01-11T00:20`)
     add_receiver(oz, "R1")
     expect oz.client.post("/receivers/R1/logs", log).status() == 201
 
-    expect track(ann.client, early) == ["01-05T23:30 R1"]
+    expect track(ann.client, early) == ["01-05T23:55 R1"]
     expect ann.client.get("{late}/detections").json_at("items")
       == `[{"time":"2027-01-06T00:00:00.000Z","receiver":"R1",`
-        + `"receiver_time":"2027-01-06T01:00:00.000Z",`
+        + `"receiver_time":"2027-01-06T00:10:00.000Z",`
         + `"place":{"station":"Weir","latitude":44.5,"longitude":-63.5}}]`
   })
 }
@@ -89,12 +89,13 @@ test "a track can be paged in any year, with pings that are corrected to the sam
     body = deployment_of("A", "12-30", "12-31", "12-31").replace("2027", year)
     id = ann.client.post("/projects/{add_project(ann)}/deployments", body).text_at("id")
 
-    // The receiver's clock runs for most of a year in one true millisecond.
+    // The receiver's clock runs for ten minutes in one true millisecond.
     log = log_of("01-01", "12-01", [
-      ("A", "02-01T00:00"),
-      ("A", "03-01T00:00"),
-      ("A", "12-01T00:00"),
+      ("A", "01-01T00:01"),
+      ("A", "01-01T00:02"),
+      ("A", "01-01T00:10"),
     ])
+      .replace(`"receiver_time":"2027-12-01T00:00`, `"receiver_time":"2027-01-01T00:10`)
       .replace(`"true_time":"2027-01-01T00:00:00Z`, "\"true_time\":\"{year}-12-30T23:59:59.999Z")
       .replace(`"true_time":"2027-12-01T00:00:00Z`, "\"true_time\":\"{year}-12-31T00:00:00Z")
     add_receiver(ann, "R1")
