@@ -15,17 +15,10 @@
 - **Does joining a project need consent?** Taken as no. So any researcher can add another to a project
   and then leave it. Its last member can't leave, so an administrator can never again replace that
   user's tokens. Invitations would close that.
-- **How much drift is too much?** The spec gives no limit, so there is none. A wrong year in one
-  comparison is accepted, and stretches the log's times until its owner removes it.
 - **Is the deployment itself secret, or only its detections?** Taken as both. So when an embargoed
   deployment overlaps another project's, the detections that both cover are held, and that project
   is neither shown them nor told why. If both are embargoed, nobody is told until one embargo ends.
 - **Who may see a track that isn't embargoed?** Taken as anyone who is signed in.
-- **What about a log that partly repeats another,** as a second download without a reset does? Two
-  sets of comparisons would give one ping two times, so it's refused. The owner either removes the
-  earlier log, or sends only what came after it.
-- **What about a ping from before the first comparison or after the last?** The drift is only known
-  in between, so the log is refused.
 
 ## Rules that must always hold
 1. Nobody outside my project sees my embargoed track before the day I chose, not even in a total.
@@ -35,6 +28,8 @@
 4. Uploading the same log twice adds nothing.
 5. A log that was accepted is kept whole, whatever crashes, until its owner removes it.
 6. No stranger can change my receiver's logs, my project's members or my project's deployments.
+7. No newly accepted log drifts beyond the limit: its receiver span and its true span differ by at
+   most ten minutes plus a thousandth of the true span.
 
 ## Other rules
 - Days are in UTC. A deployment covers all of its first and last days, so a tag that's moved to
@@ -49,6 +44,11 @@
 - Codes and serial numbers ignore case, and are shown in capitals. A serial is registered only once.
 - Two logs are the same if their receiver, comparisons, place and pings are. The pings' order and
   repeats don't matter, and times are kept to a millisecond.
+- A log that partly repeats another, as a second download without a reset does, is refused. Its owner
+  either removes the earlier log, or sends only what came after it.
+- A log with a ping from before its first comparison or after its last is refused.
+- A log that was stored before the limit on drift is still corrected and routed, but gets
+  `implausible_drift` if it's sent again. One whose end isn't after its start gets a plain 400.
 - A log gets 409 if its true span overlaps another of its receiver's, or if it has another's two
   receiver times. Logs may meet at an instant, unless both have the same tag's ping at it.
 - A log is only compared with those of the same uploader, or whoever took over a receiver or an account

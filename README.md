@@ -8,6 +8,11 @@ A detection belongs to the one deployment that covers its corrected time. If non
 do, it's held. That's worked out at every read, so a held detection gets another look as soon as a
 deployment is added, corrected or withdrawn.
 
+A receiver's clock may be off by any steady amount. But if a log's receiver span and true span differ
+by more than ten minutes plus a thousandth of the true span, which is 24 min 24 s in ten days, it gets
+400 `implausible_drift`. A slip that's smaller, or the same in both comparisons, can't be noticed. A
+log is also refused if it partly repeats another, or has a ping outside its comparisons.
+
 ## Running it
 
     stet build
@@ -80,6 +85,8 @@ request that panics or runs out of time, which gets an error.
 **Proved about logs**
 - A corrected time is where steady drift puts it, rounded down to a millisecond. It lies between the
   log's comparisons, and correcting never reverses two pings.
+- No route can store a new log that drifts beyond the limit. So each of its pings is within that limit
+  of where the first comparison alone would put it.
 - Once a log's JSON has been read, each of its pings is filed just once, under its own code and the
   day of its corrected time. None is lost or made up. Filing never refuses up to 50,000 pings that
   are between the comparisons.
@@ -128,6 +135,7 @@ member. A user who is given a token by someone else counts as a new uploader.
   Scenes compare what outsiders get from every route with two different secrets, including when the
   embargo comes after the track was heard, and when two embargoed deployments share a code. How long
   a reply takes isn't covered, and NOTES.md's open questions say what else can be learned.
+- That a log within the limit on drift isn't refused for it, and which error one beyond it gets.
 - That logs with different pings have different digests, and how a quota is added up.
 - That an accepted log or embargo is kept through crashes, power failures and a bad disk, that a log
   is added or removed whole, and that uploads at the same time don't double it.

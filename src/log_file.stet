@@ -64,6 +64,13 @@ fn SentLog.to_file(self) -> LogFile {
   }
 
   drift = Drift { start, end }
+  if not drift.is_plausible() {
+    fail error.bad_request(
+      "The two clocks' spans differ by more than a clock can drift. Is a time mistyped?",
+      code: "implausible_drift",
+    )
+  }
+
   batches = sort_into_batches(@pings, drift)
   LogFile { place: @place, drift, batches, digest: digest_of(batches) }
 }
