@@ -26,7 +26,9 @@ pub Role is Json
 // tokens.
 pub data User { name: Name, roles: List<Role>, resets: Int = 0 }
 
-pub data Token { id: Text, user: Text, issued: Moment }
+// A first token is one that an administrator was shown, and is only good for getting a full one.
+// Those that were saved before there was a difference are full.
+pub data Token { id: Text, user: Text, issued: Moment, is_first: Bool = false }
 pub data TokenIndexes { user: store.Index<Text> }
 
 pub TokenIndexes is store.Indexes<Text, Token> {
@@ -164,6 +166,24 @@ pub State is saved_state.Stored {
         id => is_admin or id == tx.user_id,
       )
     tx.guard_rule("only its user or an administrator changes a token", own_tokens)
+
+    // Whoever issues a token sees it.
+    full_by_user = tokens.all_changes(before.tokens, (_, old_token, new_token) => {
+      not (new_token is some(token) and not token.is_first)
+        or (old_token is none and new_token?.user == tx.user_id)
+    })
+
+    kept_full_by_user = tx.keeps_rule("a full token is new, and issued by its user", full_by_user)
+    proved require kept_full_by_user
+
+    // So it can be exchanged just once, and its user notices if someone else has done that.
+    first_is_alone = tokens.all_changes(before.tokens, (_, _, new_token) => {
+      token = new_token else return true
+      own = tokens.all_with_key(it => it.user, token.user).values()
+      own.size == 1 or not own.any(it => it.is_first)
+    })
+
+    tx.guard_rule("a first token is its user's only one", first_is_alone)
 
     // Otherwise an administrator could sign in as a member, and read the project's embargoed
     // tracks.

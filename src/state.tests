@@ -5,11 +5,12 @@ import ./drift { Comparison }
 
 fn sample() -> State {
   var state = State {}
-  for id in ["ann", "bo"] {
+  for id in ["ann", "bo", "cy"] {
     state.users.put(id, User { name: id, roles: [:owner, :researcher] })
   }
 
   state.tokens.put("hash", token_of("ann"))
+  state.tokens.put("first", Token { ..token_of("cy"), is_first: true })
   state.projects.put("eels", Project { name: "Eels", members: ["ann"] })
   state.receivers.put("R1", Receiver { owner: "ann" })
   state.logs.put(("R1", 0), log_from(0, 100))
@@ -74,7 +75,25 @@ test "nobody else gets a token for a project's member" {
 
 fn reset(edit state: State, user: Str, resets: Int) {
   expect state.users.update(user, row => { row.resets = resets })
-  state.tokens.put("other", token_of(user))
+  for hash in state.tokens.all_with_key(it => it.user, user).keys() { state.tokens.remove(hash) }
+  state.tokens.put("other", Token { ..token_of(user), is_first: true })
+}
+
+test "a full token is new, and issued by its user" {
+  expect not is_allowed("admin", state => {
+    reset(edit state, "bo", 1)
+    state.tokens.put("other", token_of("bo"))
+  })
+
+  expect not is_allowed("cy", state => state.tokens.put("first", token_of("cy")))
+}
+
+test "a first token is its user's only one" {
+  expect not is_allowed("cy", state => state.tokens.put("other", token_of("cy")))
+  expect is_allowed("cy", state => {
+    state.tokens.remove("first")
+    state.tokens.put("other", token_of("cy"))
+  })
 }
 
 test "a token from someone else makes its user a new uploader" {

@@ -1,6 +1,7 @@
 // A first token is one that an administrator issues, and so has seen.
+import json
 import tasks
-import server/scenarios { Reply, TestClient, kill, start }
+import server/scenarios { Reply, TestClient, fill_in_path, kill, served_routes, start, stored_rows }
 import ./helpers { Person, add_person, add_project, admin, deploy, upload, with_server, with_token }
 
 with scenarios
@@ -67,5 +68,41 @@ test "after a reset, just one of ten simultaneous exchanges succeeds" {
     full = holder(replies.first_where(reply => reply.status() == 201) else panic("one succeeded"))
     expect full.get("/receivers/R1/logs").int_at("items.size") == 1
     expect full.get("/me").int_at("tokens.size") == 1
+  })
+}
+
+// This asks the server for its routes, so it covers any that are added later.
+test "a first token works for two routes and no others, and gets 401 from all once it's exchanged" {
+  is_reset = each(false, true)
+  with_server(() => {
+    (bo, created) = (add_person("bo"), create_ann())
+    id = created.text_at("id")
+    first = holder(if is_reset { admin().post("/users/{id}/token", "") } else { created })
+
+    // Ann has a project, an embargoed deployment and a receiver with a log.
+    project = add_project(bo)
+    fish = deploy(bo, project, "A", "01-01", embargo_until: "06-01").trim_prefix("/deployments/")
+    upload(bo, "R1", [("A", "01-02T00:00")])
+    expect bo.client.put("/projects/{project}/members/{id}", "").status() == 204
+    expect admin().put("/receivers/R1/owner", json.object().put("owner", id).finish()).status()
+      == 200
+
+    token = first.get("/me").text_at("tokens.0.id")
+    values: List<Text> = [id, project, fish, token, "R1", "2027-01-01T00:00:00Z"]
+    var requests = List<(Text, Text)>()
+    for (method, pattern) in served_routes() {
+      if pattern == "/healthz" { continue }
+      for path in fill_in_path(pattern, values) { requests.push((method, path)) }
+    }
+
+    expect requests.has(("GET", "/deployments/{fish}/detections"))
+    stored = stored_rows()
+    for (method, path) in requests {
+      if "{method} {path}" is "GET /me" | "POST /me/tokens" { continue }
+      expect is_refused_as_first(first.call(method, path, ""))
+    }
+
+    expect stored_rows() == stored and first.post("/me/tokens", "").status() == 201
+    for (method, path) in requests { expect first.call(method, path, "").status() == 401 }
   })
 }
