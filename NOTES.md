@@ -9,16 +9,13 @@
   - Someone who is both a researcher and an owner can learn a hidden deployment's days, though not
     its detections. They register its code, upload a log with a ping on each day, and see which days
     are missing from their own track.
-- **Are administrators outside an embargo?** Taken as yes. They can't see an embargoed track, and
-  can't add anyone to a project. But they do see each user's first token, and can act as that user,
-  in any project, until the user revokes it. Should a first token only be good for getting another?
-- **Does joining a project need consent?** Taken as no. So any researcher can add another to a project
-  and then leave it. Its last member can't leave, so an administrator can never again replace that
-  user's tokens. Invitations would close that.
+- **Should an exchange say that it revoked a first token?** Its reply is the same as for any new token.
+  An administrator could exchange a first token, keep the result, and hand the user a second full one
+  as if it were the first. The user gets no 401, and can only tell by `GET /me` listing more than one
+  token after their exchange, which README.md tells them to check.
 - **Is the deployment itself secret, or only its detections?** Taken as both. So when an embargoed
   deployment overlaps another project's, the detections that both cover are held, and that project
   is neither shown them nor told why. If both are embargoed, nobody is told until one embargo ends.
-- **Who may see a track that isn't embargoed?** Taken as anyone who is signed in.
 
 ## Rules that must always hold
 1. Nobody outside my project sees my embargoed track before the day I chose, not even in a total.
@@ -30,10 +27,15 @@
 6. No stranger can change my receiver's logs, my project's members or my project's deployments.
 7. No newly accepted log drifts beyond the limit: its receiver span and its true span differ by at
    most ten minutes plus a thousandth of the true span.
+8. No token that an administrator is shown can read a track, or change a project, deployment, receiver
+   or log. Tokens that were stored before there were first tokens work as they did.
 
 ## Other rules
 - Days are in UTC. A deployment covers all of its first and last days, so a tag that's moved to
   another animal on one day has that day's detections held, unless one deployment leaves it out.
+- Anyone who is signed in with a full token may see an open track.
+- Administrators are outside an embargo. They can't see or change an embargoed deployment, and can't
+  add anyone to a project.
 - An embargo ends as its day begins. It can be set, moved or lifted at any time.
 - An embargoed deployment gets 404 for outsiders. Registering an overlap is never refused, since a
   refusal would give a hidden deployment away.
@@ -61,6 +63,10 @@
 - A user with no roles is suspended, and a membership only counts while its holder is a researcher.
 - An administrator can't replace the tokens of a user who's in a project. A colleague has to remove
   them first, so a project should have two members. Its last member can't leave.
+- Joining a project needs no consent. If that blocks a reset, the administrator suspends the account
+  and makes another.
+- A first token gets 403 `first_token` from an administrator's routes too, and before its request's
+  body or ids are looked at.
 - A user can't revoke their only token.
 - A log may have 64 MiB and 50,000 different pairs of code and day, and a larger one gets 413.
 - The quotas are 20 tokens, 1,000 projects, 10,000 receivers and about 2 GB of pings for each user,

@@ -31,6 +31,10 @@ In another terminal:
     TOKEN=choose-a-long-random-token
     TOKEN=$(api /users --json '{"name": "Ann", "roles": ["owner", "researcher"]}' | field token)
 
+    # Ann exchanges her first token for a full one, and checks that she has no other.
+    TOKEN=$(api /me/tokens -X POST | field token)
+    api /me
+
     PROJECT=$(api /projects --json '{"name": "Salmon"}' | field id)
     FISH=$(api /projects/$PROJECT/deployments --json '{
       "code": "A69-1601-12345", "animal": "Smolt 7", "species": "Salmo salar",
@@ -48,17 +52,30 @@ In another terminal:
     api /deployments/$FISH/detections    # one detection, corrected to 2026-06-06T00:00:00.000Z
     api '/summary?by=species'
 
+## Tokens
+A token that an administrator issues, for a new user or by a reset, is a *first token*. It only works
+for `GET /me` and `POST /me/tokens`, and gets 403 `first_token` elsewhere. `POST /me/tokens` returns a
+full token and revokes the first in the same step. Tokens from before this rule are all full, so
+replace any of those that an administrator has seen.
+
+Nothing stops an administrator from making that exchange themself. So raise the alarm if your first
+token gets 401, or if `GET /me` lists more than one token just after your exchange. If the exchange's
+reply is lost, you need a reset.
+
+A project's member can't be reset, and any researcher can add another to a project without consent.
+If that blocks a reset, the administrator suspends the account and makes another.
+
 ## Routes
 Every route but `GET /healthz` needs a bearer token. A list takes `limit` and `cursor`, and returns
 `items` and `next`. An error has an `error` code and a `message`.
 
 | Route | Who | What it does |
 |-|-|-|
-| `POST /users`, `PUT /users/:id` | Administrator | Adds or changes `{name, roles}`. A new user's reply has their `token` |
+| `POST /users`, `PUT /users/:id` | Administrator | Adds or changes `{name, roles}`. A new user's reply has their first `token` |
 | `GET /users` | Administrator | Lists users |
-| `POST /users/:id/token` | Administrator | Replaces all of a user's tokens with a new one |
+| `POST /users/:id/token` | Administrator | Replaces all of a user's tokens with a first token |
 | `GET /me` | User | Shows your id, your roles and your tokens' ids |
-| `POST /me/tokens`, `DELETE /me/tokens/:id` | User | Adds or revokes a token. Replace your first, which the administrator has seen |
+| `POST /me/tokens`, `DELETE /me/tokens/:id` | User | Adds or revokes a full token. Adding one revokes a first token |
 | `POST /projects` | Researcher | Starts a project `{name}`, with you in it |
 | `GET /projects`, `GET /projects/:id` | Everyone | Shows projects and their members |
 | `PUT` or `DELETE /projects/:id/members/:user` | Member | Adds or removes a researcher |
@@ -76,7 +93,9 @@ Every route but `GET /healthz` needs a bearer token. A list takes `limit` and `c
 | `DELETE /receivers/:serial/logs/:start` | Its owner | Removes the log that has this `start.true_time` |
 | `GET /summary`, also under `/projects/:id`, `/deployments/:id` and `/receivers/:serial` | Everyone* | Counts assigned detections. `?by=` groups them by `species`, `project`, `deployment`, `receiver` or `day` |
 
-\* Apart from what's embargoed, which only the project's members see.
+"Everyone" is an administrator, or a user with a full token.
+
+\* Apart from what's embargoed, which only the project's members see or change.
 
 ## What's proved, and what's tested
 The proofs assume that the library's store and its indexes work as documented. They say nothing of a
@@ -118,13 +137,15 @@ request that panics or runs out of time, which gets an error.
 **Proved about access**
 - A token's hash finds only the user that it's stored for, and nobody if they're suspended. A request
   is judged by its user's stored roles, and a read by a time that came from the clock.
+- No route stores a full token for anyone but its caller, or turns a first token into a full one.
 - No route lets anyone but a member change a project or its deployments, except that an
   administrator may change a deployment that isn't embargoed. No route lets anyone but a receiver's
   owner add or remove its logs.
 
 **Checked at every change, and not proved:** only administrators change users or transfer receivers,
 only a token's user or an administrator changes it, and nobody else gets a token for a project's
-member. A user who is given a token by someone else counts as a new uploader.
+member. A user who is given a token by someone else counts as a new uploader, and a first token is its
+user's only one.
 
 **Only tested**
 - That each route passes on the request's own caller, time and inputs, and sends what the proved
@@ -135,6 +156,8 @@ member. A user who is given a token by someone else counts as a new uploader.
   Scenes compare what outsiders get from every route with two different secrets, including when the
   embargo comes after the track was heard, and when two embargoed deployments share a code. How long
   a reply takes isn't covered, and NOTES.md's open questions say what else can be learned.
+- That a first token is refused by every route but its two, and that just one of several simultaneous
+  exchanges succeeds.
 - That a log within the limit on drift isn't refused for it, and which error one beyond it gets.
 - That logs with different pings have different digests, and how a quota is added up.
 - That an accepted log or embargo is kept through crashes, power failures and a bad disk, that a log

@@ -1,18 +1,18 @@
 // Who may do what. Handlers ask here, and don't test the caller themselves.
 part of state
 
-// The user whom this token signs in, unless it's been revoked or they're suspended.
-pub fn State.holder_of(self, token_hash: Str) -> Text? {
-  claim every id: Text {
-    (result == some(id))
-      == (@tokens.row(token_hash)?.user == some(id)
-        and @users.row(id) is some(user)
+// The token with this hash, unless it's been revoked or its user is suspended.
+pub fn State.live_token(self, token_hash: Str) -> Token? {
+  claim every token: Token {
+    (result == some(token))
+      == (@tokens.row(token_hash) == some(token)
+        and @users.row(token.user) is some(user)
         and user.roles.size > 0)
   }
 
   token = try @tokens.get(token_hash)
   user = try @users.get(token.user)
-  if user.roles.is_empty() { none } else { token.user }
+  if user.roles.is_empty() { none } else { token }
 }
 
 // The caller's own row, which an administrator doesn't have.

@@ -3,6 +3,7 @@
 
 import codec
 import cores
+import error
 import settings
 import system
 import server/auth
@@ -41,9 +42,24 @@ fn sign_in(admins: config.Tokens, request: http.SignInRequest) -> auth.SignIn<Te
     return auth.by_proof(proof, admin_rank)
   }
 
-  auth.by_hash(request.bearer(), hash => {
-    :found(database.state().holder_of(codec.hex(hash)) else return :unknown, user_rank)
+  var is_first = false
+  outcome = auth.by_hash(request.bearer(), hash => {
+    token = database.state().live_token(codec.hex(hash)) else return :unknown
+    is_first = token.is_first
+    :found(token.user, user_rank)
   })
+
+  if is_first { auth.restrict_to_routes_of_kind("first", outcome) } else { outcome }
+}
+
+// The library refuses a first token with 401, which would tell its user that it had been exchanged.
+fn error_response(request: http.Request, failure: error.Error) -> http.Response {
+  if failure.cause is :sign_in_refused(reason) and reason == "kind" {
+    refusal = error.forbidden("Exchange that token by POST /me/tokens.", code: "first_token")
+    return http.coded_errors(request, refusal)
+  }
+
+  http.coded_errors(request, failure)
 }
 
 fn main() {
@@ -66,7 +82,7 @@ fn main() {
         port,
         http_config,
         request => sign_in(admins, request),
-        http.coded_errors,
+        error_response,
         add_routes,
         store: database.upkeep(),
       )

@@ -148,7 +148,7 @@ pub State is saved_state.Stored {
   // A token may be revoked while a request that used it is still running.
   fn check_caller(self, user: saved_state.AppUser, _now: Moment) {
     hash = user.key_hash else return
-    if @holder_of(hash) is none { fail error.new(401, code: "token_revoked") }
+    if @live_token(hash) is none { fail error.new(401, code: "token_revoked") }
   }
 
   fn rules(before: State, after: State, edit tx: Tx) {

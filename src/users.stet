@@ -17,9 +17,13 @@ pub fn add_routes(edit router: http.Router<Text>) {
   router.read("GET /users", list)
   router.write("PUT /users/:id", change)
   router.write("POST /users/:id/token", reset_token)
-  router.read("GET /me", show_own)
-  router.write("POST /me/tokens", add_token)
   router.write("DELETE /me/tokens/:id", revoke_token)
+
+  // No other route accepts a first token.
+  router.with(http.Options { caller_kinds: ["_", "first"] }, group => {
+    group.read("GET /me", show_own)
+    group.write("POST /me/tokens", add_token)
+  })
 }
 
 data UserFields is Json { name: Name, roles: List<Role> }
@@ -34,17 +38,21 @@ fn UserFields.user(self) -> User {
 fn reply(id: Str, user: User) -> UserReply { UserReply { id, name: user.name, roles: user.roles } }
 
 // Saves a new token's hash, and adds the token to the response, which is the only time it's shown.
-fn issue_token(edit state: State, tx: Tx, user: Str, id: Str, take response: Response) -> Response {
+fn issue_token(edit state: State, take row: Token, take response: Response) -> Response {
   token = auth.new_token()
-  state.tokens.insert(codec.hex(token.hash), Token { id, user, issued: tx.now })
+  state.tokens.insert(codec.hex(token.hash), row)
   response.with_token("token", token)
+}
+
+fn first_token(tx: Tx, user: Str) -> Token {
+  Token { id: names.new_id(), user, issued: tx.now, is_first: true }
 }
 
 fn create(admin: Staff<Text>, request: Request, fields: UserFields) -> Response {
   database.write(request, admin, (state, tx) => {
     (id, user) = (names.new_id(), fields.user())
     state.users.insert(id, user)
-    issue_token(edit state, tx, id, names.new_id(), Created(reply(id, user)).respond())
+    issue_token(edit state, first_token(tx, id), Created(reply(id, user)).respond())
   })
 }
 
@@ -63,7 +71,7 @@ fn change(admin: Staff<Text>, request: Request, id: Str, fields: UserFields) -> 
   })
 }
 
-// Replaces all of a user's tokens with a new one, for when theirs is lost or stolen.
+// Replaces all of a user's tokens with a first one, for when theirs is lost or stolen.
 fn reset_token(admin: Staff<Text>, request: Request, id: Str) -> Response {
   database.write(request, admin, (state, tx) => {
     user = error.found(state.users.get(id))
@@ -74,7 +82,7 @@ fn reset_token(admin: Staff<Text>, request: Request, id: Str) -> Response {
     state.users.put(id, User { ..user, resets: user.resets + 1 })
     for hash in state.tokens.all_with_key(it => it.user, id).keys() { state.tokens.remove(hash) }
     tx.withhold_stored_responses(id)
-    issue_token(edit state, tx, id, names.new_id(), Created(reply(id, user)).respond())
+    issue_token(edit state, first_token(tx, id), Created(reply(id, user)).respond())
   })
 }
 
@@ -91,22 +99,28 @@ fn show_own(caller: SignedIn<Text>, request: Request) -> OwnReply {
   })
 }
 
-// The old token works until it's revoked, so a response that's lost can't lock anyone out.
+// This revokes a first token, which is its user's only one, and so is the caller's. A full token
+// works until it's revoked.
 fn add_token(caller: SignedIn<Text>, request: Request) -> Response {
   database.write(request, caller, (state, tx) => {
     _ = state.account(tx.user_id)
-    if state.tokens.count_by(it => it.user, tx.user_id) >= max_tokens_per_user {
+    own = state.tokens.all_with_key(it => it.user, tx.user_id).to_list()
+    if own.size >= max_tokens_per_user {
       fail error.conflict("You have too many tokens.", code: "over_quota")
     }
 
     id = names.new_id()
-    issue_token(
+    response = issue_token(
       edit state,
-      tx,
-      tx.user_id,
-      id,
+      Token { id, user: tx.user_id, issued: tx.now },
       Created(TokenReply { id, issued: tx.now }).respond(),
     )
+
+    for (hash, token) in own {
+      if token.is_first { state.tokens.remove(hash) }
+    }
+
+    response
   })
 }
 

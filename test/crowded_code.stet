@@ -51,7 +51,7 @@ data Person { api: web.Client, project: Text }
 
 fn add_person(admin: web.Client) -> Person {
   joined = admin.post_json<Joined>("/users", `{"name":"Ann","roles":["owner","researcher"]}`)
-  api = signed_in(joined.token)
+  api = signed_in(signed_in(joined.token).post_json<Joined>("/me/tokens", "\{}").token)
   project = api.post_json<Made>("/projects", `{"name":"Salmon"}`).id
   Person { api, project }
 }

@@ -66,7 +66,9 @@ fn main() {
   url = settings.url("URL") else panic("URL isn't set")
   var api = web.Client { site: web.site(url) }, server = start()
   api.auth = web.bearer_from_secret(admin_token, url)
-  token = api.post_json<Joined>("/users", `{"name":"Ann","roles":["owner","researcher"]}`).token
+  first = api.post_json<Joined>("/users", `{"name":"Ann","roles":["owner","researcher"]}`).token
+  api.auth = web.bearer_from_secret(copy first, url)
+  token = api.post_json<Joined>("/me/tokens", "\{}").token
   api.auth = web.bearer_from_secret(copy token, url)
   _ = api.post("/receivers", :json(`{"serial":"R1"}`))
   project = api.post_json<Made>("/projects", `{"name":"Salmon"}`).id

@@ -1,7 +1,7 @@
 // The steps that scenes share. A scene runs the real server on a simulated network, disk and clock,
 // and starts on 2027-03-01.
 import json
-import server/scenarios { TestClient, as_user }
+import server/scenarios { Reply, TestClient, as_user }
 import ../main
 
 const admin_token = "the-administrators-token"
@@ -20,7 +20,13 @@ pub data Person { id: Text, client: TestClient }
 
 pub fn add_person(name: Str, roles: List<Text> = ["owner", "researcher"]) -> Person {
   reply = admin().post("/users", json.object().put("name", name).put("roles", roles).finish())
-  Person { id: reply.text_at("id"), client: with_token(name, reply.text_at("token")) }
+  Person { id: reply.text_at("id"), client: exchange(name, reply) }
+}
+
+// Exchanges the first token in an administrator's reply, and signs in with the full one.
+pub fn exchange(name: Str, issued: Reply) -> TestClient {
+  first = with_token(name, issued.text_at("token"))
+  with_token(name, first.post("/me/tokens", "").text_at("token"))
 }
 
 pub fn add_project(founder: Person) -> Text {

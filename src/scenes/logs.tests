@@ -1,7 +1,8 @@
 import json
 import server/scenarios { stored_rows }
 import ./helpers {
-  add_person, add_project, add_receiver, admin, deploy, log_of, upload, with_server, with_token,
+  add_person, add_project, add_receiver, admin, deploy, exchange, log_of, upload, with_server,
+  with_token,
 }
 
 with scenarios
@@ -95,8 +96,7 @@ fn answer_to_guess(serial: Str, pings: [(Str, Str)], moves: [Move], guess: Str) 
         body = json.object().put("owner", owner).finish()
         expect admin().put("/receivers/{serial}/owner", body).status() == 200
       }
-      :reset_token =>
-        taken[owner] = with_token("eve", admin().post("/users/{owner}/token", "").text_at("token"))
+      :reset_token => taken[owner] = exchange("eve", admin().post("/users/{owner}/token", ""))
       :suspend_and_restore => for body in [
         `{"name":"Eve","roles":[]}`,
         `{"name":"Eve","roles":["owner"]}`,
@@ -145,7 +145,7 @@ test "an owner's repeats are known under a token of their own, and from a reset 
     own = with_token("oz", oz.client.post("/me/tokens", "").text_at("token"))
     expect own.post(logs, log_of("01-01", "03-01", [])).status() == 200
 
-    fresh = with_token("oz", admin().post("/users/{oz.id}/token", "").text_at("token"))
+    fresh = exchange("oz", admin().post("/users/{oz.id}/token", ""))
     later = log_of("03-01", "04-01", [("A", "03-02T00:00")])
     expect fresh.post(logs, later).status() == 201 and fresh.post(logs, later).status() == 200
     expect fresh.delete("{logs}/2027-01-01T00:00:00Z").status() == 204
@@ -160,7 +160,7 @@ test "an administrator who resets an owner's token can't tell which log heard an
     upload(oz, "R1", [open, ("SECRET", "01-03T00:00")])
     upload(oz, "R2", [open])
 
-    as_oz = with_token("as-oz", admin().post("/users/{oz.id}/token", "").text_at("token"))
+    as_oz = exchange("as-oz", admin().post("/users/{oz.id}/token", ""))
     guess = log_of("01-01", "03-01", [open])
     expect as_oz.post(logs, guess).status() == as_oz.post("/receivers/R2/logs", guess).status()
   })

@@ -45,7 +45,7 @@ test "a user with no roles is suspended" {
   })
 }
 
-test "a user replaces the token that the administrator has seen" {
+test "a user replaces a token, but can't revoke their only one or have more than 20" {
   with_server(() => {
     first = add_person("ann").client
     first_id = first.get("/me").text_at("tokens.0.id")
