@@ -100,3 +100,15 @@ pub fn track(client: TestClient, deployment: Str, limit: Int = 100) -> List<Text
     cursor = page.text_at("next")
   }
 }
+
+// Reads every page of a list. The path ends in "?" or "&".
+pub fn all_items(client: TestClient, path: Str, limit: Int = 2) -> List<Text> {
+  var items = List<Text>(), cursor = ""
+  loop {
+    page = client.get("{path}limit={limit}&cursor={cursor}")
+    for i in 0..page.int_at("items.size") { items.push(page.json_at("items.{i}")) }
+    if page.json_at("next") == "null" { return items }
+    expect page.int_at("items.size") == limit
+    cursor = page.text_at("next")
+  }
+}

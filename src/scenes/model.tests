@@ -2,7 +2,7 @@
 // replies.
 import json
 import server/scenarios { Reply, TestClient, kill, move_clock, start }
-import ./helpers { Person, add_person, add_project, add_receiver, admin, with_server }
+import ./helpers { Person, add_person, add_project, add_receiver, admin, all_items, with_server }
 import ./plain { admin_id, day_ms, Deployment, Fields, Log, Model }
 
 // Logs and deployments are in the first days of January, and embargoes end in the first of March.
@@ -207,18 +207,6 @@ fn World.take_step(self, edit model: Model, step: Step) {
       kill()
       start([])
     }
-  }
-}
-
-// Reads every page of a list, two items at a time. The path ends in "?" or "&".
-fn all_items(client: TestClient, path: Str) -> List<Text> {
-  var items = List<Text>(), cursor = ""
-  loop {
-    page = client.get("{path}limit=2&cursor={cursor}")
-    for i in 0..page.int_at("items.size") { items.push(page.json_at("items.{i}")) }
-    if page.json_at("next") == "null" { return items }
-    expect page.int_at("items.size") == 2
-    cursor = page.text_at("next")
   }
 }
 
