@@ -216,6 +216,17 @@ fn expect_summaries(client: TestClient, scope: Str, pings: [plain.Ping]) {
   }
 }
 
+fn World.expect_overlaps(self, model: Model, viewer: Person) {
+  for project in @projects {
+    path = "/projects/{project}/overlaps?"
+    if model.is_member(viewer.id, project) {
+      expect all_items(viewer.client, path) == model.overlaps(project)
+    } else {
+      expect viewer.client.get(path).status() == 403
+    }
+  }
+}
+
 fn World.expect_view(self, model: Model, viewer: Person) {
   (client, pings) = (viewer.client, model.pings_for(viewer.id))
   assigned = pings.filter(ping => ping.claimants.size == 1)
@@ -275,13 +286,14 @@ fn play(steps: [Step]) {
       _ = model.members.add((world.projects[i], researchers[i].id))
     }
 
-    // One summary is checked after each step, and everything after the last.
+    // One summary and the overlaps are checked after each step, and everything after the last.
     for step in steps {
       world.take_step(edit model, step)
       for viewer in world.everyone() {
         assigned = model.pings_for(viewer.id).filter(ping => ping.claimants.size == 1)
         expect viewer.client.get("/summary?by=deployment").body
           == plain.summary(assigned, "deployment")
+        world.expect_overlaps(model, viewer)
       }
     }
 

@@ -1,8 +1,9 @@
 import json
 import server/scenarios
 import ./helpers {
-  Person, add_person, add_project, add_receiver, admin, all_items, track, with_server,
+  Person, add_person, add_project, add_receiver, admin, all_items, log_of, track, with_server,
 }
+import ./plain
 
 with scenarios
 
@@ -80,4 +81,77 @@ test "a project's own deployments overlap when one was never closed" {
     expect overlaps(ann, a, limit: each(100, 1))
       == [july, august].sorted().map(id => item(id, "T2", a, "2026-08-01", none))
   })
+}
+
+// These include the first and last days that can be written. A sharing that reaches the last still
+// ends.
+const days: List<Text> = [
+  "0000-01-01", "2026-01-01", "2026-01-02", "2026-01-03", "2026-02-01", "2027-01-01", "9999-12-30",
+  "9999-12-31",
+]
+
+type Day = Int where 0 <= it <= 7
+type Trio = Int where 0 <= it <= 2
+
+data Tagging { project: Trio, is_other_code: Bool, from: Day, to: Day?, is_embargoed: Bool }
+
+test "every page of overlaps is what the model says" (taggings: [Tagging; 9], page_size: Trio) {
+  set_time_limit(5m)
+  with_server(() => {
+    people = ["ann", "bo", "cy"].map(name => add_person(name))
+    projects = people.map(person => add_project(person))
+    var model = plain.Model {}
+    for it in taggings {
+      fields = plain.Fields {
+        code: if it.is_other_code { "T1.2" } else { "t1" },
+        animal: "Smolt",
+        species: "Salmo salar",
+        first_day: days[min(it.from, it.to else it.from)],
+        last_day: it.to.map(to => copy days[max(it.from, to)]),
+        embargo_until: if it.is_embargoed { "2099-01-01" } else { none },
+      }
+
+      project = projects[it.project]
+      reply = people[it.project].client.post("/projects/{project}/deployments", json.encode(fields))
+      model.deployments.push(plain.Deployment { id: reply.text_at("id"), project, fields })
+    }
+
+    for i, project in projects {
+      expect overlaps(people[i], project, limit: page_size + 1) == model.overlaps(project)
+    }
+  })
+}
+
+test "no page or cursor of overlaps tells more of an embargoed deployment than the days it shares" {
+  with_server(() => {
+    (ann, bo) = (add_person("ann"), add_person("bo"))
+    (a, b) = (add_project(ann), add_project(bo))
+    for _ in 0..2 { _ = register(ann, a, "T1", "2027-01-10", "2027-01-20") }
+    add_receiver(bo, "R1")
+    path = "/projects/{a}/overlaps?limit=1"
+    hidden = register(bo, b, "T1", "2027-01-15", "2027-01-25", "2099-01-01")
+    pages = raw_pages(ann, path)
+    expect pages.size == 4
+
+    // Its id, animal, species, embargo, other days and detections all change, and so does the
+    // count.
+    expect bo.client.delete("/deployments/{hidden}").status() == 204
+    _ = register(bo, b, "T1", "2027-01-15", "2027-01-15")
+    other = register(bo, b, "T1", "2027-01-18", embargo_until: "2028-02-02")
+    expect bo.client.patch("/deployments/{other}", `{"animal":"Elver","species":"Eel"}`).status()
+      == 200
+    log = log_of("01-01", "02-01", [("T1", "01-19T00:00")])
+    expect bo.client.post("/receivers/R1/logs", log).status() == 201
+    expect raw_pages(ann, path) == pages
+  })
+}
+
+fn raw_pages(member: Person, path: Str) -> List<Text> {
+  var bodies = List<Text>(), cursor = ""
+  loop {
+    page = member.client.get("{path}&cursor={cursor}")
+    bodies.push(page.body)
+    if page.json_at("next") == "null" { return bodies }
+    cursor = page.text_at("next")
+  }
 }

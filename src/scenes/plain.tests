@@ -118,6 +118,35 @@ pub fn Model.is_hidden(self, deployment: Deployment, viewer: Text) -> Bool {
     and not @is_member(viewer, deployment.project)
 }
 
+data Overlap { deployment: Text, code: Text, project: Text, first_day: Text, last_day: Text? }
+Overlap is Json { writes_null = true }
+
+// As text, this comes after every day. Only a deployment that never ends covers it.
+const for_ever = "for ever"
+
+fn Deployment.covers(self, code: Str, day: Text) -> Bool {
+  @fields.code.upper_ascii() == code and @fields.first_day <= day <= (@fields.last_day else day)
+}
+
+// The items of a project's overlaps. It tries each day on which any deployment starts or ends.
+pub fn Model.overlaps(self, project: Text) -> List<Text> {
+  days =
+    @deployments.flat_map(it => [it.fields.first_day, it.fields.last_day else for_ever]).sorted()
+  var found = List<Overlap>()
+  for ours in @deployments.filter(it => it.project == project) {
+    code = ours.fields.code.upper_ascii()
+    for other in Set.of(@deployments.map(it => it.project)) {
+      theirs = @deployments.filter(it => it.project == other and it.id != ours.id)
+      both = days.filter(day => ours.covers(code, day) and theirs.any(it => it.covers(code, day)))
+      first_day = both.first() else continue
+      last_day = if both.has(for_ever) { none } else { both.last() }
+      found.push(Overlap { deployment: ours.id, code, project: other, first_day, last_day })
+    }
+  }
+
+  found.sorted_by(it => (it.code[..], it.deployment[..], it.project[..])).map(it => json.encode(it))
+}
+
 pub data Ping {
   code: Text,
   time: Moment,
@@ -135,11 +164,7 @@ pub fn Model.pings_for(self, viewer: Text) -> List<Ping> {
     for (code, reading) in log.pings {
       at = Moment.from_ms(log.true_time(reading))
       day = "{time.date(at)}"
-      claimants = @deployments.filter(it => {
-        it.fields.code.upper_ascii() == code
-          and it.fields.first_day <= day <= (it.fields.last_day else day)
-      })
-
+      claimants = @deployments.filter(it => it.covers(code, day))
       if claimants.any(it => @is_hidden(it, viewer)) { continue }
       pings.push(Ping {
         code,
