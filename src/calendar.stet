@@ -2,26 +2,36 @@
 // register a code any number of times, and a read asks this of every batch that it passes.
 import time { Date }
 
+const last_possible_day = Date { year: 9999, month: 12, day: 31 }
+
+// The last day that a span covers. One that never ends comes after one that ends on the last
+// possible day.
+pub data End { day: Date, is_never: Bool } where not is_never or day == last_possible_day
+pub End is Ordered
+
+pub fn End.of(last_day: Date?) -> End {
+  End { day: last_day else last_possible_day, is_never: last_day is none }
+}
+
 // What a calendar needs of a deployment. `is_hidden` is for one viewer.
-pub data Span { id: Text, first_day: Date, last_day: Date, is_hidden: Bool }
+pub data Span { id: Text, first_day: Date, end: End, is_hidden: Bool } where first_day <= end.day
 
-pub spec fn Span.covers(self, day: Date) -> Bool { @first_day <= day <= @last_day }
+pub spec fn Span.covers(self, day: Date) -> Bool { @first_day <= day <= @end.day }
 
-// How far some spans reach: the position of one that ends last, the last day of the rest, and the
-// last day of the hidden ones.
-data Reach { longest: Size, of_rest: Date?, of_hidden: Date? }
+// How far some spans reach: the position of one that ends last, the end of the rest, and the end of
+// the hidden ones.
+data Reach { longest: Size, of_rest: End?, of_hidden: End? }
 
 spec fn Reach.is_of(self, spans: [Span], count: Int) -> Bool {
   @longest < count <= spans.size
     and (every i in 0..count {
-      spans[i].last_day <= spans[@longest].last_day
-        and (i == @longest or (@of_rest is some(last) and spans[i].last_day <= last))
-        and (not spans[i].is_hidden or (@of_hidden is some(last) and spans[i].last_day <= last))
+      spans[i].end <= spans[@longest].end
+        and (i == @longest or (@of_rest is some(last) and spans[i].end <= last))
+        and (not spans[i].is_hidden or (@of_hidden is some(last) and spans[i].end <= last))
     })
-    and (@of_rest is none
-      or any i in 0..count { i != @longest and @of_rest == some(spans[i].last_day) })
+    and (@of_rest is none or any i in 0..count { i != @longest and @of_rest == some(spans[i].end) })
     and (@of_hidden is none
-      or any i in 0..count { spans[i].is_hidden and @of_hidden == some(spans[i].last_day) })
+      or any i in 0..count { spans[i].is_hidden and @of_hidden == some(spans[i].end) })
 }
 
 // The spans are in the order of their first days, and each has the Reach of itself and those
@@ -55,12 +65,12 @@ fn reach_through(spans: [Span], at: Size, before: Reach?) -> Reach {
   proved require at < spans.size and if before is some(it) { it.is_of(spans, at) } else { at == 0 }
   claim result.is_of(spans, at + 1)
 
-  last = spans[at].last_day
+  last = spans[at].end
   var reach = before else Reach { longest: at, of_rest: none, of_hidden: none }
   if spans[at].is_hidden { reach.of_hidden = max(reach.of_hidden else last, last) }
   if before is none { return reach }
-  if last > spans[reach.longest].last_day {
-    reach.of_rest = spans[reach.longest].last_day
+  if last > spans[reach.longest].end {
+    reach.of_rest = spans[reach.longest].end
     reach.longest = at
   } else {
     reach.of_rest = max(reach.of_rest else last, last)
@@ -94,15 +104,15 @@ pub fn Calendar.cover(self, day: Date) -> Cover {
   begun = @spans.partition_point(span => span.first_day <= day)
   if begun == 0 { return :nobody }
   reach = @reaches[begun - 1]
-  if reach.of_hidden is some(last) and day <= last { return :hidden }
+  if reach.of_hidden is some(last) and day <= last.day { return :hidden }
   longest = @spans[reach.longest]
-  if reach.of_rest is some(last) and day <= last {
+  if reach.of_rest is some(last) and day <= last.day {
     prove @has(longest.id, day)
     prove any i in 0..begun { @spans[i].id != longest.id and @has(@spans[i].id, day) }
     return :several
   }
 
-  if day <= longest.last_day { :only(longest.id) } else { :nobody }
+  if day <= longest.end.day { :only(longest.id) } else { :nobody }
 }
 
 // The ids of the spans that cover the day, in order. This does look at each span.
@@ -118,9 +128,53 @@ pub fn Calendar.claimants(self, day: Date) -> List<Text> {
 
     invariant ids.all_distinct(id => id)
 
-    if span.first_day <= day <= span.last_day { ids.push(span.id) }
+    if span.first_day <= day <= span.end.day { ids.push(span.id) }
   }
 
   ids.sort()
   ids
+}
+
+// Whether a span other than this one covers the day.
+pub spec fn Calendar.has_another(self, id: Text, day: Date) -> Bool {
+  any span in @spans { span.id != id and span.covers(day) }
+}
+
+// From the first day that a span shares with others to the last. There may be gaps between them.
+pub data Shared { first_day: Date, end: End }
+
+// What the span shares with the calendar's spans, leaving out any that has its own id. Hidden ones
+// count like the rest.
+pub fn Calendar.shared_with(self, span: Span) -> Shared? {
+  claim every day: Date {
+    if span.covers(day) and @has_another(span.id, day) {
+      result is some(it) and it.first_day <= day <= it.end.day
+    }
+  }
+
+  claim if result is some(it) {
+    span.covers(it.first_day)
+      and @has_another(span.id, it.first_day)
+      and span.covers(it.end.day)
+      and @has_another(span.id, it.end.day)
+      and it.end.is_never
+        == (span.end.is_never
+          and any other in @spans { other.id != span.id and other.end.is_never })
+  }
+
+  // The other spans before `earliest` end too soon, and those from `begun` on start too late.
+  earliest = @reaches.partition_point(reach => {
+    not (@end_without(reach, span.id) is some(end) and span.first_day <= end.day)
+  })
+
+  begun = @spans.partition_point(other => other.first_day <= span.end.day)
+  if begun <= earliest { return none }
+  end = @end_without(@reaches[begun - 1], span.id)
+    else panic("it reaches as far as `earliest` does")
+  Shared { first_day: max(span.first_day, @spans[earliest].first_day), end: min(span.end, end) }
+}
+
+fn Calendar.end_without(self, reach: Reach, id: Str) -> End? {
+  longest = @spans[reach.longest]
+  if longest.id == id { reach.of_rest } else { longest.end }
 }

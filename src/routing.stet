@@ -39,8 +39,6 @@ spec fn State.is_calendar(self, viewer: Viewer, code: Str, calendar: Calendar) -
   }
 }
 
-const last_possible_day = Date { year: 9999, month: 12, day: 31 }
-
 // This reads every deployment of the code, so a request should call it once for each code.
 fn State.calendar(self, viewer: Viewer, code: Str) -> Calendar {
   claim @is_calendar(viewer, code, result)
@@ -88,12 +86,7 @@ fn State.spans(self, viewer: Viewer, code: Str) -> List<Span> {
     }
 
     deployment = row.value()
-    spans.push(Span {
-      id: row.key(),
-      first_day: deployment.first_day,
-      last_day: deployment.last_day else last_possible_day,
-      is_hidden: not @may_see(viewer, deployment),
-    })
+    spans.push(deployment.span(row.key(), is_hidden: not @may_see(viewer, deployment)))
   }
 
   spans

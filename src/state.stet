@@ -8,7 +8,7 @@ import time { Date }
 import server/http
 import server/saved_state { Tx }
 import server/store
-import ./calendar { Calendar, Span }
+import ./calendar { Calendar, End, Span }
 import ./drift { Drift, Millis, Reading }
 import ./log_file { Batch, LogFile, Place }
 import ./names { Code, Name }
@@ -63,6 +63,10 @@ fn Deployment.is_active(self, day: Date) -> Bool { @first_day <= day <= (@last_d
 
 fn Deployment.is_embargoed(self, now: Moment) -> Bool {
   @embargo_until is some(day) and now < day.start_of_day()
+}
+
+fn Deployment.span(self, id: Str, is_hidden: Bool) -> Span {
+  Span { id, first_day: @first_day, end: End.of(@last_day), is_hidden }
 }
 
 data DeploymentIndexes {
