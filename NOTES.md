@@ -1,21 +1,10 @@
 # Notes
 
 ## Open questions about the spec
-- **Who may register a code?** Taken as any researcher, with no proof that the tag is theirs. That
-  allows two harms, and closing either needs someone to vouch for a code, or to see hidden overlaps.
-  - A stranger can blank another project's track, by registering its code with a long embargo. The
-    project isn't told why. An administrator can't see or remove that deployment, and suspending its
-    author doesn't lift it.
-  - Someone who is both a researcher and an owner can learn a hidden deployment's days, though not
-    its detections. They register its code, upload a log with a ping on each day, and see which days
-    are missing from their own track.
 - **Should an exchange say that it revoked a first token?** Its reply is the same as for any new token.
   An administrator could exchange a first token, keep the result, and hand the user a second full one
   as if it were the first. The user gets no 401, and can only tell by `GET /me` listing more than one
   token after their exchange, which README.md tells them to check.
-- **Is the deployment itself secret, or only its detections?** Taken as both. So when an embargoed
-  deployment overlaps another project's, the detections that both cover are held, and that project
-  is neither shown them nor told why. If both are embargoed, nobody is told until one embargo ends.
 
 ## Rules that must always hold
 1. Nobody outside my project sees my embargoed track before the day I chose, not even in a total.
@@ -29,6 +18,8 @@
    most ten minutes plus a thousandth of the true span.
 8. No token that an administrator is shown can read a track, or change a project, deployment, receiver
    or log. Tokens that were stored before there were first tokens work as they did.
+9. Whenever another deployment shares my tag's code and days, my project can see which days and which
+   project, and learns nothing of an embargoed track by it.
 
 ## Other rules
 - Days are in UTC. A deployment covers all of its first and last days, so a tag that's moved to
@@ -37,8 +28,12 @@
 - Administrators are outside an embargo. They can't see or change an embargoed deployment, and can't
   add anyone to a project.
 - An embargo ends as its day begins. It can be set, moved or lifted at any time.
-- An embargoed deployment gets 404 for outsiders. Registering an overlap is never refused, since a
-  refusal would give a hidden deployment away.
+- Any researcher may register any code, and an overlap is never refused. The service can't know whose
+  tag it is, so projects settle an overlap between themselves.
+- An embargoed deployment gets 404 for outsiders. The one exception to its secrecy is that a project
+  which it overlaps is told its project and their shared days. Detections on those days stay held, and
+  that project isn't shown them.
+- A sharing that ends on 9999-12-31 has that `last_day`. It's null only if both deployments have none.
 - A receiver's owner is never told how many pings a log had, nor which are unclaimed. Either would
   give away embargoed ones.
 - An administrator sees a detection as unclaimed until a deployment covers it, and again if that's

@@ -52,6 +52,22 @@ In another terminal:
     api /deployments/$FISH/detections    # one detection, corrected to 2026-06-06T00:00:00.000Z
     api '/summary?by=species'
 
+## Overlaps
+Any researcher may register any code, and the service can't know whose tag it is. Where two
+deployments share a code and a day, that day's detections are held. If either is embargoed, they're
+hidden from everyone outside its project, so a track can empty with nothing in its held list.
+
+`GET /projects/:id/overlaps` shows members the clash, whatever the embargoes. It has an item
+`{deployment, code, project, first_day, last_day}` for each of their deployments and each project,
+theirs included, that overlaps it. The days are the first and last that are shared, with gaps between
+them left unsaid, and `last_day` is null if the sharing never ends. Items are ordered by code, then
+deployment, then project.
+
+The projects have to settle it between themselves. An administrator can't see or change an embargoed
+deployment, and suspending its author doesn't lift it. Any researcher can also learn which project
+uses a code, and on which days, by registering it too. An embargo still hides the deployment's id,
+animal, species, embargo day and detections.
+
 ## Tokens
 A token that an administrator issues, for a new user or by a reset, is a *first token*. It only works
 for `GET /me` and `POST /me/tokens`, and gets 403 `first_token` elsewhere. `POST /me/tokens` returns a
@@ -82,6 +98,7 @@ Every route but `GET /healthz` needs a bearer token. A list takes `limit` and `c
 | `POST /projects/:id/deployments` | Member | Registers a deployment. `last_day` and `embargo_until` are optional |
 | `GET /projects/:id/deployments`, `GET /deployments/:id` | Everyone* | Shows deployments |
 | `PATCH` or `DELETE /deployments/:id` | Member, administrator* | Corrects or withdraws one. A null clears an optional field |
+| `GET /projects/:id/overlaps` | Member | Lists where its deployments share a code and days with others |
 | `GET /deployments/:id/detections` | Everyone* | Lists its track, by corrected time |
 | `GET /deployments/:id/held` | Everyone* | Lists what another deployment contests, by day and log |
 | `GET /held?code=` | Administrator* | Lists all that's unclaimed or contested, or just one code's |

@@ -13,6 +13,7 @@ import server/saved_state
 import ./deployments
 import ./held
 import ./logs
+import ./overlaps
 import ./projects
 import ./receivers
 import ./state { admin_rank, database, user_rank }
@@ -31,6 +32,7 @@ fn add_routes(edit router: http.Router<Text>) {
   receivers.add_routes(edit router)
   logs.add_routes(edit router)
   deployments.add_routes(edit router)
+  overlaps.add_routes(edit router)
   tracks.add_routes(edit router)
   held.add_routes(edit router)
   summaries.add_routes(edit router)

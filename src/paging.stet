@@ -1,4 +1,5 @@
 // How every list is asked for and sent.
+import error
 import json { Json }
 import server/http
 import server/store
@@ -14,4 +15,8 @@ pub Listing<T: Json> is Json { writes_null = true }
 
 pub fn Listing.of<T: Owned>(take page: store.Page<T>) -> Listing<T> {
   Listing { items: page.items, next: page.next }
+}
+
+pub fn bad_cursor() -> error.Error {
+  error.with_field(error.bad_request("must be the `next` of an earlier page"), "cursor")
 }

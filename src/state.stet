@@ -1,6 +1,6 @@
 // The stored data, and the rules that every change has to follow. Rows are kept in memory, and each
 // change is synced to disk before its response is sent.
-part access, archive, embargo, held_pages, routing, validity, walks
+part access, archive, embargo, held_pages, routing, sharing, validity, walks
 
 import error
 import json { Json }
@@ -72,6 +72,7 @@ fn Deployment.span(self, id: Str, is_hidden: Bool) -> Span {
 data DeploymentIndexes {
   code: store.Index<Text>,
   project: store.Index<Text>,
+  project_and_code: store.Index<(Text, Text)>,
   project_and_day: store.Index<(Text, Date)>,
 }
 
@@ -79,6 +80,7 @@ DeploymentIndexes is store.Indexes<Text, Deployment> {
   fn add_keys(edit self, _id: Text, deployment: Deployment) {
     @code.add(deployment.code)
     @project.add(deployment.project)
+    @project_and_code.add((deployment.project, deployment.code))
     @project_and_day.add((deployment.project, deployment.first_day))
   }
 }

@@ -1,12 +1,11 @@
 // The route for a deployment's track: its detections, in the order of their corrected times.
-import error
 import json { Json }
 import time
 import server/http { Request, SignedIn }
 import server/verbs { Verbs }
 import ./drift { Millis, Reading }
 import ./log_file { Place }
-import ./paging { Listing, Paging }
+import ./paging { bad_cursor, Listing, Paging }
 import ./state { database, Sighting, State, Viewer }
 
 pub fn add_routes(edit router: http.Router<Text>) {
@@ -66,9 +65,7 @@ fn track(state: State, viewer: Viewer, id: Str, paging: Paging) -> Listing<Detec
   }
 
   after = parse_cursor(paging.cursor)
-  if after is none and not paging.cursor.is_empty() {
-    fail error.with_field(error.bad_request("must be the `next` of an earlier page"), "cursor")
-  }
+  if after is none and not paging.cursor.is_empty() { fail bad_cursor() }
 
   // One more than a page shows whether there's another. A day's sightings come by receiver, so
   // they're merged here, and the walk only stops between days.

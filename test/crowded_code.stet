@@ -1,5 +1,5 @@
 // Has a stranger register a much-heard code thousands of times, in each of several ways, and checks
-// that every route which reads detections stays quick and right.
+// that every route which reads detections or overlaps stays quick and right.
 //
 // This starts in an empty folder, with the program's path in PROGRAM and its address in URL.
 import exec
@@ -94,13 +94,13 @@ fn expect_read(api: web.Client, path: Url, wanted: Int) {
 
 // Where the stranger's deployments lie, and how many of Ann's days that leaves her or contests in
 // the open. Each way has its own code.
-table Crowding     | assigned: Int | contested: Int {
-  hidden_elsewhere | days          | 0
-  open_elsewhere   | days          | 0
-  hidden_day_each  | days - crowd  | 0
-  open_day_each    | days - crowd  | crowd
-  open_throughout  | 0             | days
-  one_hidden       | 0             | 0
+table Crowding     | assigned: Int | contested: Int | overlaps: Int {
+  hidden_elsewhere | days          | 0              | 0
+  open_elsewhere   | days          | 0              | 0
+  hidden_day_each  | days - crowd  | 0              | 1
+  open_day_each    | days - crowd  | crowd          | 1
+  open_throughout  | 0             | days           | 1
+  one_hidden       | 0             | 0              | 1
 }
 
 fn Person.crowd_in(self, code: Str, crowding: Crowding, at: Int) -> Text {
@@ -132,6 +132,7 @@ fn main() {
     expect_read(ann.api, "/receivers/{code}/summary", crowding.assigned)
     expect_read(ann.api, "/deployments/{fish}/detections?limit=5", min(crowding.assigned, 5))
     expect_read(ann.api, "/deployments/{fish}/held?limit=5", min(crowding.contested, 5))
+    expect_read(ann.api, "/projects/{ann.project}/overlaps", crowding.overlaps)
     expect_read(admin, "/held?code={code}&limit=5", min(crowding.contested, 5))
   }
 

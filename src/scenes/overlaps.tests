@@ -80,6 +80,7 @@ test "a project's own deployments overlap when one was never closed" {
     august = register(ann, a, "T2", "2026-08-01")
     expect overlaps(ann, a, limit: each(100, 1))
       == [july, august].sorted().map(id => item(id, "T2", a, "2026-08-01", none))
+    expect ann.client.get("/projects/{a}/overlaps?cursor=nonsense").text_at("field") == "cursor"
   })
 }
 
