@@ -150,6 +150,9 @@ request that panics or runs out of time, which gets an error.
   and deployments. Only an administrator is shown unclaimed ones.
 - Looking up or listing deployments never returns an embargoed one to an outsider. Looking one up
   fails with the same error as for one that doesn't exist.
+- Only a project's members get its overlaps. Each item is a real overlap of one of its deployments,
+  with just the first and last shared days, whatever the embargoes and logs. A list that fits on its
+  first page leaves none out.
 
 **Proved about access**
 - A token's hash finds only the user that it's stored for, and nobody if they're suspended. A request
@@ -171,8 +174,9 @@ user's only one.
   corrections, embargoes, and changes of members and roles.
 - That nothing else gives an embargoed track away, such as a cursor, a refusal or a write's reply.
   Scenes compare what outsiders get from every route with two different secrets, including when the
-  embargo comes after the track was heard, and when two embargoed deployments share a code. How long
-  a reply takes isn't covered, and NOTES.md's open questions say what else can be learned.
+  embargo comes after the track was heard, and when two embargoed deployments share a code. Another
+  compares the pages and cursors of overlaps. How long a reply takes isn't covered, and Overlaps above
+  says what can be learned on purpose.
 - That a first token is refused by every route but its two, and that just one of several simultaneous
   exchanges succeeds.
 - That a log within the limit on drift isn't refused for it, and which error one beyond it gets.

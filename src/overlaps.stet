@@ -15,13 +15,13 @@ pub fn add_routes(edit router: http.Router<Text>) {
 fn cursor_of(overlap: Overlap) -> Text { "{overlap.code}~{overlap.deployment}~{overlap.project}" }
 
 fn parse_cursor(cursor: Str) -> OverlapKey? {
-  if cursor.is_empty() { return ("", "", "") }
   [code, deployment, project] = cursor.split('~').list() else return none
   (try Code.of(code), deployment, project)
 }
 
 fn list(caller: SignedIn<Text>, request: Request, id: Str, paging: Paging) -> Listing<Overlap> {
-  after = parse_cursor(paging.cursor) else fail bad_cursor()
+  after = parse_cursor(paging.cursor)
+  if after is none and not paging.cursor.is_empty() { fail bad_cursor() }
   now = Clock.now()
   database.read(request, state => {
     // One more than a page shows whether there's another.

@@ -43,12 +43,27 @@ spec fn State.is_overlap(self, it: Overlap) -> Bool {
     }
 }
 
+spec fn lists(found: [Overlap], id: Text, code: Str, project: Text) -> Bool {
+  any it in found {
+    it.deployment == id and it.code == code and it.project == project
+  }
+}
+
+// Whether each project that shares a day with this deployment is listed for it.
+spec fn State.lists_all_of(self, found: [Overlap], id: Text, code: Str) -> Bool {
+  every project: Text {
+    every day: Date {
+      if @shares(id, code, project, day) { lists(found, id, code, project) }
+    }
+  }
+}
+
 // The project's overlaps that come after that key, in order. It stops once it has `wanted` or more.
 pub fn State.overlaps(
   self,
   viewer: Viewer,
   project: Text,
-  after: OverlapKey,
+  after: OverlapKey?,
   wanted: Size,
 ) -> List<Overlap> {
   claim succeeds
@@ -59,19 +74,37 @@ pub fn State.overlaps(
     every it in result { @is_in(it.deployment, project, it.code) and @is_overlap(it) }
   }
 
+  // No clash goes untold. This covers a list that fits on its first page.
+  claim if succeeds and after is none and result.size < wanted {
+    every id: Text {
+      if @deployments.row(id) is some(ours) and ours.project == project {
+        @lists_all_of(result, id, ours.code)
+      }
+    }
+  }
+
   _ = @own_project(viewer, project)
-  var found = List<Overlap>(), uses: CodeUses? = none
-  for row in @deployments
-      .all_by(it => it.project_and_code)
-      .under(project)
-      .from((project, after.0)) {
-    (id, ours) = (row.key(), row.value())
-    if ours.code == after.0 and id < after.1 { continue }
-    if uses?.code != ours.code { uses = @uses_of(viewer, ours.code) }
-    for overlap in (uses else panic("it was just set")).overlaps(ours.span(id, is_hidden: false)) {
-      if overlap.key() > after { found.push(overlap) }
+  var rows = @deployments.all_by(it => it.project_and_code).under(project)
+  if after is some(key) { rows = rows.from((project, key.0)) }
+
+  var found = List<Overlap>(), made: CodeUses? = none
+  for row in take rows {
+    invariant if made is some(uses) { @are_uses(viewer, uses) }
+    invariant every it in found { @is_in(it.deployment, project, it.code) and @is_overlap(it) }
+    invariant if after is none {
+      every id: Text {
+        if @deployments.row(id) is some(ours) and ours.project == project {
+          _rest.rows_left().has(id) or @lists_all_of(found, id, ours.code)
+        }
+      }
     }
 
+    (id, ours) = (row.key(), row.value())
+    prove @is_in(id, project, ours.code)
+    if after is some(key) and ours.code == key.0 and id < key.1 { continue }
+    if made?.code != ours.code { made = @uses_of(viewer, ours.code) }
+    overlaps = @overlaps_of(viewer, made else panic("it was just made"), id, ours)
+    found.append(if after is some(key) { overlaps.filter(it => it.key() > key) } else { overlaps })
     if found.size >= wanted { break }
   }
 
@@ -81,9 +114,46 @@ pub fn State.overlaps(
 // One code's deployments, all together and by project.
 data CodeUses { code: Text, all: Calendar, by_project: Map<Text, Calendar> }
 
+spec fn State.are_uses(self, viewer: Viewer, uses: CodeUses) -> Bool {
+  @is_calendar(viewer, uses.code, uses.all) and every project: Text {
+    if uses.by_project.get(project) is some(calendar) {
+      @are_project_spans(project, uses.code, calendar.spans)
+    } else {
+      every id: Text { not @is_in(id, project, uses.code) }
+    }
+  }
+}
+
+// Whether these are the spans of just that project's deployments of the code.
+spec fn State.are_project_spans(self, project: Text, code: Str, spans: [Span]) -> Bool {
+  (every span in spans { @is_in(span.id, project, code) and @has_days_of(code, span) })
+    and every id: Text {
+      if @is_in(id, project, code) {
+        any span in spans { span.id == id }
+      }
+    }
+}
+
+spec fn State.has_days_of(self, code: Str, span: Span) -> Bool {
+  span.end.is_never == @never_ends(span.id)
+    and every day: Date { span.covers(day) == @covers(span.id, code, day) }
+}
+
 fn State.uses_of(self, viewer: Viewer, code: Str) -> CodeUses {
+  claim result.code == code and @are_uses(viewer, result)
+
   var by_project = Map<Text, Calendar>()
   for row in @deployments.all_with_key(it => it.code, code) {
+    invariant every project: Text {
+      if by_project.get(project) is some(calendar) {
+        @are_project_spans(project, code, calendar.spans)
+      } else {
+        every id: Text {
+          if @is_in(id, project, code) { _rest.rows_left().has(id) }
+        }
+      }
+    }
+
     project = row.value().project
     if not by_project.has(project) { by_project.put(project, @project_calendar(project, code)) }
   }
@@ -92,31 +162,84 @@ fn State.uses_of(self, viewer: Viewer, code: Str) -> CodeUses {
 }
 
 fn State.project_calendar(self, project: Text, code: Text) -> Calendar {
+  claim @are_project_spans(project, code, result.spans)
+
   var spans = List<Span>()
   for row in @deployments.all_with_key(it => it.project_and_code, (project, code)) {
+    invariant spans.all_distinct(span => span.id)
+    invariant every span in spans {
+      @is_in(span.id, project, code)
+        and @has_days_of(code, span)
+        and not _rest.rows_left().has(span.id)
+    }
+
+    invariant every id: Text {
+      if @is_in(id, project, code) {
+        _rest.rows_left().has(id) or any span in spans { span.id == id }
+      }
+    }
+
     spans.push(row.value().span(row.key(), is_hidden: false))
   }
 
   Calendar.of(spans)
 }
 
-fn CodeUses.overlaps(self, ours: Span) -> List<Overlap> {
+// One deployment's overlaps, by project.
+fn State.overlaps_of(
+  self,
+  viewer: Viewer,
+  uses: CodeUses,
+  id: Text,
+  ours: Deployment,
+) -> List<Overlap> {
+  proved require @are_uses(viewer, uses)
+    and @deployments.row(id) == some(ours)
+    and ours.code == uses.code
+  claim every it in result {
+    it.deployment == id and it.code == ours.code and @is_overlap(it)
+  }
+
+  claim @lists_all_of(result, id, ours.code)
+
   // Without this, a long run of deployments that overlap nothing would each try every project.
-  if @all.shared_with(ours) is none { return [] }
+  span = ours.span(id, is_hidden: false)
+  if uses.all.shared_with(span) is none { return [] }
 
   var found = List<Overlap>()
-  for project, calendar in @by_project {
-    both = calendar.shared_with(ours) else continue
-    last_day = if both.end.is_never { none } else { both.end.day }
-    found.push(Overlap {
-      deployment: ours.id,
-      code: @code,
-      project,
-      first_day: both.first_day,
-      last_day,
-    })
+  for project, calendar in uses.by_project {
+    invariant every it in found {
+      it.deployment == id and it.code == ours.code and @is_overlap(it)
+    }
+
+    invariant every other: Text {
+      every day: Date {
+        if @shares(id, ours.code, other, day) {
+          _rest.has(other) or lists(found, id, ours.code, other)
+        }
+      }
+    }
+
+    if @overlap(span, ours.code, project, calendar) is some(overlap) { found.push(overlap) }
   }
 
   found.sort_by(it => it.project[..])
   found
+}
+
+fn State.overlap(self, ours: Span, code: Str, project: Text, theirs: Calendar) -> Overlap? {
+  proved require @has_days_of(code, ours) and @are_project_spans(project, code, theirs.spans)
+  claim if result is some(it) {
+    it.deployment == ours.id and it.code == code and it.project == project and @is_overlap(it)
+  } else {
+    every day: Date { not @shares(ours.id, code, project, day) }
+  }
+
+  prove every day: Date {
+    @shares(ours.id, code, project, day) == (ours.covers(day) and theirs.has_another(ours.id, day))
+  }
+
+  both = try theirs.shared_with(ours)
+  last_day = if both.end.is_never { none } else { both.end.day }
+  Overlap { deployment: ours.id, code, project, first_day: both.first_day, last_day }
 }
