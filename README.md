@@ -183,5 +183,6 @@ user's only one.
 - That logs with different pings have different digests, and how a quota is added up.
 - That an accepted log or embargo is kept through crashes, power failures and a bad disk, that a log
   is added or removed whole, and that uploads at the same time don't double it.
-- That reads stay quick when a code has thousands of deployments, which goes through the built server.
+- That reads stay quick when a code has thousands of deployments, and overlaps when it has 100,000.
+  Both go through the built server. Each page reads all of its codes' deployments.
 - Signing in, reading and writing JSON, and the largest log, which goes through the built server.
