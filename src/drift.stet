@@ -76,7 +76,4 @@ proof fn scales_within(part: Int, whole: Int, new_whole: Int, new_part: Int, lim
   require 0 <= part <= whole, whole > 0, (new_whole - whole).abs() <= limit
   require new_part * whole <= part * new_whole < (new_part + 1) * whole
   claim (new_part - part).abs() <= limit
-
-  prove part * (whole - limit) <= part * new_whole <= part * (whole + limit)
-  prove part * limit <= whole * limit
 }

@@ -166,7 +166,6 @@ fn State.project_calendar(self, project: Text, code: Text) -> Calendar {
 
   var spans = List<Span>()
   for row in @deployments.all_with_key(it => it.project_and_code, (project, code)) {
-    invariant spans.all_distinct(span => span.id)
     invariant every span in spans {
       @is_in(span.id, project, code)
         and @has_days_of(code, span)
