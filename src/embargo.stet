@@ -1,4 +1,5 @@
-// The only ways to read deployments. The table is private, so a route can't skip an embargo.
+// The only ways to read deployments. The table is private, so a route can't skip an embargo, though
+// sharing.stet tells a project which days its own share with others.
 part of state
 
 // The rule, written apart from the code that it checks.
@@ -43,7 +44,7 @@ pub fn State.deployments_of(
 
 const max_deployments_per_project = 100_000
 
-// This doesn't look at other deployments of the code, since a refusal would give away hidden ones.
+// Any researcher may register any code, so this doesn't look at the code's other deployments.
 pub fn State.add_deployment(edit self, viewer: Viewer, id: Str, take deployment: Deployment) {
   _ = @own_project(viewer, deployment.project)
   if @deployments.count_by(it => it.project, deployment.project) >= max_deployments_per_project {

@@ -116,7 +116,7 @@ test "an embargo that's set or moved later hides what had already been heard" {
   })
 }
 
-test "two embargoed deployments of one code each keep their days from the other's project" {
+test "two embargoed deployments of one code keep their detections from each other's project" {
   set_time_limit(10m)
 
   // Ann's animal has the code from the 10th to the 20th. Bo's has it just after, for some of those
