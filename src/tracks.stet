@@ -78,7 +78,18 @@ fn track(state: State, viewer: Viewer, id: Str, paging: Paging) -> Listing<Detec
     }
 
     if items.get(wanted - 1) is some(last) and time.date(last.time) < sighting.day { return false }
-    items.append(first_detections(sighting, after, wanted))
+    heard = first_detections(sighting, after, wanted)
+
+    // A stored ping is on its batch's day, and the deployment has that day to itself.
+    prove if state.is_valid() {
+      every item in heard { time.date(item.time) == sighting.day }
+    }
+
+    prove if state.is_valid() {
+      every item in heard { state.was_alone_at(id, item.time) }
+    }
+
+    items.append(heard)
     items.sort_by(item => item.position())
     items.truncate(wanted)
     true
