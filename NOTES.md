@@ -1,10 +1,10 @@
 # Notes
 
 ## Open questions about the spec
-- **Should an exchange say that it revoked a first token?** Its reply is the same as for any new token.
-  An administrator could exchange a first token, keep the result, and hand the user a second full one
-  as if it were the first. The user gets no 401, and can only tell by `GET /me` listing more than one
-  token after their exchange, which README.md tells them to check.
+- **Should a CSV also mark a formula in the middle of a name?** The ticket asks for a leading
+  apostrophe, so the rest of a name is left as it is. A spreadsheet that splits the file at semicolons,
+  as Excel does in much of Europe, would run the end of a station named `Weir;=1+1`. README.md says to
+  import the file with commas as its only separator.
 
 ## Rules that must always hold
 1. Nobody outside my project sees my embargoed track before the day I chose, not even in a total.
@@ -20,6 +20,10 @@
    or log. Tokens that were stored before there were first tokens work as they did.
 9. Whenever another deployment shares my tag's code and days, my project can see which days and which
    project, and learns nothing of an embargoed track by it.
+10. Every detection in a track, apart from suspect ones that are left out, is in exactly one visit. No
+    page size or choice of dates splits a visit or changes a flag.
+11. A track's flags and visits come from that track alone. No held or embargoed detection shows through
+    them, or through a cursor or a refusal.
 
 ## Other rules
 - Days are in UTC. A deployment covers all of its first and last days, so a tag that's moved to
@@ -63,6 +67,17 @@
 - A first token gets 403 `first_token` from an administrator's routes too, and before its request's
   body or ids are looked at.
 - A user can't revoke their only token.
+- Two detections on one receiver that are corrected to the same millisecond keep each other from being
+  suspect.
+- An empty `from`, `to`, `suspects` or `format` counts as left out. `format` may be `json`, and
+  `suspects` can only be `keep`.
+- A page of visits has those that begin after the last one on the page before began. So a visit that
+  changes between two pages may be missed or come again, but never comes in part.
+- A CSV ignores `limit` and `cursor`, though a bad one still gets 400. Its limit of 200,000 counts just
+  the visits that the file would have. It's in UTF-8 with no byte-order mark, and its lines end in CR LF.
+- In a CSV, an animal, species or station gets an apostrophe if it begins with a tab or a line break, or
+  if `=`, `+`, `-` or `@`, or a full-width form of one, comes first after any blanks. A negative
+  latitude or longitude doesn't.
 - A log may have 64 MiB and 50,000 different pairs of code and day, and a larger one gets 413.
 - The quotas are 20 tokens, 1,000 projects, 10,000 receivers and about 2 GB of pings for each user,
   and 100,000 deployments for each project. A project counts for the user who started it, even after
