@@ -31,9 +31,10 @@ In another terminal:
     TOKEN=choose-a-long-random-token
     TOKEN=$(api /users --json '{"name": "Ann", "roles": ["owner", "researcher"]}' | field token)
 
-    # Ann exchanges her first token for a full one, and checks that she has no other.
-    TOKEN=$(api /me/tokens -X POST | field token)
-    api /me
+    # Ann exchanges her first token for a full one, and checks that `exchanged` is true.
+    REPLY=$(api /me/tokens -X POST)
+    echo "$REPLY" | field exchanged
+    TOKEN=$(echo "$REPLY" | field token)
 
     PROJECT=$(api /projects --json '{"name": "Salmon"}' | field id)
     FISH=$(api /projects/$PROJECT/deployments --json '{
@@ -74,9 +75,10 @@ for `GET /me` and `POST /me/tokens`, and gets 403 `first_token` elsewhere. `POST
 full token and revokes the first in the same step. Tokens from before this rule are all full, so
 replace any of those that an administrator has seen.
 
-Nothing stops an administrator from making that exchange themself. So raise the alarm if your first
-token gets 401, or if `GET /me` lists more than one token just after your exchange. If the exchange's
-reply is lost, you need a reset.
+Nothing stops an administrator from making that exchange themself. Its reply has `exchanged`, which is
+true only if it revoked a first token. **If you're a new user, or have just been reset, raise the alarm
+if `exchanged` is false,** or if your first token gets 401. Either means that someone else may hold a
+full token for your account. If the exchange's reply is lost, you need a reset.
 
 A project's member can't be reset, and any researcher can add another to a project without consent.
 If that blocks a reset, the administrator suspends the account and makes another.
@@ -91,7 +93,7 @@ Every route but `GET /healthz` needs a bearer token. A list takes `limit` and `c
 | `GET /users` | Administrator | Lists users |
 | `POST /users/:id/token` | Administrator | Replaces all of a user's tokens with a first token |
 | `GET /me` | User | Shows your id, your roles and your tokens' ids |
-| `POST /me/tokens`, `DELETE /me/tokens/:id` | User | Adds or revokes a full token. Adding one revokes a first token |
+| `POST /me/tokens`, `DELETE /me/tokens/:id` | User | Adds or revokes a full token. Adding one revokes a first token, and `exchanged` says whether it did |
 | `POST /projects` | Researcher | Starts a project `{name}`, with you in it |
 | `GET /projects`, `GET /projects/:id` | Everyone | Shows projects and their members |
 | `PUT` or `DELETE /projects/:id/members/:user` | Member | Adds or removes a researcher |
@@ -177,8 +179,8 @@ user's only one.
   embargo comes after the track was heard, and when two embargoed deployments share a code. Another
   compares the pages and cursors of overlaps. How long a reply takes isn't covered, and Overlaps above
   says what can be learned on purpose.
-- That a first token is refused by every route but its two, and that just one of several simultaneous
-  exchanges succeeds.
+- That a first token is refused by every route but its two, that just one of several simultaneous
+  exchanges succeeds, and what `exchanged` says.
 - That a log within the limit on drift isn't refused for it, and which error one beyond it gets.
 - That logs with different pings have different digests, and how a quota is added up.
 - That an accepted log or embargo is kept through crashes, power failures and a bad disk, that a log

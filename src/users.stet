@@ -29,6 +29,7 @@ pub fn add_routes(edit router: http.Router<Text>) {
 data UserFields is Json { name: Name, roles: List<Role> }
 data UserReply is Json { id: Text, name: Text, roles: List<Role> }
 data TokenReply is Json { id: Text, issued: Moment }
+data NewTokenReply is Json { id: Text, issued: Moment, exchanged: Bool }
 data OwnReply is Json { id: Text, name: Text, roles: List<Role>, tokens: List<TokenReply> }
 
 fn UserFields.user(self) -> User {
@@ -109,11 +110,11 @@ fn add_token(caller: SignedIn<Text>, request: Request) -> Response {
       fail error.conflict("You have too many tokens.", code: "over_quota")
     }
 
-    id = names.new_id()
+    (id, exchanged) = (names.new_id(), own.any(((_, token)) => token.is_first))
     response = issue_token(
       edit state,
       Token { id, user: tx.user_id, issued: tx.now },
-      Created(TokenReply { id, issued: tx.now }).respond(),
+      Created(NewTokenReply { id, issued: tx.now, exchanged }).respond(),
     )
 
     for (hash, token) in own {

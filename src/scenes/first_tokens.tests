@@ -53,6 +53,28 @@ test "a new user exchanges their first token for a full one" {
   })
 }
 
+test "a new token's reply says whether it revoked a first token" {
+  with_server(() => {
+    created = create_ann()
+    exchange = holder(created).post("/me/tokens", "")
+    expect exchange.json_at("exchanged") == "true"
+
+    // This is what a user sees who was handed a full token as if it were their first.
+    expect holder(exchange).post("/me/tokens", "").json_at("exchanged") == "false"
+
+    reset = admin().post("/users/{created.text_at("id")}/token", "")
+    expect holder(reset).post("/me/tokens", "").json_at("exchanged") == "true"
+  })
+}
+
+test "an administrator can't have their own exchange's reply replayed to the user" {
+  with_server(() => {
+    exchange = holder(create_ann()).with_header("idempotency-key", "1").post("/me/tokens", "")
+    again = holder(exchange).with_header("idempotency-key", "1").post("/me/tokens", "")
+    expect not again.contains(`"exchanged":true`)
+  })
+}
+
 test "after a reset, just one of ten simultaneous exchanges succeeds" {
   with_server(() => {
     olga = add_person("olga", ["owner"])
