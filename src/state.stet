@@ -1,6 +1,6 @@
 // The stored data, and the rules that every change has to follow. Rows are kept in memory, and each
 // change is synced to disk before its response is sent.
-part access, archive, embargo, held_pages, routing, sharing, validity, walks
+part access, archive, embargo, held_pages, routing, sharing, suspects, validity, walks
 
 import error
 import json { Json }

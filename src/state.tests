@@ -141,8 +141,9 @@ test "a log that was stored before the limit is still corrected and routed, and 
   before.batches.put(("A", time.date(halfway), "R1", 100), Heard { readings: [Reading(150)] })
   before.deployments.remove("hidden")
 
+  viewer = before.writer(tx)
   var times = List<Moment>()
-  before.walk_track(before.writer(tx), "open", none, sighting => {
+  before.walk_track(viewer, before.track(viewer, "open"), none, sighting => {
     times.push(sighting.first_time())
     true
   })

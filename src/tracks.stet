@@ -3,16 +3,16 @@ import json { Json }
 import time
 import server/http { Request, SignedIn }
 import server/verbs { Verbs }
-import ./drift { Millis, Reading }
+import ./drift { Millis }
 import ./log_file { Place }
 import ./paging { bad_cursor, Listing, Paging }
-import ./state { database, Sighting, State, Viewer }
+import ./state { database, Sighting, State, Track, Viewer }
 
 pub fn add_routes(edit router: http.Router<Text>) {
   router.read("GET /deployments/:id/detections", list)
 }
 
-data Detection { time: Moment, receiver: Text, receiver_time: Moment, place: Place? }
+data Detection { time: Moment, receiver: Text, receiver_time: Moment, place: Place?, suspect: Bool }
 Detection is Json { writes_null = true }
 
 // A detection's place in a track: its corrected time, its receiver, and that receiver's reading.
@@ -70,15 +70,16 @@ fn track(state: State, viewer: Viewer, id: Str, paging: Paging) -> Listing<Detec
   // One more than a page shows whether there's another. A day's sightings come by receiver, so
   // they're merged here, and the walk only stops between days.
   wanted = paging.limit + 1
+  own = state.track(viewer, id)
   var items = List<Detection>()
-  state.walk_track(viewer, id, after.map(it => time.date(Moment.from_ms(it.0))), sighting => {
+  state.walk_track(viewer, own, after.map(it => time.date(Moment.from_ms(it.0))), sighting => {
     invariant every item in items { is_in_track(state, viewer, id, item) }
     invariant if state.is_valid() {
       every item in items { state.was_alone_at(id, item.time) }
     }
 
     if items.get(wanted - 1) is some(last) and time.date(last.time) < sighting.day { return false }
-    heard = first_detections(sighting, after, wanted)
+    heard = first_detections(state, own, sighting, after, wanted)
 
     // A stored ping is on its batch's day, and the deployment has that day to itself.
     prove if state.is_valid() {
@@ -100,21 +101,32 @@ fn track(state: State, viewer: Viewer, id: Str, paging: Paging) -> Listing<Detec
   Listing { items, next }
 }
 
-fn first_detections(sighting: Sighting, after: Position?, count: Size) -> List<Detection> {
+fn first_detections(
+  state: State,
+  track: Track,
+  sighting: Sighting,
+  after: Position?,
+  count: Size,
+) -> List<Detection> {
   claim every item in result { item.is_from(sighting) }
 
   start = sighting.readings.partition_point(reading => {
-    after is some(position) and detection(sighting, reading).position() <= position
+    after is some(position)
+      and (sighting.drift.correct(reading), sighting.receiver, Int(reading)) <= position
   })
 
-  sighting.readings[start..].first_items(count).map(reading => detection(sighting, reading))
+  List.filled_by(min(count, sighting.readings.size - start), i => {
+    detection(state, track, sighting, start + i)
+  })
 }
 
-fn detection(sighting: Sighting, reading: Reading) -> Detection {
+fn detection(state: State, track: Track, sighting: Sighting, at: Size) -> Detection {
+  reading = sighting.readings[at]
   Detection {
     time: Moment.from_ms(sighting.drift.correct(reading)),
     receiver: sighting.receiver,
     receiver_time: reading.moment(),
     place: sighting.place,
+    suspect: state.is_suspect(track, sighting, at),
   }
 }

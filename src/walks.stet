@@ -1,9 +1,38 @@
 // Finds the detections for a track or a summary.
 part of state
 
-// Passes `visit` the deployment's own sightings, by day, until it returns false.
-pub fn State.walk_track(self, viewer: Viewer, id: Str, since: Date?, visit: fn(Sighting) -> Bool) {
+// A deployment that the viewer may see, with its code's calendar. That's private, since it has the
+// embargoed deployments too.
+pub type Track {
+  pub readonly id: Text,
+  pub readonly deployment: Deployment,
+  calendar: Frozen<Calendar>,
+}
+
+pub spec fn State.is_track(self, viewer: Viewer, track: Track) -> Bool {
+  @shows(track.id, viewer)
+    and @deployments.row(track.id) == some(track.deployment)
+    and @is_calendar(viewer, track.deployment.code, track.calendar.value)
+}
+
+pub fn State.track(self, viewer: Viewer, id: Str) -> Track {
   claim succeeds == @shows(id, viewer)
+  claim if succeeds { result.id == id and @is_track(viewer, result) }
+
+  deployment = @deployment(viewer, id)
+  Track { id, deployment, calendar: Frozen.of(@calendar(viewer, deployment.code)) }
+}
+
+// Passes `visit` the deployment's own sightings, by day, until it returns false.
+pub fn State.walk_track(
+  self,
+  viewer: Viewer,
+  track: Track,
+  since: Date?,
+  visit: fn(Sighting) -> Bool,
+) {
+  spec id = track.id
+  proved require @is_track(viewer, track)
 
   // It only passes on stored detections that are this deployment's alone, and that the viewer may
   // see.
@@ -16,17 +45,17 @@ pub fn State.walk_track(self, viewer: Viewer, id: Str, since: Date?, visit: fn(S
     }
   }
 
-  deployment = @deployment(viewer, id)
-  calendar = @calendar(viewer, deployment.code)
-  for row in @batches_during(deployment, since) {
+  for row in @batches_during(track.deployment, since) {
     invariant every key: BatchKey {
       if @is_in_track(viewer, id, key) and (since else key.1) <= key.1 {
         _rest.rows_left().has(key) or any pass_on(sighting, _) returned _ { sighting.key() == key }
       }
     }
 
-    sighting = @sighting(viewer, calendar, row.key(), row.value()) else continue
-    if sighting.route is :assigned(to) and to == id and not pass_on(sighting, visit) { return }
+    sighting = @sighting(viewer, track.calendar.value, row.key(), row.value()) else continue
+    if sighting.route is :assigned(to) and to == track.id and not pass_on(sighting, visit) {
+      return
+    }
   }
 }
 

@@ -218,7 +218,20 @@ fn Ping.group(self, by: Str) -> Text {
   }
 }
 
-data Detection { time: Moment, receiver: Text, receiver_time: Moment, place: Text? = none }
+fn Ping.is_suspect(self, track: [Ping]) -> Bool {
+  not track.any(other => {
+    other != self and other.receiver == @receiver and @time - 1h <= other.time <= @time + 1h
+  })
+}
+
+data Detection {
+  time: Moment,
+  receiver: Text,
+  receiver_time: Moment,
+  place: Text? = none,
+  suspect: Bool,
+}
+
 Detection is Json { writes_null = true }
 
 // The items of a track that has these pings.
@@ -228,6 +241,7 @@ pub fn track(pings: [Ping]) -> List<Text> {
       time: ping.time,
       receiver: ping.receiver,
       receiver_time: ping.receiver_time,
+      suspect: ping.is_suspect(pings),
     })
   })
 }

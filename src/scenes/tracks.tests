@@ -23,7 +23,7 @@ test "a detection goes by its corrected time, and not the receiver's" {
     expect ann.client.get("{late}/detections").json_at("items")
       == `[{"time":"2027-01-06T00:00:00.000Z","receiver":"R1",`
         + `"receiver_time":"2027-01-06T00:10:00.000Z",`
-        + `"place":{"station":"Weir","latitude":44.5,"longitude":-63.5}}]`
+        + `"place":{"station":"Weir","latitude":44.5,"longitude":-63.5},"suspect":true}]`
   })
 }
 
