@@ -6,6 +6,7 @@ import server/verbs { Verbs }
 import ./drift { Millis }
 import ./log_file { Place }
 import ./paging { bad_cursor, Listing, Paging }
+import ./period { Period }
 import ./state { database, Sighting, State, Track, Viewer }
 
 pub fn add_routes(edit router: http.Router<Text>) {
@@ -28,9 +29,15 @@ fn parse_cursor(cursor: Str) -> Position? {
   (try Millis.of(try at.to_int()), receiver, try reading.to_int())
 }
 
-fn list(caller: SignedIn<Text>, request: Request, id: Str, paging: Paging) -> Listing<Detection> {
+fn list(
+  caller: SignedIn<Text>,
+  request: Request,
+  id: Str,
+  period: Period,
+  paging: Paging,
+) -> Listing<Detection> {
   now = Clock.now()
-  database.read(request, state => track(state, state.viewer(caller, now), id, paging))
+  database.read(request, state => track(state, state.viewer(caller, now), id, period, paging))
 }
 
 // Whether this is one of the sighting's pings, at its corrected time.
@@ -49,7 +56,13 @@ spec fn is_in_track(state: State, viewer: Viewer, id: Text, item: Detection) -> 
   }
 }
 
-fn track(state: State, viewer: Viewer, id: Str, paging: Paging) -> Listing<Detection> {
+fn track(
+  state: State,
+  viewer: Viewer,
+  id: Str,
+  period: Period,
+  paging: Paging,
+) -> Listing<Detection> {
   claim if succeeds { state.shows(id, viewer) }
   claim if state.shows(id, viewer) and paging.cursor.is_empty() { succeeds }
 
@@ -71,13 +84,16 @@ fn track(state: State, viewer: Viewer, id: Str, paging: Paging) -> Listing<Detec
   // they're merged here, and the walk only stops between days.
   wanted = paging.limit + 1
   own = state.track(viewer, id)
+  resumed = after.map(it => time.date(Moment.from_ms(it.0)))
+  since = if resumed is some(day) and not period.begins_after(day) { resumed } else { period.from }
   var items = List<Detection>()
-  state.walk_track(viewer, own, after.map(it => time.date(Moment.from_ms(it.0))), sighting => {
+  state.walk_track(viewer, own, since, sighting => {
     invariant every item in items { is_in_track(state, viewer, id, item) }
     invariant if state.is_valid() {
       every item in items { state.was_alone_at(id, item.time) }
     }
 
+    if period.ends_before(sighting.day) { return false }
     if items.get(wanted - 1) is some(last) and time.date(last.time) < sighting.day { return false }
     heard = first_detections(state, own, sighting, after, wanted)
 

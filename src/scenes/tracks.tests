@@ -1,7 +1,7 @@
 import server/scenarios { move_clock }
 import ./helpers {
-  add_person, add_project, add_receiver, admin, deploy, deployment_of, log_of, track, upload,
-  with_server,
+  add_person, add_project, add_receiver, admin, all_items, deploy, deployment_of, log_of, track,
+  upload, with_server,
 }
 
 with scenarios
@@ -60,6 +60,30 @@ test "a track merges its receivers in time order, whatever the size of a page" {
     }
 
     expect ann.client.get("{path}/detections?cursor=nonsense").status() == 400
+  })
+}
+
+test "a track gives the detections from its first day to its last, with a cursor from any day" {
+  with_server(() => {
+    ann = add_person("ann")
+    path = deploy(ann, add_project(ann), "A", "01-01")
+    times = ["01-01T12:00", "01-02T23:59", "01-03T00:00", "01-04T23:59", "01-05T00:00"]
+    upload(ann, "R1", times.map(at => ("A", at)))
+    all = all_items(ann.client, "{path}/detections?")
+
+    (query, first, end) = each(
+      ("from=2027-01-03&to=2027-01-04", 2, 4),
+      ("from=2027-01-03", 2, 5),
+      ("to=2027-01-02", 0, 2),
+      ("from=0000-01-01&to=9999-12-31", 0, 5),
+      ("from=2027-01-06", 0, 0),
+      ("to=2026-12-31", 0, 0),
+    )
+    expect all_items(ann.client, "{path}/detections?{query}&", limit: 1) == all[first..end]
+
+    early = ann.client.get("{path}/detections?limit=1").text_at("next")
+    expect ann.client.get("{path}/detections?from=2027-01-05&cursor={early}").json_at("items")
+      == "[{all[4]}]"
   })
 }
 
