@@ -20,6 +20,7 @@ import ./state { admin_rank, database, user_rank }
 import ./summaries
 import ./tracks
 import ./users
+import ./visits
 
 // A read judges embargoes by a time that came from the clock. That it's fresh is only tested.
 claim before state.State.viewer(_, _, now) {
@@ -34,6 +35,7 @@ fn add_routes(edit router: http.Router<Text>) {
   deployments.add_routes(edit router)
   overlaps.add_routes(edit router)
   tracks.add_routes(edit router)
+  visits.add_routes(edit router)
   held.add_routes(edit router)
   summaries.add_routes(edit router)
   router.health("/healthz", () => true)

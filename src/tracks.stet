@@ -18,13 +18,13 @@ Detection is Json { writes_null = true }
 
 // A detection's place in a track: its corrected time, its receiver, and that receiver's reading.
 // No two detections of a code have the same.
-type Position = (Int, Text, Int)
+pub type Position = (Int, Text, Int)
 
 fn Detection.position(self) -> Position { (@time.ms(), @receiver, @receiver_time.ms()) }
 
-fn Detection.cursor(self) -> Text { "{@time.ms()}~{@receiver}~{@receiver_time.ms()}" }
+pub fn cursor_of(position: Position) -> Text { "{position.0}~{position.1}~{position.2}" }
 
-fn parse_cursor(cursor: Str) -> Position? {
+pub fn parse_cursor(cursor: Str) -> Position? {
   [at, receiver, reading] = cursor.split('~').list() else return none
   (try Millis.of(try at.to_int()), receiver, try reading.to_int())
 }
@@ -112,7 +112,12 @@ fn track(
     true
   })
 
-  next: Text? = if items.size == wanted { items[paging.limit - 1].cursor() } else { none }
+  next: Text? = if items.size == wanted {
+    cursor_of(items[paging.limit - 1].position())
+  } else {
+    none
+  }
+
   items.truncate(paging.limit)
   Listing { items, next }
 }

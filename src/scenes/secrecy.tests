@@ -5,8 +5,8 @@ import server/request_search
 import server/scenarios { Reply, anonymous, move_clock }
 import server/two_worlds
 import ./helpers {
-  Person, add_person, add_project, add_receiver, admin, deploy, deployment_of, log_of, track,
-  upload, with_server,
+  Person, add_person, add_project, add_receiver, admin, all_items, deploy, deployment_of, log_of,
+  track, upload, with_server,
 }
 
 with scenarios
@@ -170,6 +170,7 @@ fn set_up_customer(name: Str) -> Customer {
     (code, "01-20T00:00"),
   ])
   expect track(person.client, path, limit: 1).size == 2
+  expect all_items(person.client, "{path}/visits?suspects=keep&", limit: 1).size == 2
   Customer {
     people: [person.client],
     staff: [admin()],

@@ -1,6 +1,6 @@
 // A smolt and an eel pass four receivers in June 2026. These are the owner's worked cases for
 // suspect detections and visits, and times are written as in "02T23:30:00".
-import json
+import json { Json }
 import time
 import server/scenarios { TestClient }
 import ./helpers { Person, add_person, add_project, add_receiver, all_items, with_server }
@@ -96,11 +96,118 @@ test "the smolt's track has four suspect detections" {
   })
 }
 
+data Visit {
+  station: Text?,
+  latitude: F64?,
+  receivers: List<Text>,
+  arrived: Moment,
+  left: Moment,
+  detections: Int,
+}
+
+Visit is Json
+
+// A list of visits, which has to be the same for each size of page.
+fn visits(client: TestClient, scope: Str, query: Str = "") -> List<Text> {
+  items = all_items(client, "{scope}/visits?{query}&", limit: 100)
+  expect all_items(client, "{scope}/visits?{query}&", limit: 1) == items
+  items.map(item => {
+    it = json.decode<Visit>(item)
+    (arrived, left) = ("{it.arrived}"[8..].trim_suffix(":00.000Z"), "{it.left}"[8..16])
+    place = "{it.station else "-"} {json.encode(it.latitude)}"
+    "{place} {it.receivers.join("+")} {arrived} to {left}: {it.detections}"
+  })
+}
+
+const at_weir = "Weir 44.5 R1+R2 02T23:30 to 03T00:42: 4"
+const at_r4 = "- null R4 04T15:00 to 04T15:02: 2"
+
+fn River.expect_visits(self, client: TestClient) {
+  path = "/deployments/{@smolt}"
+  expect visits(client, path) == [at_weir, at_r4]
+  expect visits(client, path, "gap=86400") == [at_weir, at_r4]
+  expect visits(client, path, "from=2026-06-03&to=2026-06-03") == [at_weir]
+  expect visits(client, path, "to=2026-06-02") == [at_weir]
+  expect visits(client, path, "from=2026-06-05").is_empty()
+  expect visits(client, path, "gap=3599")
+    == ["Weir 44.5 R1 02T23:30 to 02T23:30: 1", "Weir 44.5 R1+R2 03T00:30 to 03T00:42: 3", at_r4]
+
+  expect visits(client, path, "suspects=keep") == [
+    "Weir 44.5 R1+R2 02T23:30 to 03T00:40: 3",
+    "=Bay 44.25 R3 03T00:41 to 03T00:41: 1",
+    "Weir 44.75 R2 03T00:42 to 03T00:42: 1",
+    "- null R4 04T10:00 to 04T10:00: 1",
+    "- null R4 04T11:00:00.001Z to 04T11:00: 1",
+    at_r4,
+    "Weir 44.5 R1 05T23:50 to 05T23:50: 1",
+  ]
+}
+
+test "the smolt has two visits, or seven with its suspect detections" {
+  with_server(() => {
+    river = River()
+    river.expect_visits(river.ann.client)
+
+    smolt = "\{\"deployment\":\"{river.smolt}\","
+      + `"code":"T1","animal":"Smolt 7","species":"Salmo salar",`
+    expect all_items(river.olga.client, "/deployments/{river.smolt}/visits?") == [
+      smolt
+        + `"station":"Weir","latitude":44.5,"longitude":-63.5,"receivers":["R1","R2"],`
+        + `"arrived":"2026-06-02T23:30:00.000Z","left":"2026-06-03T00:42:00.000Z","detections":4}`,
+      smolt
+        + `"station":null,"latitude":null,"longitude":null,"receivers":["R4"],`
+        + `"arrived":"2026-06-04T15:00:00.000Z","left":"2026-06-04T15:02:00.000Z","detections":2}`,
+    ]
+  })
+}
+
+test "the smolt gains a visit with another day, and loses it when that day is held" {
+  with_server(() => {
+    river = River()
+    (ann, bob, path) = (river.ann.client, river.bob.client, "/deployments/{river.smolt}")
+    expect ann.patch(path, `{"last_day":"2026-06-06"}`).status() == 200
+    expect river.suspects(ann) == ([3, 5, 6], 11)
+    expect visits(ann, path) == [at_weir, at_r4, "Weir 44.5 R1 05T23:50 to 06T00:10: 2"]
+
+    rival = river.bob.register(
+      add_project(river.bob),
+      `{"code":"T1","animal":"Cod","species":"Gadus morhua",`
+        + `"first_day":"2026-06-06","last_day":"2026-06-06","embargo_until":"2099-01-01"}`,
+    )
+    for client in [ann, bob] {
+      river.expect_track(client)
+      river.expect_visits(client)
+    }
+
+    expect visits(bob, "/deployments/{rival}", "suspects=keep").is_empty()
+  })
+}
+
+test "a visit that grows past a page's cursor doesn't come again in part" {
+  with_server(() => {
+    river = River()
+    (ann, path) = (river.ann.client, "/deployments/{river.smolt}/visits?gap=86400")
+    add_receiver(river.olga, "R5")
+    next = ann.get("{path}&limit=1").text_at("next")
+    river.olga.send_log("R5", weir, ("01", "11"), [("T1", "02T09:00:00"), ("T1", "02T09:01:00")])
+    expect ann.get(path).int_at("items.0.detections") == 6
+
+    rest = ann.get("{path}&cursor={next}")
+    expect rest.int_at("items.size") == 1 and rest.json_at("items.0.receivers") == `["R4"]`
+  })
+}
+
 test "a bad option gets 400" {
   with_server(() => {
     river = River()
+    (ann, path) = (river.ann.client, "/deployments/{river.smolt}")
     for query in ["cursor=zz", "from=2026-02-30", "to=6", "from=2026-06-04&to=2026-06-03"] {
-      expect river.ann.client.get("/deployments/{river.smolt}/detections?{query}").status() == 400
+      expect ann.get("{path}/detections?{query}").status() == 400
+      expect ann.get("{path}/visits?{query}").status() == 400
+    }
+
+    for query in ["gap=0", "gap=86401", "gap=1.5", "suspects=yes", "cursor=T1~another~0~R1~0"] {
+      expect ann.get("{path}/visits?{query}").status() == 400
     }
   })
 }
