@@ -13,12 +13,19 @@ import ./tracks { Position }
 const limits = http.Options { slow: :cut, memory: 1 << 30 }
 
 pub fn add_routes(edit router: http.Router<Text>) {
-  router.with(limits, group => group.read("GET /deployments/:id/visits", of_deployment))
+  router.with(limits, group => {
+    group.read("GET /deployments/:id/visits", of_deployment)
+    group.read("GET /projects/:id/visits", of_project)
+  })
 }
 
 type Suspects = keep
 
 data Options is http.Query { gap: Gap = 3_600, suspects: Suspects? }
+
+fn Options.search(self, period: Period) -> Search {
+  Search { gap: @gap, keeps_suspects: @suspects is some(:keep), period }
+}
 
 data Visit {
   deployment: Text,
@@ -77,13 +84,28 @@ fn of_deployment(
   period: Period,
   paging: Paging,
 ) -> Listing<Visit> {
-  search = Search { gap: options.gap, keeps_suspects: options.suspects is some(:keep), period }
   after = Cursor.of(paging)
   if after is some(cursor) and cursor.deployment != id { fail bad_cursor() }
   now = Clock.now()
   database.read(request, state => {
     viewer = state.viewer(caller, now)
-    page(state, viewer, [state.track(viewer, id)], search, after, paging.limit)
+    page(state, viewer, [state.track(viewer, id)], options.search(period), after, paging.limit)
+  })
+}
+
+fn of_project(
+  caller: SignedIn<Text>,
+  request: Request,
+  id: Str,
+  options: Options,
+  period: Period,
+  paging: Paging,
+) -> Listing<Visit> {
+  (after, now) = (Cursor.of(paging), Clock.now())
+  database.read(request, state => {
+    viewer = state.viewer(caller, now)
+    among = state.tracks_of(viewer, id, after.map(it => (it.code, it.deployment)))
+    page(state, viewer, among, options.search(period), after, paging.limit)
   })
 }
 

@@ -23,6 +23,36 @@ pub fn State.track(self, viewer: Viewer, id: Str) -> Track {
   Track { id, deployment, calendar: Frozen.of(@calendar(viewer, deployment.code)) }
 }
 
+// The project's tracks that the viewer may see, by code and then id, from that code and id on.
+pub fn State.tracks_of(self, viewer: Viewer, project: Text, start: (Text, Text)?) -> List<Track> {
+  claim succeeds == (@projects.row(project) is not none)
+  claim if succeeds {
+    every track in result {
+      @is_track(viewer, track) and track.deployment.project == project
+    }
+  }
+
+  if not @projects.has(project) { fail error.not_found() }
+  var rows = @deployments.all_by(it => it.project_and_code).under(project)
+  if start is some(key) { rows = rows.from((project, key.0)) }
+
+  var tracks = List<Track>()
+  for row in take rows {
+    (id, deployment) = (row.key(), row.value())
+    if not @may_see(viewer, deployment) { continue }
+    if start is some(key) and deployment.code == key.0 and id < key.1 { continue }
+    calendar = if tracks.last() is some(last) and last.deployment.code == deployment.code {
+      last.calendar
+    } else {
+      Frozen.of(@calendar(viewer, deployment.code))
+    }
+
+    tracks.push(Track { id, deployment, calendar })
+  }
+
+  tracks
+}
+
 // Passes `visit` the deployment's own sightings, by day, until it returns false.
 pub fn State.walk_track(
   self,

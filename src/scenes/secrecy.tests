@@ -53,6 +53,38 @@ test "neither an administrator nor a rival for the code can tell that an embargo
   })
 }
 
+// Each of the open animal's pings is minutes from a secret one, across midnight, which would keep
+// it from being suspect. The secret days are another animal's, or are contested by one.
+test "no flag, visit or cursor shows an embargoed detection that's next to an open track" {
+  set_time_limit(5m)
+  open_until = each("01-09", "01-31")
+  two_worlds.run(with_server, worlds => {
+    (ann, bo) = (add_person("ann"), add_person("bo"))
+    project = add_project(ann)
+    open = deploy(ann, project, "SECRET", "01-01", open_until)
+    _ = deploy(ann, project, "SECRET", "01-10", "01-10", "06-01")
+    secret = deploy(ann, project, "TAIL", "01-01", embargo_until: "06-01")
+    add_receiver(ann, "R1")
+    seen = ["01-02T00:00", "01-09T23:55", "01-11T00:05"]
+    hidden = [("SECRET", "01-10T00:05"), ("SECRET", "01-10T23:55"), ("TAIL", "01-02T00:00")]
+    _ = worlds.secretly_either(
+      owner: ann.client,
+      outsiders: [admin(), bo.client],
+      () => send_heard(ann, seen, also: hidden),
+      () => send_heard(ann, seen),
+    )
+
+    visits = "/projects/{project}/visits?suspects=keep&gap=86400"
+    worlds.also_get(
+      List.filled_by(3, i => "{visits}&limit={i + 1}") + [
+        "{open}/detections?from=2027-01-09",
+        "{open}/visits?gap=86400",
+        "{visits}&cursor=TAIL~{secret.trim_prefix("/deployments/")}~0~R1~0",
+      ]
+    )
+  })
+}
+
 // Uploads a log in which the tag SECRET was heard at these times, among other tags.
 fn send_heard(owner: Person, times: [Str], also: [(Str, Str)] = []) -> Reply {
   others = [("OPEN", "01-12T12:00"), ("UNCLAIMED", "01-12T12:00")] + also
@@ -170,7 +202,10 @@ fn set_up_customer(name: Str) -> Customer {
     (code, "01-20T00:00"),
   ])
   expect track(person.client, path, limit: 1).size == 2
-  expect all_items(person.client, "{path}/visits?suspects=keep&", limit: 1).size == 2
+  for scope in [path, "/projects/{project}"] {
+    expect all_items(person.client, "{scope}/visits?suspects=keep&", limit: 1).size == 2
+  }
+
   Customer {
     people: [person.client],
     staff: [admin()],
@@ -193,12 +228,14 @@ test "each route keeps projects and owners apart" {
     // These answer everyone. The two tests above show that they leave out what's embargoed.
     :shared_input("GET /projects/:id/deployments", "id"),
     :shared_input("GET /projects/:id/summary", "id"),
+    :shared_input("GET /projects/:id/visits", "id"),
     :shared_input("GET /receivers/:serial/summary", "serial"),
 
     // So they answer someone who has left, too. deployments.tests checks what that person is shown.
     :outlives_removal("GET /projects/:id"),
     :outlives_removal("GET /projects/:id/deployments"),
     :outlives_removal("GET /projects/:id/summary"),
+    :outlives_removal("GET /projects/:id/visits"),
     :outlives_removal("GET /receivers/:serial/summary"),
 
     // Someone who leaves a project keeps their account.

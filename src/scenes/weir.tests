@@ -3,7 +3,7 @@
 import json { Json }
 import time
 import server/scenarios { TestClient }
-import ./helpers { Person, add_person, add_project, add_receiver, all_items, with_server }
+import ./helpers { Person, add_person, add_project, add_receiver, admin, all_items, with_server }
 
 with scenarios
 
@@ -183,6 +183,33 @@ test "the smolt gains a visit with another day, and loses it when that day is he
   })
 }
 
+fn River.add_eel(self) -> Text {
+  @ann.register(
+    @project,
+    `{"code":"T0","animal":"Eel, large","species":"Anguilla rostrata",`
+      + `"first_day":"2026-06-01","embargo_until":"2099-01-01"}`,
+  )
+}
+
+test "a project's visits go by code, and only its members get the embargoed eel's" {
+  with_server(() => {
+    river = River()
+    (eel, path) = (river.add_eel(), "/projects/{river.project}")
+    expect visits(river.ann.client, path)
+      == ["=Bay 44.25 R3 07T08:00 to 07T08:05: 2", at_weir, at_r4]
+
+    for outsider in [river.bob.client, river.olga.client, admin()] {
+      expect visits(outsider, path) == [at_weir, at_r4]
+      refusal = outsider.get("/deployments/{eel}/visits")
+      expect refusal.status() == 404
+      for unknown in ["/deployments/unknown/visits", "/projects/unknown/visits"] {
+        reply = outsider.get(unknown)
+        expect reply.status() == 404 and reply.body == refusal.body
+      }
+    }
+  })
+}
+
 test "a visit that grows past a page's cursor doesn't come again in part" {
   with_server(() => {
     river = River()
@@ -204,6 +231,7 @@ test "a bad option gets 400" {
     for query in ["cursor=zz", "from=2026-02-30", "to=6", "from=2026-06-04&to=2026-06-03"] {
       expect ann.get("{path}/detections?{query}").status() == 400
       expect ann.get("{path}/visits?{query}").status() == 400
+      expect ann.get("/projects/{river.project}/visits?{query}").status() == 400
     }
 
     for query in ["gap=0", "gap=86401", "gap=1.5", "suspects=yes", "cursor=T1~another~0~R1~0"] {
