@@ -1,10 +1,13 @@
 // The routes for visits, which say where an animal stayed and for how long.
+import csv
+import error
 import json { Json }
-import server/http { Request, SignedIn }
+import server/http { Request, Response, SignedIn }
 import server/verbs { Verbs }
 import ./names { Code }
-import ./paging { bad_cursor, Listing, Paging }
+import ./paging { bad_cursor, Listing, PageSize, Paging }
 import ./period { Period }
+import ./sheet { text_cell }
 import ./state { database, State, Track, Viewer }
 import ./stays { Gap, Search, Stay }
 import ./tracks { Position }
@@ -12,19 +15,13 @@ import ./tracks { Position }
 // A visit may have any number of detections, so these give way to other requests.
 const limits = http.Options { slow: :cut, memory: 1 << 30 }
 
+const max_visits_per_file = 200_000
+
 pub fn add_routes(edit router: http.Router<Text>) {
   router.with(limits, group => {
     group.read("GET /deployments/:id/visits", of_deployment)
     group.read("GET /projects/:id/visits", of_project)
   })
-}
-
-type Suspects = keep
-
-data Options is http.Query { gap: Gap = 3_600, suspects: Suspects? }
-
-fn Options.search(self, period: Period) -> Search {
-  Search { gap: @gap, keeps_suspects: @suspects is some(:keep), period }
 }
 
 data Visit {
@@ -59,6 +56,28 @@ fn Visit.of(track: Track, stay: Stay) -> Visit {
   }
 }
 
+const columns: List<Text> = [
+  "deployment", "code", "animal", "species", "station", "latitude", "longitude", "receivers",
+  "arrived", "left", "detections",
+]
+
+// Ids, codes and serials begin with a letter or a digit, so only the names could be formulas.
+fn Visit.cells(self) -> List<Text> {
+  [
+    @deployment,
+    @code,
+    text_cell(@animal),
+    text_cell(@species),
+    text_cell(@station else ""),
+    @latitude.map(it => "{it}") else "",
+    @longitude.map(it => "{it}") else "",
+    @receivers.join(" "),
+    "{@arrived}",
+    "{@left}",
+    "{@detections}",
+  ]
+}
+
 // Where a page's last visit began. It's only compared and never looked up, so one that's made up
 // can't tell an embargoed deployment from none.
 data Cursor { code: Text, deployment: Text, first: Position }
@@ -71,9 +90,22 @@ fn Cursor.parse(text: Str) -> Cursor? {
   Cursor { code: try Code.of(code), deployment, first: try tracks.parse_cursor(try first) }
 }
 
-fn Cursor.of(paging: Paging) -> Cursor? {
-  if paging.cursor.is_empty() { return none }
-  Cursor.parse(paging.cursor) else fail bad_cursor()
+type Suspects = keep
+type Format = json | csv
+
+data Options is http.Query { gap: Gap = 3_600, suspects: Suspects?, format: Format? }
+
+// What a request asks for. A file has no `limit`, and starts at the beginning.
+data Asked { search: Search, after: Cursor?, limit: PageSize? }
+
+fn Asked.of(options: Options, period: Period, paging: Paging) -> Asked {
+  search = Search { gap: options.gap, keeps_suspects: options.suspects is some(:keep), period }
+  after = Cursor.parse(paging.cursor)
+  if after is none and not paging.cursor.is_empty() { fail bad_cursor() }
+  match options.format else :json {
+    :json => Asked { search, after, limit: paging.limit }
+    :csv => Asked { search, after: none, limit: none }
+  }
 }
 
 fn of_deployment(
@@ -83,13 +115,12 @@ fn of_deployment(
   options: Options,
   period: Period,
   paging: Paging,
-) -> Listing<Visit> {
-  after = Cursor.of(paging)
-  if after is some(cursor) and cursor.deployment != id { fail bad_cursor() }
-  now = Clock.now()
+) -> Response {
+  (asked, now) = (Asked.of(options, period, paging), Clock.now())
+  if asked.after is some(cursor) and cursor.deployment != id { fail bad_cursor() }
   database.read(request, state => {
     viewer = state.viewer(caller, now)
-    page(state, viewer, [state.track(viewer, id)], options.search(period), after, paging.limit)
+    respond(state, viewer, [state.track(viewer, id)], asked)
   })
 }
 
@@ -100,13 +131,41 @@ fn of_project(
   options: Options,
   period: Period,
   paging: Paging,
-) -> Listing<Visit> {
-  (after, now) = (Cursor.of(paging), Clock.now())
+) -> Response {
+  (asked, now) = (Asked.of(options, period, paging), Clock.now())
   database.read(request, state => {
     viewer = state.viewer(caller, now)
-    among = state.tracks_of(viewer, id, after.map(it => (it.code, it.deployment)))
-    page(state, viewer, among, options.search(period), after, paging.limit)
+    among = state.tracks_of(viewer, id, asked.after.map(it => (it.code, it.deployment)))
+    respond(state, viewer, among, asked)
   })
+}
+
+fn respond(state: State, viewer: Viewer, among: [Track], asked: Asked) -> Response {
+  proved require every track in among { state.is_track(viewer, track) }
+
+  if asked.limit is some(limit) {
+    return http.json_of(200, page(state, viewer, among, asked.search, asked.after, limit))
+  }
+
+  text = file(state, viewer, among, asked.search)
+  http.bytes(200, "text/csv; charset=utf-8", text.into_bytes())
+}
+
+fn file(state: State, viewer: Viewer, among: [Track], search: Search) -> Text {
+  proved require every track in among { state.is_track(viewer, track) }
+
+  found = find(state, viewer, among, search, none, max_visits_per_file + 1)
+  if found.size > max_visits_per_file {
+    fail error.bad_request(
+      "That's more than 200,000 visits. Ask for fewer days, or for one deployment.",
+      code: "too_many_visits",
+    )
+  }
+
+  var writer = csv.Writer.for_programs(',')
+  writer.write_row(columns)
+  for (at, stay) in found { writer.write_row(Visit.of(among[at], stay).cells()) }
+  writer.take_text()
 }
 
 fn page(
@@ -115,7 +174,7 @@ fn page(
   among: [Track],
   search: Search,
   after: Cursor?,
-  limit: paging.PageSize,
+  limit: PageSize,
 ) -> Listing<Visit> {
   proved require every track in among { state.is_track(viewer, track) }
 

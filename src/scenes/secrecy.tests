@@ -79,6 +79,7 @@ test "no flag, visit or cursor shows an embargoed detection that's next to an op
       List.filled_by(3, i => "{visits}&limit={i + 1}") + [
         "{open}/detections?from=2027-01-09",
         "{open}/visits?gap=86400",
+        "{visits}&format=csv",
         "{visits}&cursor=TAIL~{secret.trim_prefix("/deployments/")}~0~R1~0",
       ]
     )

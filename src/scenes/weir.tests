@@ -1,5 +1,6 @@
 // A smolt and an eel pass four receivers in June 2026. These are the owner's worked cases for
 // suspect detections and visits, and times are written as in "02T23:30:00".
+import csv
 import json { Json }
 import time
 import server/scenarios { TestClient }
@@ -210,6 +211,52 @@ test "a project's visits go by code, and only its members get the embargoed eel'
   })
 }
 
+const header = "deployment,code,animal,species,station,latitude,longitude,receivers,"
+  + "arrived,left,detections\r\n"
+
+test "a CSV has every visit that its viewer may see, whatever the limit and the cursor" {
+  with_server(() => {
+    river = River()
+    (ann, path) = (river.ann.client, "/projects/{river.project}/visits")
+    eel = "{river.add_eel()},T0,\"Eel, large\",Anguilla rostrata,'=Bay,44.25,-63.25,R3,"
+      + "2026-06-07T08:00:00.000Z,2026-06-07T08:05:00.000Z,2\r\n"
+    smolt = "{river.smolt},T1,Smolt 7,Salmo salar,Weir,44.5,-63.5,R1 R2,"
+      + "2026-06-02T23:30:00.000Z,2026-06-03T00:42:00.000Z,4\r\n"
+      + "{river.smolt},T1,Smolt 7,Salmo salar,,,,R4,"
+      + "2026-06-04T15:00:00.000Z,2026-06-04T15:02:00.000Z,2\r\n"
+
+    file = ann.get("{path}?format=csv&limit=1")
+    expect file.header("content-type") == "text/csv; charset=utf-8"
+    expect file.body == header + eel + smolt
+    next = ann.get("{path}?format=json&limit=2").text_at("next")
+    expect ann.get("{path}?format=csv&cursor={next}").body == file.body
+    expect ann.get("{path}?format=csv&cursor=zz").status() == 400
+    expect ann.get("{path}?format=csv&from=2026-06-08").body == header
+
+    for outsider in [river.bob.client, river.olga.client, admin()] {
+      expect outsider.get("{path}?format=csv").body == header + smolt
+      expect outsider.get("/deployments/{river.smolt}/visits?format=csv").body == header + smolt
+      expect outsider.get("/deployments/{eel.cut(',').0}/visits?format=csv").status() == 404
+    }
+  })
+}
+
+test "no name runs as a formula, or breaks out of its cell" {
+  with_server(() => {
+    river = River()
+    station = "=A1\",\r\n\"x"
+    add_receiver(river.olga, "R5")
+    place = json.object().put("station", station).put("latitude", -1).put("longitude", 0).finish()
+    river.olga.send_log("R5", place, ("01", "11"), [("T1", "01T09:00:00"), ("T1", "01T09:01:00")])
+    path = "/deployments/{river.smolt}"
+    expect river.ann.client.patch(path, `{"animal":"+1+1","species":"@A1"}`).status() == 200
+
+    rows = csv.rows(river.ann.client.get("{path}/visits?format=csv").body, ',')
+    expect rows.size == 4 and rows[1][2..8] == ["'+1+1", "'@A1", "'{station}", "-1", "0", "R5"]
+    expect river.ann.client.get("{path}/visits").text_at("items.0.station") == station
+  })
+}
+
 test "a visit that grows past a page's cursor doesn't come again in part" {
   with_server(() => {
     river = River()
@@ -234,7 +281,9 @@ test "a bad option gets 400" {
       expect ann.get("/projects/{river.project}/visits?{query}").status() == 400
     }
 
-    for query in ["gap=0", "gap=86401", "gap=1.5", "suspects=yes", "cursor=T1~another~0~R1~0"] {
+    for query in [
+      "gap=0", "gap=86401", "gap=1.5", "suspects=yes", "format=xml", "cursor=T1~another~0~R1~0",
+    ] {
       expect ann.get("{path}/visits?{query}").status() == 400
     }
   })
