@@ -174,6 +174,19 @@ pub fn Calendar.shared_with(self, span: Span) -> Shared? {
   Shared { first_day: max(span.first_day, @spans[earliest].first_day), end: min(span.end, end) }
 }
 
+// The first day from this one on that's past the other spans which have begun by it. It's the last
+// possible day if they reach that.
+pub fn Calendar.first_free_day(self, id: Text, start: Date) -> Date {
+  claim every day: Date {
+    if start <= day < result { @has_another(id, day) }
+  }
+
+  begun = @spans.partition_point(span => span.first_day <= start)
+  if begun == 0 { return start }
+  end = @end_without(@reaches[begun - 1], id) else return start
+  max(start, end.day.plus_days(1) else end.day)
+}
+
 fn Calendar.end_without(self, reach: Reach, id: Str) -> End? {
   longest = @spans[reach.longest]
   if longest.id == id { reach.of_rest } else { longest.end }

@@ -38,7 +38,12 @@ pub fn State.tracks_of(self, viewer: Viewer, project: Text, start: (Text, Text)?
 
   var tracks = List<Track>()
   for row in take rows {
+    invariant every track in tracks {
+      @is_track(viewer, track) and track.deployment.project == project
+    }
+
     (id, deployment) = (row.key(), row.value())
+    prove @deployments.row(id) == some(deployment) and deployment.project == project
     if not @may_see(viewer, deployment) { continue }
     if start is some(key) and deployment.code == key.0 and id < key.1 { continue }
     calendar = if tracks.last() is some(last) and last.deployment.code == deployment.code {
@@ -75,7 +80,21 @@ pub fn State.walk_track(
     }
   }
 
-  for row in @batches_during(track.deployment, since) {
+  // Without this, each of a project's deployments could pass over the same contested batches.
+  free = track.calendar.first_free_day(track.id, track.deployment.first_day)
+  prove every day: Date {
+    if track.deployment.first_day <= day < free { not @belongs_to(id, track.deployment.code, day) }
+  } by {
+    shared_day_is_not_its_own(self, viewer, track.calendar.value, id, track.deployment.code, day)
+  }
+
+  prove every key: BatchKey {
+    if @is_in_track(viewer, id, key) {
+      key.0 == track.deployment.code and track.deployment.is_active(key.1) and free <= key.1
+    }
+  }
+
+  for row in @batches_during(track.deployment, max(since else free, free)) {
     invariant every key: BatchKey {
       if @is_in_track(viewer, id, key) and (since else key.1) <= key.1 {
         _rest.rows_left().has(key) or any pass_on(sighting, _) returned _ { sighting.key() == key }
@@ -85,6 +104,25 @@ pub fn State.walk_track(
     sighting = @sighting(viewer, track.calendar.value, row.key(), row.value()) else continue
     if sighting.route is :assigned(to) and to == track.id and not pass_on(sighting, visit) {
       return
+    }
+  }
+}
+
+proof fn shared_day_is_not_its_own(
+  state: State,
+  viewer: Viewer,
+  calendar: Calendar,
+  id: Text,
+  code: Text,
+  day: Date,
+) {
+  require state.is_calendar(viewer, code, calendar)
+  claim if calendar.has_another(id, day) { not state.belongs_to(id, code, day) }
+
+  prove every other: Text { calendar.has(other, day) == state.covers(other, code, day) }
+  prove every span in calendar.spans {
+    if span.covers(day) {
+      calendar.has(span.id, day) and state.covers(span.id, code, day)
     }
   }
 }

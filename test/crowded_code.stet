@@ -131,6 +131,10 @@ fn main() {
     expect_read(ann.api, "/deployments/{fish}/summary", crowding.assigned)
     expect_read(ann.api, "/receivers/{code}/summary", crowding.assigned)
     expect_read(ann.api, "/deployments/{fish}/detections?limit=5", min(crowding.assigned, 5))
+    visits = min(crowding.assigned, 5)
+    expect_read(ann.api, "/deployments/{fish}/visits?suspects=keep&limit=5", visits)
+    expect_read(ann.api, "/projects/{ann.project}/visits?suspects=keep&limit=5", visits)
+    expect_read(ann.api, "/projects/{stranger.project}/visits?suspects=keep", 0)
     expect_read(ann.api, "/deployments/{fish}/held?limit=5", min(crowding.contested, 5))
     expect_read(ann.api, "/projects/{ann.project}/overlaps", crowding.overlaps)
     expect_read(admin, "/held?code={code}&limit=5", min(crowding.contested, 5))
