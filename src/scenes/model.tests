@@ -3,7 +3,7 @@
 import json
 import server/scenarios { Reply, TestClient, kill, move_clock, start }
 import ./helpers { Person, add_person, add_project, add_receiver, admin, all_items, with_server }
-import ./plain { admin_id, day_ms, Deployment, Fields, Log, Model }
+import ./plain { admin_id, day_ms, Deployment, Fields, Log, Model, Place, Query }
 
 // Logs and deployments are in the first days of January, and embargoes end in the first of March.
 // With so few days, logs often meet or overlap, and so do deployments.
@@ -70,7 +70,8 @@ fn body_of(log: Log) -> Text {
       .finish()
   })
 
-  "\{\"start\":{ends[0]},\"end\":{ends[1]},\"pings\":[{pings.join(",")}]}"
+  "\{\"place\":{json.encode(log.place)},"
+    + "\"start\":{ends[0]},\"end\":{ends[1]},\"pings\":[{pings.join(",")}]}"
 }
 
 data Tagging { code: Pair, species: Pair, first_day: Day, last_day: Day?, embargo_until: Day? }
@@ -240,6 +241,7 @@ fn World.expect_view(self, model: Model, viewer: Person) {
   for project in @projects {
     own = assigned.filter(ping => ping.claimants[0].project == project)
     expect_summaries(client, "/projects/{project}", own)
+    expect all_items(client, "/projects/{project}/visits?") == plain.visits(own)
 
     listed = all_items(client, "/projects/{project}/deployments?")
     shown =
@@ -250,7 +252,7 @@ fn World.expect_view(self, model: Model, viewer: Person) {
   for deployment in model.deployments {
     path = "/deployments/{deployment.id}"
     if model.is_hidden(deployment, viewer.id) {
-      for page in ["", "/detections", "/held", "/summary"] {
+      for page in ["", "/detections", "/held", "/summary", "/visits"] {
         expect client.get("{path}{page}").status() == 404
       }
 
@@ -270,21 +272,27 @@ fn World.expect_view(self, model: Model, viewer: Person) {
   }
 }
 
+fn World.new(edit model: Model) -> World {
+  researchers = [add_person("ann"), add_person("bo")]
+  world = World {
+    researchers,
+    projects: [add_project(researchers[0]), add_project(researchers[1])],
+    owner: add_person("oz", ["owner"]),
+    admin: Person { id: admin_id, client: admin() },
+  }
+
+  for i in 0..2 {
+    add_receiver(world.owner, "R{i}")
+    _ = model.members.add((world.projects[i], researchers[i].id))
+  }
+
+  world
+}
+
 fn play(steps: [Step]) {
   with_server(() => {
-    researchers = [add_person("ann"), add_person("bo")]
-    world = World {
-      researchers,
-      projects: [add_project(researchers[0]), add_project(researchers[1])],
-      owner: add_person("oz", ["owner"]),
-      admin: Person { id: admin_id, client: admin() },
-    }
-
     var model = Model {}
-    for i in 0..2 {
-      add_receiver(world.owner, "R{i}")
-      _ = model.members.add((world.projects[i], researchers[i].id))
-    }
+    world = World.new(edit model)
 
     // One summary and the overlaps are checked after each step, and everything after the last.
     for step in steps {
@@ -310,4 +318,101 @@ test "everyone sees what the model says" (
   play(
     uploads.map(it => Step.upload(it)) + taggings.map(it => Step.tag(:founder, it.0, it.1)) + steps
   )
+}
+
+// A time within two hours of a day's start, in half hours, give or take a millisecond. So two pings
+// are often tied, or just inside or outside an hour or a day of each other.
+type HalfHours = Int where -4 <= it <= 4
+data NearMidnight { day: Day, half_hours: HalfHours, nudge: Nudge }
+
+fn NearMidnight.ms(self) -> Int {
+  january + (@day - 1) * day_ms + @half_hours * 1_800_000 + @nudge
+}
+
+// The two weirs are one station.
+type Site = nowhere | weir | upper_weir | bay
+
+table place_of(site: Site) -> Place? {
+  :nowhere    => none
+  :weir       => Place { station: "Weir", latitude: 44.5, longitude: -63.5 }
+  :upper_weir => Place { station: "Weir", latitude: 44.75, longitude: -63.5 }
+  :bay        => Place { station: "weir", latitude: 44.25, longitude: -63.25 }
+}
+
+// One receiver's pings, in three logs that meet at the `cuts`. A quarter of them are of C10.
+data Season { cuts: [NearMidnight; 2], sites: [Site; 3], lead: i32, pings: [NearMidnight; 20] }
+
+fn Season.logs(self, receiver: Text) -> List<Log> {
+  cuts = @cuts.map(it => it.ms()).sorted()
+  ends = [january - day_ms, cuts[0], max(cuts[1], cuts[0] + 1), january + 4 * day_ms]
+  List.filled_by(3, i => {
+    var pings = Set<(Text, Int)>()
+    for at, ping in @pings {
+      code = code_of(if at % 4 == 0 { 1 } else { 0 })
+      if ends[i] <= ping.ms() < ends[i + 1] { _ = pings.add((code, ping.ms() + @lead)) }
+    }
+
+    Log {
+      receiver,
+      start: (ends[i] + @lead, ends[i]),
+      end: (ends[i + 1] + @lead, ends[i + 1]),
+      pings,
+      place: place_of(@sites[i]),
+    }
+  })
+}
+
+type GapChoice = Int where 0 <= it <= 4
+type SmallPage = Int where 1 <= it <= 3
+
+data Asking { gap: GapChoice, keeps_suspects: Bool, from: Day?, to: Day?, limit: SmallPage }
+
+fn World.expect_visits(self, model: Model, viewer: Person, asking: Asking) {
+  query = Query {
+    gap: [1, 1_800, 3_600, 79_200, 86_400][asking.gap],
+    keeps_suspects: asking.keeps_suspects,
+    from: asking.from.map(day => "2027-01-0{day}"),
+    to: asking.to.map(day => "2027-01-0{max(day, asking.from else day)}"),
+  }
+
+  days = "from={query.from else ""}&to={query.to else ""}&"
+  options = "{days}gap={query.gap}&suspects={if query.keeps_suspects { "keep" } else { "" }}&"
+  (client, limit) = (viewer.client, asking.limit)
+  assigned = model.pings_for(viewer.id).filter(ping => ping.claimants.size == 1)
+  expect all_items(client, "/projects/{@projects[0]}/visits?{options}", limit)
+    == plain.visits(assigned.filter(it => it.claimants[0].project == @projects[0]), query)
+
+  for deployment in model.deployments.filter(it => not model.is_hidden(it, viewer.id)) {
+    (path, own) =
+      ("/deployments/{deployment.id}", assigned.filter(it => it.claimants.has(deployment)))
+    expect all_items(client, "{path}/detections?{days}", 4 * limit) == plain.track(own, query)
+    expect all_items(client, "{path}/visits?{options}", limit) == plain.visits(own, query)
+  }
+}
+
+test "flags and visits are what the model says, for any days and size of page" (
+  seasons: [Season; 2],
+  taggings: [(Pair, Tagging); 2],
+  askings: [Asking; 3],
+) with scenarios {
+  set_time_limit(5m)
+  with_server(() => {
+    var model = Model {}
+    world = World.new(edit model)
+    for i, season in seasons {
+      for log in season.logs("R{i}") { world.upload(edit model, log) }
+    }
+
+    // One track has every day at first. Then others contest or hide some, and a log is removed.
+    whole = Tagging { code: 0, species: 0, first_day: 1, last_day: none, embargo_until: none }
+    world.take_step(edit model, :tag(:founder, 0, whole))
+    for asking in askings { world.expect_visits(model, world.owner, asking) }
+
+    for (project, tagging) in taggings {
+      world.take_step(edit model, :tag(:founder, project, tagging))
+    }
+
+    world.take_step(edit model, :remove_log(1))
+    for i in 0..2 { world.expect_visits(model, world.researchers[i], askings[i]) }
+  })
 }

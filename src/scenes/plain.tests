@@ -6,8 +6,17 @@ import time
 pub const admin_id = "root"
 pub const day_ms = 86_400_000
 
+pub data Place { station: Text, latitude: F64, longitude: F64 }
+pub Place is Json
+
 // Times are in milliseconds since 1970. The two ends are each a receiver's time and a true time.
-pub data Log { receiver: Text, start: (Int, Int), end: (Int, Int), pings: Set<(Text, Int)> }
+pub data Log {
+  receiver: Text,
+  start: (Int, Int),
+  end: (Int, Int),
+  pings: Set<(Text, Int)>,
+  place: Place? = none,
+}
 
 // The last millisecond that isn't further through the true span than the reading is through the
 // receiver's. It's found by a search, so as not to share the server's formula.
@@ -154,6 +163,7 @@ pub data Ping {
   receiver: Text,
   receiver_time: Moment,
   log_start: Int,
+  place: Place?,
   claimants: List<Deployment>,
 }
 
@@ -173,6 +183,7 @@ pub fn Model.pings_for(self, viewer: Text) -> List<Ping> {
         receiver: log.receiver,
         receiver_time: Moment.from_ms(reading),
         log_start: log.start.1,
+        place: log.place,
         claimants,
       })
     }
@@ -224,24 +235,81 @@ fn Ping.is_suspect(self, track: [Ping]) -> Bool {
   })
 }
 
-data Detection {
-  time: Moment,
-  receiver: Text,
-  receiver_time: Moment,
-  place: Text? = none,
-  suspect: Bool,
-}
+data Detection { time: Moment, receiver: Text, receiver_time: Moment, place: Place?, suspect: Bool }
 
 Detection is Json { writes_null = true }
 
+// What a track or a list of visits is asked for by.
+pub data Query {
+  gap: Int = 3_600,
+  keeps_suspects: Bool = false,
+  from: Text? = none,
+  to: Text? = none,
+}
+
+fn Query.has(self, ping: Ping) -> Bool { (@from else ping.day) <= ping.day <= (@to else ping.day) }
+
 // The items of a track that has these pings.
-pub fn track(pings: [Ping]) -> List<Text> {
-  pings.map(ping => {
+pub fn track(pings: [Ping], query: Query = Query {}) -> List<Text> {
+  pings.filter(ping => query.has(ping)).map(ping => {
     json.encode(Detection {
       time: ping.time,
       receiver: ping.receiver,
       receiver_time: ping.receiver_time,
+      place: ping.place,
       suspect: ping.is_suspect(pings),
+    })
+  })
+}
+
+fn Ping.station(self) -> Text {
+  if @place is some(place) { "named {place.station}" } else { "unnamed {@receiver}" }
+}
+
+data Visit {
+  deployment: Text,
+  code: Text,
+  animal: Text,
+  species: Text,
+  station: Text?,
+  latitude: F64?,
+  longitude: F64?,
+  receivers: List<Text>,
+  arrived: Moment,
+  left: Moment,
+  detections: Int,
+}
+
+Visit is Json { writes_null = true }
+
+// The items of a list of visits, for all of the tracks that these assigned pings make up.
+pub fn visits(pings: [Ping], query: Query = Query {}) -> List<Text> {
+  var runs = List<List<Ping>>()
+  tracks = pings.group_by(ping => (ping.code, ping.claimants[0].id)).entry_list()
+  for track in tracks.sorted_by(it => it.key) {
+    kept = track.value.filter(ping => query.keeps_suspects or not ping.is_suspect(track.value))
+    for at, ping in kept {
+      continues = kept.get(at - 1) is some(before)
+        and before.station() == ping.station()
+        and ping.time - before.time <= 1s * query.gap
+      if continues { runs[runs.size - 1].push(ping) } else { runs.push([ping]) }
+    }
+  }
+
+  runs.filter(run => run.any(ping => query.has(ping))).map(run => {
+    (first, deployment) = (run[0], run[0].claimants[0])
+    json.encode(Visit {
+      deployment: deployment.id,
+      code: first.code,
+      animal: deployment.fields.animal,
+      species: deployment.fields.species,
+      station: first.place?.station,
+      latitude: first.place?.latitude,
+      longitude: first.place?.longitude,
+      receivers: Set.of(run.map(ping => ping.receiver)).keys().sorted(),
+      arrived: first.time,
+      left: run[run.size - 1].time,
+      detections: run.size,
     })
   })
 }
