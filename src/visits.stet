@@ -12,8 +12,9 @@ import ./state { database, State, Track, Viewer }
 import ./stays { Gap, Search, Stay }
 import ./tracks { Position }
 
-// A visit may have any number of detections, so these give way to other requests.
-const limits = http.Options { slow: :cut, memory: 1 << 30 }
+// These may read millions of detections, which `database.read` does while other requests are
+// served. With the usual `cpu`, a file whose read ended just as that ran out got a 500.
+const limits = http.Options { slow: :cut, cpu: 5s, memory: 1 << 30 }
 
 const max_visits_per_file = 200_000
 
