@@ -52,6 +52,33 @@ In another terminal:
 
     api /deployments/$FISH/detections    # one detection, corrected to 2026-06-06T00:00:00.000Z
     api '/summary?by=species'
+    api "/projects/$PROJECT/visits?suspects=keep&format=csv"
+
+## Suspect detections and visits
+A detection in a track is `suspect` unless the same track has another on the same receiver, at most an
+hour before or after it by corrected time. Suspect detections stay in tracks and summaries.
+
+A visit is a run of a track's detections at one station, each at most `gap` seconds after the one
+before. It has `deployment`, `code`, `animal`, `species`, `station`, `latitude`, `longitude`,
+`receivers`, `arrived`, `left` and `detections`. Its place is its first detection's, or three nulls. A
+project's visits are ordered by code, then deployment id, then time. Flags and visits are worked out at
+every read, so they follow each change to a log or a deployment.
+
+**A station is known by its exact name, so two places with one name count as one,** whoever named them.
+A receiver's logs without a place count as one unnamed station of its own.
+
+| Option | What it does |
+|-|-|
+| `gap` | From 1 to 86,400, and 3,600 by default. It doesn't change what's suspect |
+| `suspects=keep` | Keeps the suspect detections, which are otherwise left out of visits |
+| `from`, `to` | UTC days, both included. Gives each visit that has a detection on them, whole. A track takes them too |
+| `format=csv` | Gives the whole list as `text/csv`, or 400 `too_many_visits` if that's over 200,000 |
+
+In a CSV, a name that a spreadsheet would run as a formula gets a leading apostrophe. Import the file as
+UTF-8, with commas as its only separator. A spreadsheet that splits it at semicolons could still run
+the middle of a name.
+
+With 800 animals and five million detections, the slowest page or CSV took about 2 seconds.
 
 ## Overlaps
 Any researcher may register any code, and the service can't know whose tag it is. Where two
@@ -101,7 +128,8 @@ Every route but `GET /healthz` needs a bearer token. A list takes `limit` and `c
 | `GET /projects/:id/deployments`, `GET /deployments/:id` | Everyone* | Shows deployments |
 | `PATCH` or `DELETE /deployments/:id` | Member, administrator* | Corrects or withdraws one. A null clears an optional field |
 | `GET /projects/:id/overlaps` | Member | Lists where its deployments share a code and days with others |
-| `GET /deployments/:id/detections` | Everyone* | Lists its track, by corrected time |
+| `GET /deployments/:id/detections` | Everyone* | Lists its track, by corrected time. It takes `from` and `to` |
+| `GET /deployments/:id/visits`, `GET /projects/:id/visits` | Everyone* | Lists where its animals stayed, and for how long |
 | `GET /deployments/:id/held` | Everyone* | Lists what another deployment contests, by day and log |
 | `GET /held?code=` | Administrator* | Lists all that's unclaimed or contested, or just one code's |
 | `POST /receivers` | Owner | Registers a receiver `{serial}` |
@@ -148,6 +176,9 @@ request that panics or runs out of time, which gets an error.
   groups have the right numbers of detections and deployments, and the right first and last times.
 - Each detection in a track is a stored ping, with its own receiver, place and corrected time. At
   that time the tag was in that animal, and in no other.
+- Visits are only looked for in tracks that the viewer may see, and a project's only in its own. The
+  walk that feeds them passes on just that track's detections, and skips none from its starting day
+  until it's stopped. Flagging and grouping them is only tested.
 - Each item in a list of held detections is really held, and has the right count, times, reason
   and deployments. Only an administrator is shown unclaimed ones.
 - Looking up or listing deployments never returns an embargoed one to an outsider. Looking one up
@@ -174,6 +205,11 @@ user's only one.
   functions return. That tracks and lists are in order, and their pages lose and repeat nothing. That
   two logs which meet don't share a ping. A plain model checks those, through generated uploads,
   corrections, embargoes, and changes of members and roles.
+- Which detections are suspect, and that each other one is in just one visit, whatever the days and the
+  size of a page. The model checks those on generated pings near midnights, gaps and the ends of logs.
+  A scene checks that no flag, visit or cursor changes with an embargoed detection next to a track.
+- What a CSV holds. Its limit, and the speed of a project with five million detections, go through the
+  built server.
 - That nothing else gives an embargoed track away, such as a cursor, a refusal or a write's reply.
   Scenes compare what outsiders get from every route with two different secrets, including when the
   embargo comes after the track was heard, and when two embargoed deployments share a code. Another
