@@ -88,12 +88,6 @@ pub fn State.walk_track(
     shared_day_is_not_its_own(self, viewer, track.calendar.value, id, track.deployment.code, day)
   }
 
-  prove every key: BatchKey {
-    if @is_in_track(viewer, id, key) {
-      key.0 == track.deployment.code and track.deployment.is_active(key.1) and free <= key.1
-    }
-  }
-
   for row in @batches_during(track.deployment, max(since else free, free)) {
     invariant every key: BatchKey {
       if @is_in_track(viewer, id, key) and (since else key.1) <= key.1 {
@@ -119,7 +113,6 @@ proof fn shared_day_is_not_its_own(
   require state.is_calendar(viewer, code, calendar)
   claim if calendar.has_another(id, day) { not state.belongs_to(id, code, day) }
 
-  prove every other: Text { calendar.has(other, day) == state.covers(other, code, day) }
   prove every span in calendar.spans {
     if span.covers(day) {
       calendar.has(span.id, day) and state.covers(span.id, code, day)
