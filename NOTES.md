@@ -1,10 +1,10 @@
 # Notes
 
 ## Open questions about the spec
-- **Should a CSV also mark a formula in the middle of a name?** The ticket asks for a leading
-  apostrophe, so the rest of a name is left as it is. A spreadsheet that splits the file at semicolons,
-  as Excel does in much of Europe, would run the end of a station named `Weir;=1+1`. README.md says to
-  import the file with commas as its only separator.
+- **Should a log's figures include embargoed tracks?** The ticket counts every assigned detection, and
+  doesn't mention embargoes. SPEC.md and rule 1 allow no count that others see to include one, so all
+  three figures leave out what's embargoed from the owner. A trip can look less useful than it was, or
+  a receiver quiet, until the embargo ends.
 
 ## Rules that must always hold
 1. Nobody outside my project sees my embargoed track before the day I chose, not even in a total.
@@ -24,6 +24,8 @@
     page size or choice of dates splits a visit or changes a flag.
 11. A track's flags and visits come from that track alone. No held or embargoed detection shows through
     them, or through a cursor or a refusal.
+12. In my list of logs, no detection is counted twice, or under any log but its own.
+13. A log's figures follow at once when a log or a deployment is added, changed or removed.
 
 ## Other rules
 - Days are in UTC. A deployment covers all of its first and last days, so a tag that's moved to
@@ -40,6 +42,8 @@
 - A sharing that ends on 9999-12-31 has that `last_day`. It's null only if both deployments have none.
 - A receiver's owner is never told how many pings a log had, nor which are unclaimed. Either would
   give away embargoed ones.
+- A log's figures are for whoever owns the receiver now, whoever uploaded it. They include an embargoed
+  track only while that owner is a member of its project.
 - An administrator sees a detection as unclaimed until a deployment covers it, and again if that's
   withdrawn. So a tag has to be registered before its logs come in to be hidden from the start.
 - Codes and serial numbers ignore case, and are shown in capitals. A serial is registered only once.
@@ -77,7 +81,7 @@
   the visits that the file would have. It's in UTF-8 with no byte-order mark, and its lines end in CR LF.
 - In a CSV, an animal, species or station gets an apostrophe if it begins with a tab or a line break, or
   if `=`, `+`, `-` or `@`, or a full-width form of one, comes first after any blanks. A negative
-  latitude or longitude doesn't.
+  latitude or longitude doesn't. Nor does a formula later in a name, since scripts match on the rest.
 - A log may have 64 MiB and 50,000 different pairs of code and day, and a larger one gets 413.
 - The quotas are 20 tokens, 1,000 projects, 10,000 receivers and about 2 GB of pings for each user,
   and 100,000 deployments for each project. A project counts for the user who started it, even after
