@@ -1,8 +1,10 @@
 // The routes for a receiver's logs.
+import format
 import json { Json }
 import server/http { Request, Response, SignedIn }
 import server/verbs { Verbs }
 import ./drift { Comparison, Drift }
+import ./ledger { Contribution }
 import ./log_file { Place, SentComparison }
 import ./names { Code }
 import ./paging { Listing, Paging }
@@ -11,9 +13,12 @@ import ./state { database }
 // This has room for about a million pings.
 const upload_limits = http.Options { max_body: 64 << 20, memory: 512 << 20, time_limit: 120s }
 
+// A page's logs may have millions of detections, so it has the same limits as a list of visits.
+const list_limits = http.Options { slow: :cut, cpu: 5s, memory: 1 << 30 }
+
 pub fn add_routes(edit router: http.Router<Text>) {
   router.with(upload_limits, group => group.write("POST /receivers/:serial/logs", upload))
-  router.read("GET /receivers/:serial/logs", list)
+  router.with(list_limits, group => group.read("GET /receivers/:serial/logs", list))
   router.write("DELETE /receivers/:serial/logs/:start", remove)
 }
 
@@ -55,17 +60,29 @@ fn upload(caller: SignedIn<Text>, request: Request, serial: Code, body: http.Bod
   http.json_of(status, reply(file.place, file.drift))
 }
 
+data ListedLog is Json { log: format.Flat<LogReply>, contribution: format.Flat<Contribution> }
+
 fn list(
   caller: SignedIn<Text>,
   request: Request,
   serial: Code,
   paging: Paging,
-) -> Listing<LogReply> {
+) -> Listing<ListedLog> {
   (key, now) = (names.normalize(serial), Clock.now())
   database.read(request, state => {
-    state.need_own_receiver(state.viewer(caller, now), key)
+    viewer = state.viewer(caller, now)
+    state.need_own_receiver(viewer, key)
     logs = state.logs.all().under(key)
-    Listing.of(logs.page(paging.cursor, paging.limit, (_, log) => reply(log.place, log.drift)))
+    page = logs.page(paging.cursor, paging.limit, (_, log) => reply(log.place, log.drift))
+    figures = state.contributions(viewer, key, page.items.map(log => log.start.true_time.ms()))
+    items = List.filled_by(page.items.size, at => {
+      ListedLog {
+        log: format.Flat { value: page.items[at] },
+        contribution: format.Flat { value: figures[at] },
+      }
+    })
+
+    Listing { items, next: page.next }
   })
 }
 

@@ -1,6 +1,15 @@
 // The stored data, and the rules that every change has to follow. Rows are kept in memory, and each
 // change is synced to disk before its response is sent.
-part access, archive, embargo, held_pages, routing, sharing, suspects, validity, walks
+part access
+part archive
+part contributions
+part embargo
+part held_pages
+part routing
+part sharing
+part suspects
+part validity
+part walks
 
 import error
 import json { Json }
@@ -10,6 +19,7 @@ import server/saved_state { Tx }
 import server/store
 import ./calendar { Calendar, End, Span }
 import ./drift { Drift, Millis, Reading }
+import ./ledger { Contribution, Ledger }
 import ./log_file { Batch, LogFile, Place }
 import ./names { Code, Name }
 import ./paging { Paging }
