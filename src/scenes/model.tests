@@ -228,6 +228,13 @@ fn World.expect_overlaps(self, model: Model, viewer: Person) {
   }
 }
 
+fn expect_logs(model: Model, owner: Person, limit: Int) {
+  for serial in ["R0", "R1"] {
+    expect all_items(owner.client, "/receivers/{serial}/logs?", limit)
+      == model.logs_of(serial, owner.id)
+  }
+}
+
 fn World.expect_view(self, model: Model, viewer: Person) {
   (client, pings) = (viewer.client, model.pings_for(viewer.id))
   assigned = pings.filter(ping => ping.claimants.size == 1)
@@ -294,9 +301,11 @@ fn play(steps: [Step]) {
     var model = Model {}
     world = World.new(edit model)
 
-    // One summary and the overlaps are checked after each step, and everything after the last.
+    // The logs, one summary and the overlaps are checked after each step, and everything after the
+    // last.
     for step in steps {
       world.take_step(edit model, step)
+      expect_logs(model, world.owner, limit: 100)
       for viewer in world.everyone() {
         assigned = model.pings_for(viewer.id).filter(ping => ping.claimants.size == 1)
         expect viewer.client.get("/summary?by=deployment").body
@@ -306,6 +315,18 @@ fn play(steps: [Step]) {
     }
 
     for viewer in world.everyone() { world.expect_view(model, viewer) }
+
+    // A researcher who is handed the receivers has their own embargoed tracks in the figures.
+    heir = world.researchers[0]
+    roles = `{"name":"Ann","roles":["owner","researcher"]}`
+    expect admin().put("/users/{heir.id}", roles).status() == 200
+    model.former_researchers.retain(it => it != heir.id)
+    for serial in ["R0", "R1"] {
+      body = json.object().put("owner", heir.id).finish()
+      expect admin().put("/receivers/{serial}/owner", body).status() == 200
+    }
+
+    expect_logs(model, heir, limit: 1)
   })
 }
 
@@ -390,7 +411,7 @@ fn World.expect_visits(self, model: Model, viewer: Person, asking: Asking) {
   }
 }
 
-test "flags and visits are what the model says, for any days and size of page" (
+test "flags, visits and logs are what the model says, for any days and size of page" (
   seasons: [Season; 2],
   taggings: [(Pair, Tagging); 2],
   askings: [Asking; 3],
@@ -414,5 +435,6 @@ test "flags and visits are what the model says, for any days and size of page" (
 
     world.take_step(edit model, :remove_log(1))
     for i in 0..2 { world.expect_visits(model, world.researchers[i], askings[i]) }
+    expect_logs(model, world.owner, askings[0].limit)
   })
 }

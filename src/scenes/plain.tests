@@ -229,6 +229,38 @@ fn Ping.group(self, by: Str) -> Text {
   }
 }
 
+data Comparison { receiver_time: Moment, true_time: Moment }
+
+fn Comparison.of(times: (Int, Int)) -> Comparison {
+  Comparison { receiver_time: Moment.from_ms(times.0), true_time: Moment.from_ms(times.1) }
+}
+
+// A log with no place has no such field, but one with no last detection has a null.
+data ListedLog is Json {
+  place: Place?,
+  start: Comparison,
+  end: Comparison,
+  detections: Int,
+  projects: List<Text>,
+  last_detection: Moment??,
+}
+
+// The items of a receiver's list of logs, if this is its owner.
+pub fn Model.logs_of(self, receiver: Str, owner: Text) -> List<Text> {
+  assigned = @pings_for(owner).filter(it => it.receiver == receiver and it.claimants.size == 1)
+  @logs.filter(log => log.receiver == receiver).sorted_by(log => log.start.1).map(log => {
+    own = assigned.filter(ping => ping.log_start == log.start.1)
+    json.encode(ListedLog {
+      place: log.place,
+      start: Comparison.of(log.start),
+      end: Comparison.of(log.end),
+      detections: own.size,
+      projects: Set.of(own.map(ping => ping.claimants[0].project)).keys().sorted(),
+      last_detection: some(own.last()?.time),
+    })
+  })
+}
+
 fn Ping.is_suspect(self, track: [Ping]) -> Bool {
   not track.any(other => {
     other != self and other.receiver == @receiver and @time - 1h <= other.time <= @time + 1h

@@ -29,7 +29,11 @@ test "neither a receiver's owner nor a researcher can tell an embargoed tag from
       expect outsider.client.delete("/projects/{project}/members/{ann.id}").status() == 403
     }
 
-    worlds.also_get(["/projects/{project}/deployments?limit=1", "/receivers/R1/summary?by=day"])
+    worlds.also_get([
+      "/projects/{project}/deployments?limit=1",
+      "/receivers/R1/summary?by=day",
+      "/receivers/R1/logs?limit=1",
+    ])
   })
 }
 
