@@ -8,13 +8,53 @@ pub fn State.contributions(
   serial: Text,
   starts: [Int],
 ) -> List<Contribution> {
+  ledger = if @is_scan_quicker(serial, starts) {
+    @credit_by_scan(viewer, serial, Set.of(starts))
+  } else {
+    @credit_by_index(viewer, serial, Set.of(starts))
+  }
+
+  starts.map(start => ledger.contribution(start, @log((serial, start)).drift))
+}
+
+// Batches are stored by code, so a log's are scattered. Looking up one of them, or a code's first,
+// takes about ten times as long as passing one in a scan.
+fn State.is_scan_quicker(self, serial: Text, starts: [Int]) -> Bool {
+  lookups = starts.sum(start => @batches.count_by(it => it.log, (serial, start)))
+  @deployments.size() + @batches.size() / 10 < lookups
+}
+
+// Passes every receiver's batches of the codes that have a deployment, and credits those logs'.
+fn State.credit_by_scan(self, viewer: Viewer, serial: Text, starts: Set<Int>) -> Ledger {
   var ledger = Ledger.new(), recent = Recent {}
-  for key in @batch_keys(serial, Set.of(starts)) {
+  for code in @deployed_codes() {
+    for row in @batches.all().under(code) {
+      key = row.key()
+      if key.2 == serial and starts.has(key.3) {
+        @credit_batch(viewer, key, row.value(), edit recent, edit ledger)
+      }
+    }
+  }
+
+  ledger
+}
+
+fn State.deployed_codes(self) -> Set<Text> {
+  var codes = Set<Text>()
+  for row in @deployments.all() { codes.add(row.value().code) }
+
+  codes
+}
+
+// Looks up just those logs' batches, and credits them.
+fn State.credit_by_index(self, viewer: Viewer, serial: Text, starts: Set<Int>) -> Ledger {
+  var ledger = Ledger.new(), recent = Recent {}
+  for key in @batch_keys(serial, starts) {
     heard = @batches.get(key) else panic("the key came from the table's index")
     @credit_batch(viewer, key, heard, edit recent, edit ledger)
   }
 
-  starts.map(start => ledger.contribution(start, @log((serial, start)).drift))
+  ledger
 }
 
 // The keys of those logs' batches, with each code's together.
