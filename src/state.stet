@@ -19,7 +19,7 @@ import server/saved_state { Tx }
 import server/store
 import ./calendar { Calendar, End, Span }
 import ./drift { Drift, Millis, Reading }
-import ./ledger { Contribution, Ledger }
+import ./ledger { Contribution, Entry, Ledger }
 import ./log_file { Batch, LogFile, Place }
 import ./names { Code, Name }
 import ./paging { Paging }
@@ -137,7 +137,7 @@ pub LogIndexes is store.Indexes<LogKey, Log> {
 }
 
 // A tag's code and a corrected day, and then the two parts of a LogKey.
-type BatchKey = (Text, Date, Text, Int)
+pub type BatchKey = (Text, Date, Text, Int)
 
 data Heard { readings: List<Reading> }
 data BatchIndexes { log: store.Index<LogKey> }
