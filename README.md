@@ -51,8 +51,24 @@ In another terminal:
     }'
 
     api /deployments/$FISH/detections    # one detection, corrected to 2026-06-06T00:00:00.000Z
+    api /receivers/VR2W-101/logs         # one log, with that detection and Ann's project
     api '/summary?by=species'
     api "/projects/$PROJECT/visits?suspects=keep&format=csv"
+
+## What each log contributed
+Each item in an owner's list of logs has three figures, which are worked out at every read.
+
+| Field | What it is | If there are none |
+|-|-|-|
+| `detections` | How many of the log's detections are assigned. Suspect ones count, and held ones don't | 0 |
+| `projects` | The ids of the projects that they went to, each once, sorted | `[]` |
+| `last_detection` | The latest of their corrected times | null |
+
+**All three leave out tracks that are embargoed from the owner,** until the embargo ends. So a receiver
+that seems to have gone quiet may have been hearing only embargoed or unclaimed tags.
+
+With five million detections on one page, that page took 0.2 seconds if each tag had five pings a day,
+and up to 1.3 seconds if each had one.
 
 ## Suspect detections and visits
 A detection in a track is `suspect` unless the same track has another on the same receiver, at most an
@@ -136,7 +152,7 @@ Every route but `GET /healthz` needs a bearer token. A list takes `limit` and `c
 | `GET /receivers` | Everyone | Lists receivers and their owners |
 | `PUT /receivers/:serial/owner` | Administrator | Transfers it and its logs to `{owner}` |
 | `POST /receivers/:serial/logs` | Its owner | Uploads a log. `place` is optional. A new log gets 201, and a repeat of your own 200 |
-| `GET /receivers/:serial/logs` | Its owner | Lists its logs' places and comparisons |
+| `GET /receivers/:serial/logs` | Its owner | Lists its logs' places and comparisons, and what each contributed* |
 | `DELETE /receivers/:serial/logs/:start` | Its owner | Removes the log that has this `start.true_time` |
 | `GET /summary`, also under `/projects/:id`, `/deployments/:id` and `/receivers/:serial` | Everyone* | Counts assigned detections. `?by=` groups them by `species`, `project`, `deployment`, `receiver` or `day` |
 
@@ -174,6 +190,10 @@ request that panics or runs out of time, which gets an error.
   deployment is embargoed from the viewer. That holds even if the viewer's own covers it too.
 - A summary counts every other assigned detection in its scope, once. Its total and each of its
   groups have the right numbers of detections and deployments, and the right first and last times.
+- A log's figures count each of that log's assigned detections once, unless it's embargoed from the
+  viewer, and count nothing else. They have just those detections' projects, each once and sorted, and
+  the latest of their corrected times. This relies on stored pings being filed as above. Putting the
+  figures beside the right log in a page is only tested.
 - Each detection in a track is a stored ping, with its own receiver, place and corrected time. At
   that time the tag was in that animal, and in no other.
 - Visits are only looked for in tracks that the viewer may see, and a project's only in its own. The
@@ -208,6 +228,8 @@ user's only one.
 - Which detections are suspect, and that each other one is in just one visit, whatever the days and the
   size of a page. The model checks those on generated pings near midnights, gaps and the ends of logs.
   A scene checks that no flag, visit or cursor changes with an embargoed detection next to a track.
+- That a list of logs follows each change at once, which the model checks after every step. The speed
+  of a page with five million detections goes through the built server.
 - What a CSV holds. Its limit, and the speed of a project with five million detections, go through the
   built server.
 - That nothing else gives an embargoed track away, such as a cursor, a refusal or a write's reply.
