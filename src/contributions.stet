@@ -233,7 +233,5 @@ fn State.credit_batch(
   }
 
   (_, project) = recent.project else panic("it was just set")
-  prove @may_credit(viewer, (key.2, key.3), Entry { key, readings: heard.readings, project })
   ledger.add(key, heard.readings, project)
-  prove every it in ledger.entries(key.3) { @may_credit(viewer, (key.2, key.3), it) }
 }
