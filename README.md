@@ -162,7 +162,8 @@ Every route but `GET /healthz` needs a bearer token. A list takes `limit` and `c
 
 ## What's proved, and what's tested
 The proofs assume that the library's store and its indexes work as documented. They say nothing of a
-request that panics or runs out of time, which gets an error.
+request that panics or runs out of time, which gets an error. Several rely on logs being stored as
+described below. Every route is proved to keep them so, but the data that's found on disk isn't checked.
 
 **Proved about logs**
 - A corrected time is where steady drift puts it, rounded down to a millisecond. It lies between the
@@ -177,30 +178,33 @@ request that panics or runs out of time, which gets an error.
 - Adding a log changes nothing if its receiver already has one with the same true start. It's called
   a repeat if its uploader, comparisons, place and the digest of its pings are the same, and is
   refused otherwise.
-- A log that doesn't touch any of its receiver's others, or have the same two receiver times as one,
-  is only refused for its uploader's quota.
-- No route can make a receiver's logs overlap, edit a log, or add or remove pings apart from their
-  log. Every stored ping stays under its corrected day. This starts from an empty store, and isn't
-  checked of the data that's found on disk.
+- An owner's log that has been read and filed is accepted if it fits their quota, touches none of its
+  receiver's other logs, and doesn't have the same two receiver times as one.
+- No route can make a receiver's logs overlap in true time. Their receiver times may overlap, so a
+  second download with wrong true times can store a ping again.
+- No route can edit a log, or add or remove pings apart from their log. Every stored ping stays under
+  its corrected day.
 
 **Proved about routing and embargoes**
 - A code's detections on a day are assigned only to the sole deployment that covers them. They're
   called unclaimed only if none does, and contested only if several do.
-- No summary, track or list of held detections includes one that a deployment covers, if that
-  deployment is embargoed from the viewer. That holds even if the viewer's own covers it too.
+- While an embargoed deployment covers a detection, it's in no outsider's summary, track or held list,
+  even if their own deployment covers it too. Withdrawing the embargoed one ends that protection, and
+  so does changing its code or days to leave the detection out.
 - A summary counts every other assigned detection in its scope, once. Its total and each of its
   groups have the right numbers of detections and deployments, and the right first and last times.
 - A log's figures count each of that log's assigned detections once, unless it's embargoed from the
   viewer, and count nothing else. They have just those detections' projects, each once and sorted, and
-  the latest of their corrected times. This relies on stored pings being filed as above. Putting the
-  figures beside the right log in a page is only tested.
+  the latest of their corrected times. Putting the figures beside the right log, and showing the list
+  to its owner alone, are only tested.
 - Each detection in a track is a stored ping, with its own receiver, place and corrected time. At
-  that time the tag was in that animal, and in no other.
-- Visits are only looked for in tracks that the viewer may see, and a project's only in its own. The
-  walk that feeds them passes on just that track's detections, and skips none from its starting day
-  until it's stopped. Flagging and grouping them is only tested.
+  that time the tag was in that animal, and in no other. That a track leaves none out is only tested.
+- Visits are only looked for in tracks that the viewer may see, and a project's only in its own
+  tracks. That no animal or detection is missed, and how detections are flagged and grouped, are only
+  tested.
 - Each item in a list of held detections is really held, and has the right count, times, reason
-  and deployments. Only an administrator is shown unclaimed ones.
+  and deployments. Only an administrator is shown unclaimed ones. That the list leaves none out is
+  only tested.
 - Looking up or listing deployments never returns an embargoed one to an outsider. Looking one up
   fails with the same error as for one that doesn't exist.
 - Only a project's members get its overlaps. Each item is a real overlap of one of its deployments,
