@@ -1,5 +1,46 @@
 # Reviews
 
+## 2027-01-07, at 110b03d
+No new bug. The code is the same as in the review below, so its bug and its six questions are still open.
+
+### Bug, seen again: a summary sometimes gets 500 on an idle server
+- **Input.** As below: 20,000 open deployments, one-day logs with one ping of each code, and 25 calls of
+  `GET /summary?by=deployment` after each log, one at a time.
+- **Right answer.** 200 and the summary, as the same call got with 6, 7 and 10 to 17 logs.
+- **What it did.** With 8 and 9 logs, 4 of 50 calls got 500 `over_cpu`. I didn't see it from `/held` or
+  the overlaps, at sizes where they take as long.
+
+### For the owner to decide
+I tried each of these.
+1. **Is 2.3 s too slow for the largest page of logs?** The ticket asks for about a second with five million
+   detections, and README.md reports up to 1.3 s. With 50,000 deployed tags, and 100 one-day logs that
+   each have one ping of every tag, the page took 2.2 to 2.3 s in eight calls. With half of those logs on
+   another receiver, it took 1.8 s. The figures were right.
+2. **Should a project be lost with its only member's token?** Every project starts with one member. The
+   administrator gets 409 for a reset, even after suspending her, and 403 for adding another member.
+   A new account, which README.md suggests, can't see her embargoed tracks, even by registering the codes.
+3. **Should any member be able to take a project?** Ann adds Bob, and he removes her. She then gets 404 for
+   her own embargoed deployment, and only a member can add her again.
+4. **Should a summary refuse `from` and `to`?** Tracks and visits take them, and a summary ignores them
+   without a word. For one day with 4 detections, it gave 200 and the whole track's 8.
+5. **Should two far-apart stations with one name make one visit?** Two owners each have a "Weir", at
+   latitudes 44 and -30. A code heard at both within the gap gets one visit, with the first one's place.
+
+### What I tried
+All of it went through the built server.
+- **A model of my own,** over 30 random histories of 70 steps, each with a restart. They had drift, logs
+  that meet or last a millisecond, codes and serials that begin with another, a leap day, and embargoes
+  that end today and tomorrow. Uploads' statuses, tracks, flags, visits, CSVs, logs' figures and the
+  totals of summaries and held detections all agreed, for four viewers.
+- **Six callers adding and removing overlapping logs while three read.** No reader saw part of a log, or two.
+- **Odd input:** misspelled, empty and repeated `embargo_until`, other ways to write a time, tiny
+  coordinates, another list's cursor, and a cursor whose log was removed.
+- **Access:** a member and an owner who lost their roles, and idempotency keys after a removal or an exchange.
+- **Size:** a log of 50,000 codes was added or removed in under a second beside five million detections.
+  Summaries of those took up to 9 s, and a project's visits 14 s when all were suspect. Eight million
+  unclaimed codes made a summary take 6 s. A track's page took 0.14 s with 800 receivers on one day.
+- **README.md's example,** with the data folder reached through a link.
+
 ## 2027-01-06, at 41e5660
 One bug, which a retry gets past. I saw no wrong count or time, and no leak that isn't listed below.
 
