@@ -162,8 +162,8 @@ Every route but `GET /healthz` needs a bearer token. A list takes `limit` and `c
 
 ## What's proved, and what's tested
 The proofs assume that the library's store and its indexes work as documented. They say nothing of a
-request that panics or runs out of time, which gets an error. Several rely on logs being stored as
-described below. Every route is proved to keep them so, but the data that's found on disk isn't checked.
+request that panics or runs out of time, which gets an error. Several assume that the stored logs follow
+the rules about logs below. No route can break those rules, but data that's loaded from disk isn't checked.
 
 **Proved about logs**
 - A corrected time is where steady drift puts it, rounded down to a millisecond. It lies between the
@@ -178,27 +178,34 @@ described below. Every route is proved to keep them so, but the data that's foun
 - Adding a log changes nothing if its receiver already has one with the same true start. It's called
   a repeat if its uploader, comparisons, place and the digest of its pings are the same, and is
   refused otherwise.
-- An owner's log that has been read and filed is accepted if it fits their quota, touches none of its
-  receiver's other logs, and doesn't have the same two receiver times as one.
+- An owner's log that has been read and filed is accepted if it fits their quota, neither overlaps
+  nor meets another of its receiver's logs, and doesn't have the same two receiver times as one.
 - No route can make a receiver's logs overlap in true time. Their receiver times may overlap, so a
   second download with wrong true times can store a ping again.
 - No route can edit a log, or add or remove pings apart from their log. Every stored ping stays under
   its corrected day.
 
 **Proved about routing and embargoes**
+
+These go by the deployments as they're stored. That registering or correcting one stores the right code,
+days and embargo is only tested. That includes ignoring a code's case, and keeping the embargo when a
+correction doesn't mention it.
+
 - A code's detections on a day are assigned only to the sole deployment that covers them. They're
   called unclaimed only if none does, and contested only if several do.
 - While an embargoed deployment covers a detection, it's in no outsider's summary, track or held list,
   even if their own deployment covers it too. Withdrawing the embargoed one ends that protection, and
   so does changing its code or days to leave the detection out.
-- A summary counts every other assigned detection in its scope, once. Its total and each of its
-  groups have the right numbers of detections and deployments, and the right first and last times.
+- A summary counts each assigned detection in its scope once, unless it's embargoed from the viewer.
+  Its total and each of its groups have the right numbers of detections and deployments, and the right
+  first and last times.
 - A log's figures count each of that log's assigned detections once, unless it's embargoed from the
   viewer, and count nothing else. They have just those detections' projects, each once and sorted, and
   the latest of their corrected times. Putting the figures beside the right log, and showing the list
   to its owner alone, are only tested.
-- Each detection in a track is a stored ping, with its own receiver, place and corrected time. At
-  that time the tag was in that animal, and in no other. That a track leaves none out is only tested.
+- Each detection in a track is a stored ping, with its own receiver, place and corrected time. Its
+  tag was registered in that animal at that time, and in no other. That a track leaves none out is only
+  tested.
 - Visits are only looked for in tracks that the viewer may see, and a project's only in its own
   tracks. That no animal or detection is missed, and how detections are flagged and grouped, are only
   tested.
@@ -212,12 +219,14 @@ described below. Every route is proved to keep them so, but the data that's foun
   first page leaves none out.
 
 **Proved about access**
-- A token's hash finds only the user that it's stored for, and nobody if they're suspended. A request
-  is judged by its user's stored roles, and a read by a time that came from the clock.
+- Looking up a token finds only its own user, and nobody if they're suspended.
+- A caller's roles come from their stored account. The time that a read checks embargoes against comes
+  from the server's clock.
 - No route stores a full token for anyone but its caller, or turns a first token into a full one.
 - No route lets anyone but a member change a project or its deployments, except that an
   administrator may change a deployment that isn't embargoed. No route lets anyone but a receiver's
-  owner add or remove its logs.
+  owner add or remove its logs. A member or an owner who has lost that role is refused too, but that
+  part isn't proved.
 
 **Checked at every change, and not proved:** only administrators change users or transfer receivers,
 only a token's user or an administrator changes it, and nobody else gets a token for a project's
@@ -229,7 +238,7 @@ user's only one.
   functions return. That tracks and lists are in order, and their pages lose and repeat nothing. That
   two logs which meet don't share a ping. A plain model checks those, through generated uploads,
   corrections, embargoes, and changes of members and roles.
-- Which detections are suspect, and that each other one is in just one visit, whatever the days and the
+- Which detections are suspect, and that each of the rest is in just one visit, whatever the days and the
   size of a page. The model checks those on generated pings near midnights, gaps and the ends of logs.
   A scene checks that no flag, visit or cursor changes with an embargoed detection next to a track.
 - That a list of logs follows each change at once, which the model checks after every step. The speed
