@@ -1,5 +1,61 @@
 # Reviews
 
+## 2027-01-07, at 49c305f
+Two new bugs, in which a summary of a large store fails. I saw no wrong count, lost log or leak. The code
+hasn't changed, so the bug and the questions in the reviews below are still open.
+
+### Bug: strangers' unclaimed codes make `GET /summary` fail for everyone
+- **Input.** Ann has the only deployment, with one detection. Two owners upload 110 one-day logs between
+  them, 80 and 30, which is within their quotas. Each log has one ping each of 50,000 codes that are in
+  no other log, and each code has 64 characters. Then call `GET /summary`.
+- **Right answer.** 200, with 1 detection and 1 deployment. Unclaimed pings are in no summary, and
+  README.md describes a summary of 19 million pings.
+- **What it did.** After about 6 s it gave 507 `over_memory`: "this needs more than a request's memory
+  limit of 1073741824 bytes: ask for less at a time". It did so every time, for Ann and the administrator,
+  with or without `by`, and after both owners were suspended and the server was restarted. The whole
+  server held under 300 MB after that restart. Ann's project's summary still worked.
+- **How much it takes.** 100 such logs got 200. With codes like `A69-1000-00001`, 180 logs got 200 and 190
+  got 507. One owner's full quota wasn't enough.
+
+### Bug: a summary by day fails at 12 million detections
+- **Input.** Register 20,000 open deployments in one project, each with its own code. Upload one-day logs
+  for 600 days in a row, each with one ping of every code, 100 logs for each of six owners. Then call
+  `GET /summary?by=day` or `GET /projects/:id/summary?by=day`.
+- **Right answer.** 200, with 600 groups of 20,000 detections. No limit in README.md or NOTES.md is passed.
+- **What it did.** Both got the same 507 after 17 s, and a summary has no dates or pages to ask for less by.
+  With 500 days, both got 200 in 17 s. Without `by`, the 600 days got 200 in 15 s.
+
+### For the owner to decide
+I tried each of these.
+1. **Should an administrator be able to erase an embargoed track?** One makes an owner's account, exchanges
+   its token, transfers a receiver to it, removes the logs and transfers the receiver back. Ann's embargoed
+   track went from 5 detections to 0, and neither she nor the receiver's owner is told.
+2. **Should a project be able to set a bad receiver aside?** A stranger registers a serial and uploads ten
+   made-up pings of Ann's code at another station, between her ten real ones. Her one visit became 20, and
+   suspending him changed nothing. She and the administrator get 403 for removing his log, so it takes a
+   transfer of the receiver.
+3. **Should a log from the future be accepted?** One with 2062 for 2026 in all of its times got 201, and its
+   ping became an open deployment's last detection. README.md says that a slip which is the same in both
+   comparisons can't be noticed, but this one is after today.
+4. **Is the quota meant to stop an owner at 4.2 million pings?** NOTES.md says about 2 GB. With one ping
+   for each code and day, the 85th log of 50,000 got 409 `over_quota`, when the data on disk was 183 MB.
+
+### What I tried
+All of it went through the built server.
+- **Upgrades** from data that the builds of 66560f5 and 537cd85 wrote. Summaries, tracks, held lists, tokens,
+  a cursor and repeated logs were as before. A log from before the limit on drift was still routed.
+- **Running short:** a memory limit of 256 MB, and a limit on file size in place of a full disk. Uploads
+  were refused, the accepted ones outlasted a restart, and an embargo could still be set.
+- **15 kills** among 1,929 uploads and removals, some during a rewrite of the journal. Each log was whole
+  or gone, as its reply had said.
+- **An owner suspended, reset or relieved of the receiver in mid-upload.** Nothing was stored.
+- **Odd bodies:** chunked, gzipped, cut short, two logs in one, `pings` twice, a byte-order mark, and a name
+  or a number of 50 MB or more. An embargo's day was still UTC's with the server's `TZ` 14 hours ahead.
+- **A busy server:** eight logs of 67 MB at once, removals of 50,000 long codes beside six summaries, and
+  twelve readers of a track whose code a stranger had registered 100,000 times. None got an error.
+- **A project of 100,000 deployments,** with 200,000 visits and the longest names. Its CSV of 380 MB took 2 s.
+  A first page took 0.4 s even with `limit=1`, and all the pages of 1,000 took 40 s.
+
 ## 2027-01-07, at 110b03d
 No new bug. The code is the same as in the review below, so its bug and its six questions are still open.
 
