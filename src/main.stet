@@ -28,6 +28,10 @@ claim before state.State.viewer(_, _, now) {
 }
 
 fn add_routes(edit router: http.Router<Text>) {
+  // With `slow`, a route's CPU limit is a total that only `database.read` may pass. A read that
+  // ended just short of it would be stopped as it replied, whatever the limit.
+  claim before http.Router.with(_, options, _) { options.slow is none }
+
   users.add_routes(edit router)
   projects.add_routes(edit router)
   receivers.add_routes(edit router)
