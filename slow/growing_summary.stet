@@ -12,7 +12,9 @@ fn main() {
       exchange.upload(ann, "R1", days, codes)
       total = Counts { detections: tags * days, deployments: tags }
       groups = List.filled(tags, Counts { detections: days, deployments: 1 })
-      for _ in 0..30 { exchange.expect_summary(ann, "/summary?by=deployment", total, groups) }
+      for _ in 0..30 {
+        exchange.expect_summary(ann, "/summary?by=deployment", total, groups)
+      }
     }
   })
 }

@@ -1,14 +1,14 @@
 // The routes that show held detections, so that someone can mend the deployments.
 import server/http { Request, SignedIn, Staff }
 import server/verbs { Verbs }
+import ./long_reads
 import ./names { Code }
 import ./paging { Listing, Paging }
 import ./state { database, Held }
 
 pub fn add_routes(edit router: http.Router<Text>) {
-  // This may read every deployment and batch to fill a page, so it gives way to other requests.
-  limits = http.Options { slow: :cut, memory: 1 << 30 }
-  router.with(limits, group => group.read("GET /held", list_all))
+  // This may read every deployment and batch to fill a page.
+  router.with(long_reads.limits, group => group.read("GET /held", list_all))
   router.read("GET /deployments/:id/held", list_contested)
 }
 

@@ -6,6 +6,7 @@ import server/verbs { Verbs }
 import ./drift { Comparison, Drift }
 import ./ledger { Contribution }
 import ./log_file { Place, SentComparison }
+import ./long_reads
 import ./names { Code }
 import ./paging { Listing, Paging }
 import ./state { database }
@@ -13,12 +14,9 @@ import ./state { database }
 // This has room for about a million pings.
 const upload_limits = http.Options { max_body: 64 << 20, memory: 512 << 20, time_limit: 120s }
 
-// A page's logs may have millions of detections, so it has the same limits as a list of visits.
-const list_limits = http.Options { slow: :cut, cpu: 5s, memory: 1 << 30 }
-
 pub fn add_routes(edit router: http.Router<Text>) {
   router.with(upload_limits, group => group.write("POST /receivers/:serial/logs", upload))
-  router.with(list_limits, group => group.read("GET /receivers/:serial/logs", list))
+  router.with(long_reads.limits, group => group.read("GET /receivers/:serial/logs", list))
   router.write("DELETE /receivers/:serial/logs/:start", remove)
 }
 

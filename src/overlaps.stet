@@ -1,14 +1,14 @@
 // The route that shows a project whom to settle a code with.
 import server/http { Request, SignedIn }
 import server/verbs { Verbs }
+import ./long_reads
 import ./names { Code }
 import ./paging { bad_cursor, Listing, Paging }
 import ./state { database, Overlap, OverlapKey }
 
 pub fn add_routes(edit router: http.Router<Text>) {
-  // This may read every deployment of the project's codes, so it gives way to other requests.
-  limits = http.Options { slow: :cut, memory: 1 << 30 }
-  router.with(limits, group => group.read("GET /projects/:id/overlaps", list))
+  // This may read every deployment of the project's codes.
+  router.with(long_reads.limits, group => group.read("GET /projects/:id/overlaps", list))
 }
 
 // A cursor has nothing that its page's last item doesn't.

@@ -1,16 +1,14 @@
 // The routes that count assigned detections. Each count is made afresh from what its viewer may
 // see, so there's no stored total for an embargoed track to be left in.
-import server/http { Request, SignedIn }
+import server/http { Request, Response, SignedIn }
 import server/verbs { Verbs }
+import ./long_reads
 import ./names { Code }
 import ./state { database, Scope, State, Viewer }
 import ./totals { Counted, Grouping, Summary }
 
-// A summary may read every batch, so it can take longer than other requests, and gives way to them.
-const limits = http.Options { slow: :cut, memory: 1 << 30 }
-
 pub fn add_routes(edit router: http.Router<Text>) {
-  router.with(limits, group => {
+  router.with(long_reads.limits, group => {
     group.read("GET /summary", of_everything)
     group.read("GET /projects/:id/summary", of_project)
     group.read("GET /deployments/:id/summary", of_deployment)
@@ -20,25 +18,27 @@ pub fn add_routes(edit router: http.Router<Text>) {
 
 data Wanted is http.Query { by: Grouping? }
 
-fn of_everything(caller: SignedIn<Text>, request: Request, wanted: Wanted) -> Summary {
+fn of_everything(caller: SignedIn<Text>, request: Request, wanted: Wanted) -> Response {
   respond(caller, request, :everything, wanted)
 }
 
-fn of_project(caller: SignedIn<Text>, request: Request, id: Str, wanted: Wanted) -> Summary {
+fn of_project(caller: SignedIn<Text>, request: Request, id: Str, wanted: Wanted) -> Response {
   respond(caller, request, :project(id), wanted)
 }
 
-fn of_deployment(caller: SignedIn<Text>, request: Request, id: Str, wanted: Wanted) -> Summary {
+fn of_deployment(caller: SignedIn<Text>, request: Request, id: Str, wanted: Wanted) -> Response {
   respond(caller, request, :deployment(id), wanted)
 }
 
-fn of_receiver(caller: SignedIn<Text>, request: Request, serial: Code, wanted: Wanted) -> Summary {
+fn of_receiver(caller: SignedIn<Text>, request: Request, serial: Code, wanted: Wanted) -> Response {
   respond(caller, request, :receiver(names.normalize(serial)), wanted)
 }
 
-fn respond(caller: SignedIn<Text>, request: Request, scope: Scope, wanted: Wanted) -> Summary {
+fn respond(caller: SignedIn<Text>, request: Request, scope: Scope, wanted: Wanted) -> Response {
   now = Clock.now()
-  database.read(request, state => summarize(state, state.viewer(caller, now), scope, wanted.by))
+  database.read(request, state => {
+    http.json_of(200, summarize(state, state.viewer(caller, now), scope, wanted.by))
+  })
 }
 
 // What a summary was made from.

@@ -4,6 +4,7 @@ import error
 import json { Json }
 import server/http { Request, Response, SignedIn }
 import server/verbs { Verbs }
+import ./long_reads
 import ./names { Code }
 import ./paging { bad_cursor, Listing, PageSize, Paging }
 import ./period { Period }
@@ -12,14 +13,10 @@ import ./state { database, State, Track, Viewer }
 import ./stays { Gap, Search, Stay }
 import ./tracks { Position }
 
-// These may read millions of detections, which `database.read` does while other requests are
-// served. With the usual `cpu`, a file whose read ended just as that ran out got a 500.
-const limits = http.Options { slow: :cut, cpu: 5s, memory: 1 << 30 }
-
 const max_visits_per_file = 200_000
 
 pub fn add_routes(edit router: http.Router<Text>) {
-  router.with(limits, group => {
+  router.with(long_reads.limits, group => {
     group.read("GET /deployments/:id/visits", of_deployment)
     group.read("GET /projects/:id/visits", of_project)
   })
