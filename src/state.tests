@@ -1,6 +1,7 @@
 // These tests break each rule in `State.rules` on purpose. The routes never do, so nothing else
 // would notice if a rule were weakened or removed.
 
+import tasks
 import ./drift { Comparison }
 
 fn sample() -> State {
@@ -189,4 +190,59 @@ test "only its project changes a deployment, or an administrator if it's open" {
 
   moved = Deployment { ..eel(none), project: "another" }
   expect not is_allowed("ann", state => state.deployments.put("open", moved))
+}
+
+// What the pings of a crowded store are. Those of `unclaimed_days` are of deployed codes.
+type Crowd = unclaimed_codes | unclaimed_days | contested | embargoed | assigned
+
+const crowd_size = 150
+
+// A store with 150 tags in the project "cod", and 150 daily logs of 150 pings each.
+fn crowded(crowd: Crowd) -> State {
+  var state = sample()
+  state.projects.put("cod", Project { name: "Cod", members: ["bo"] })
+  state.receivers.put("R2", Receiver { owner: "bo" })
+  for tag in 0..crowd_size {
+    var cod = Deployment { ..eel(none), project: "cod", code: "T{tag}" }
+    if crowd == :unclaimed_days { cod.first_day = Date { year: 2000, month: 1, day: 1 } }
+    if crowd == :embargoed and tag > 0 { cod.embargo_until = Date.of(2000, 1, 1) }
+    if crowd == :contested { state.deployments.put("rival-{tag}", cod) }
+    state.deployments.put("cod-{tag}", cod)
+  }
+
+  for day in 0..crowd_size {
+    start = day * 24h.ms()
+    state.logs.put(("R2", start), log_from(start, start + 1))
+    for tag in 0..crowd_size {
+      code = if crowd == :unclaimed_codes { "U{day}-{tag}" } else { "T{tag}" }
+      key = (code, time.date(Moment.from_ms(start)), "R2", start)
+      state.batches.put(key, Heard { readings: [Reading(start)] })
+    }
+  }
+
+  state
+}
+
+// A request's limit is 4,096 times this one, which has room for 12 bytes for each ping.
+test "a summary's memory doesn't grow with the pings, whatever they are and however it's asked for" {
+  set_time_limit(5m)
+  crowd = each(Crowd.all)
+  state = Frozen.of(crowded(crowd))
+  detections = match crowd {
+    :assigned => crowd_size * crowd_size
+    :embargoed => crowd_size
+    else => 0
+  }
+
+  for scope in [Scope.everything, :project("cod"), :deployment("cod-0"), :receiver("R2")] {
+    for by in [none] + Grouping.all.map(it => some(it)) {
+      total = tasks.isolated(limits: tasks.Limits { memory: 256 << 10 }, () => {
+        viewer = state.viewer_of("ann", user_rank, Moment.epoch())
+        state.walk_assigned(viewer, scope, by).summary().total
+      })
+
+      expect total.detections
+        == if scope is :deployment(_) { min(detections, crowd_size) } else { detections }
+    }
+  }
 }
