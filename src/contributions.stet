@@ -78,8 +78,11 @@ pub fn State.contributions(
 // Batches are stored by code, so a log's are scattered. Looking up one of them, or a code's first,
 // takes about ten times as long as passing one in a scan.
 fn State.is_scan_quicker(self, serial: Text, starts: [Int]) -> Bool {
-  lookups = starts.sum(start => @batches.count_by(it => it.log, (serial, start)))
-  @deployments.size() + @batches.size() / 10 < lookups
+  @deployments.size() + @batches.size() / 10 < @count_batches(serial, starts)
+}
+
+fn State.count_batches(self, serial: Text, starts: [Int]) -> Int {
+  starts.sum(start => @batches.count_by(it => it.log, (serial, start)))
 }
 
 // Whether the ledger has nothing that it shouldn't.
@@ -168,9 +171,9 @@ fn State.credit_by_index(self, viewer: Viewer, serial: Text, starts: Set<Int>) -
   ledger
 }
 
-// The keys of those logs' batches, with each code's together.
+// The keys of those logs' batches, by code and then day.
 fn State.batch_keys(self, serial: Text, starts: Set<Int>) -> List<BatchKey> {
-  claim result.all_distinct(key => key)
+  claim result.all_distinct(key => key) and result.is_sorted()
   claim every key: BatchKey {
     result.has(key) == (@batches.row(key) is not none and key.2 == serial and starts.has(key.3))
   }

@@ -23,6 +23,17 @@ spec fn count_deployments(counted: [Counted]) -> Int {
   count_deployments(earlier) + if earlier.any(it => it.id == last.id) { 0 } else { 1 }
 }
 
+// Whether no other deployment's sighting comes after one of this deployment's.
+pub spec fn is_unbroken(counted: [Counted], id: Text) -> Bool {
+  every j in 0..counted.size {
+    every i in 0..j { counted[i].id != id or counted[j].id == id }
+  }
+}
+
+spec fn is_last_or_new(counted: [Counted], id: Text) -> Bool {
+  counted.last()?.id == some(id) or not counted.any(it => it.id == id)
+}
+
 spec fn is_earliest(first: Moment?, counted: [Counted]) -> Bool {
   at = first else return counted.is_empty()
   (any it in counted { it.sighting.time_at(0) == some(at.ms()) })
@@ -114,19 +125,29 @@ pub fn Totals.new(by: Grouping?) -> Totals {
   Totals { by }
 }
 
-// Every caller has to prove that it adds no batch twice.
+// Every caller has to prove that it adds no batch twice, and adds each deployment's together. That
+// lets a group count its deployments without keeping their ids.
 pub fn Totals.add(edit self, sighting: Sighting, id: Text, deployment: Deployment) {
   proved require every it in @counted { it.sighting.key() != sighting.key() }
+  proved require is_unbroken(@counted, id)
   claim @by == old @by
     and identical(@counted, old @counted + [Counted { sighting, id, deployment }])
 
   @total.add(sighting, id, proof_only(deployment))
   if @by is some(grouping) {
-    @groups.get_or_insert(group_key(grouping, sighting, id, deployment), Tally {})
-      .add(sighting, id, proof_only(deployment))
+    key = group_key(grouping, sighting, id, deployment)
+    proof group_is_unbroken(@counted, @by, key, id)
+    @groups.get_or_insert(key, Tally {}).add(sighting, id, proof_only(deployment))
   }
 
   @counted = proof_only(@counted + [Counted { sighting, id, deployment }])
+}
+
+proof fn group_is_unbroken(counted: [Counted], by: Grouping?, key: Text, id: Text) {
+  require is_unbroken(counted, id)
+  claim is_last_or_new(group_of(counted, by, key), id)
+
+  if counted.size > 0 { group_is_unbroken(counted[..counted.size - 1], by, key, id) }
 }
 
 pub fn Totals.summary(self) -> Summary {
@@ -151,21 +172,26 @@ fn group_key(by: Grouping, sighting: Sighting, id: Str, deployment: Deployment) 
 type Tally {
   counted: ProofOnly<List<Counted>> = proof_only([]),
   detections: Int = 0,
-  deployments: Set<Text> = Set(),
+  deployments: Int = 0,
+  last_id: Text? = none,
   first: Moment? = none,
   last: Moment? = none,
 }
   claim @detections == @counted.sum(it => it.sighting.readings.size)
-  claim @deployments.size == count_deployments(@counted)
-  claim every id: Text { @deployments.has(id) == @counted.any(it => it.id == id) }
+  claim @deployments == count_deployments(@counted) and @last_id == @counted.last()?.id
   claim is_earliest(@first, @counted) and is_latest(@last, @counted)
 
 fn Tally.add(edit self, sighting: Sighting, id: Text, deployment: ProofOnly<Deployment>) {
+  proved require is_last_or_new(@counted, id)
   claim identical(@counted, old @counted + [Counted { sighting, id, deployment }])
 
   (first, last) = (sighting.first_time(), sighting.last_time())
   @detections += sighting.readings.size
-  @deployments.add(id)
+  if not (@last_id is some(known) and known == id) {
+    @deployments += 1
+    @last_id = id
+  }
+
   @first = min(@first else first, first)
   @last = max(@last else last, last)
   @counted = proof_only(@counted + [Counted { sighting, id, deployment }])
@@ -174,11 +200,5 @@ fn Tally.add(edit self, sighting: Sighting, id: Text, deployment: ProofOnly<Depl
 fn Tally.counts(self, take key: Text?) -> Counts {
   claim result.key == old key and result.is_of(@counted)
 
-  Counts {
-    key,
-    detections: @detections,
-    deployments: @deployments.size,
-    first: @first,
-    last: @last,
-  }
+  Counts { key, detections: @detections, deployments: @deployments, first: @first, last: @last }
 }

@@ -80,14 +80,7 @@ pub fn State.walk_track(
     }
   }
 
-  // Without this, each of a project's deployments could pass over the same contested batches.
-  free = track.calendar.first_free_day(track.id, track.deployment.first_day)
-  prove every day: Date {
-    if track.deployment.first_day <= day < free { not @belongs_to(id, track.deployment.code, day) }
-  } by {
-    shared_day_is_not_its_own(self, viewer, track.calendar.value, id, track.deployment.code, day)
-  }
-
+  free = @first_free_day(viewer, track)
   for row in @batches_during(track.deployment, max(since else free, free)) {
     invariant every key: BatchKey {
       if @is_in_track(viewer, id, key) and (since else key.1) <= key.1 {
@@ -100,6 +93,25 @@ pub fn State.walk_track(
       return
     }
   }
+}
+
+// Where a walk of the track can start. Without this, each of a code's deployments could pass over
+// the same contested batches.
+fn State.first_free_day(self, viewer: Viewer, track: Track) -> Date {
+  proved require @is_track(viewer, track)
+  claim every day: Date {
+    if day < result { not @belongs_to(track.id, track.deployment.code, day) }
+  }
+
+  Track { id, deployment, calendar } = track
+  free = calendar.first_free_day(id, deployment.first_day)
+  prove every day: Date {
+    if deployment.first_day <= day < free { not @belongs_to(id, deployment.code, day) }
+  } by {
+    shared_day_is_not_its_own(self, viewer, calendar.value, id, deployment.code, day)
+  }
+
+  free
 }
 
 proof fn shared_day_is_not_its_own(
@@ -191,24 +203,49 @@ pub fn State.walk_assigned(self, viewer: Viewer, scope: Scope, by: Grouping?) ->
     result.by == by and @are_all_assigned(viewer, scope, result.counted)
   }
 
-  var totals = Totals.new(by), calendars = Calendars()
-  match scope {
-    :everything => @count_rows(viewer, scope, @batches.all(), edit calendars, edit totals)
+  codes: Set<Text> = match scope {
+    :everything => @deployed_codes()
+    :project(project) => @codes_of(project)
+    :deployment(id) => Set.of([@deployment(viewer, id).code])
     :receiver(serial) => {
       if not @receivers.has(serial) { fail error.not_found() }
-      return @count_receiver(viewer, serial, by)
-    }
-    :deployment(id) => {
-      rows = @batches_during(@deployment(viewer, id), none)
-      @count_rows(viewer, scope, rows, edit calendars, edit totals)
-    }
-    :project(project) => {
-      if not @projects.has(project) { fail error.not_found() }
-      return @count_project(viewer, project, by)
+      starts = @logs.all().under(serial).map(row => row.key().1)
+      if @count_batches(serial, starts) <= max_lookups and not @is_scan_quicker(serial, starts) {
+        return @count_by_index(viewer, serial, Set.of(starts), by)
+      }
+
+      @deployed_codes()
     }
   }
 
-  totals
+  @count_codes(viewer, scope, codes, by)
+}
+
+// The most of a receiver's batches that are looked up one by one. That keeps all of their keys,
+// unclaimed or not, and this many take up to a third of a request's memory.
+const max_lookups = 1_000_000
+
+fn State.codes_of(self, project: Text) -> Set<Text> {
+  claim succeeds == (@projects.row(project) is not none)
+  claim if succeeds {
+    every id: Text {
+      if @deployments.row(id) is some(it) and it.project == project { result.has(it.code) }
+    }
+  }
+
+  if not @projects.has(project) { fail error.not_found() }
+  var codes = Set<Text>()
+  for row in @deployments.all_with_key(it => it.project, project) {
+    invariant every id: Text {
+      if @deployments.row(id) is some(it) and it.project == project {
+        _rest.rows_left().has(id) or codes.has(it.code)
+      }
+    }
+
+    codes.add(row.value().code)
+  }
+
+  codes
 }
 
 // Whether this is a stored batch in the scope, from a track that the viewer may see.
@@ -222,173 +259,174 @@ spec fn State.counts_in(self, viewer: Viewer, scope: Scope, it: Counted) -> Bool
   @may_count(viewer, it) and @is_in_scope(scope, it.id, it.sighting.receiver)
 }
 
-fn State.count_receiver(self, viewer: Viewer, serial: Text, by: Grouping?) -> Totals {
-  claim result.by == by and @are_all_assigned(viewer, :receiver(serial), result.counted)
+// Goes through those codes' tracks, so it never comes to an unclaimed batch.
+fn State.count_codes(
+  self,
+  viewer: Viewer,
+  scope: Scope,
+  codes: Set<Text>,
+  by: Grouping?,
+) -> Totals {
+  proved require every key: BatchKey {
+    if @is_due(viewer, scope, key) { codes.has(key.0) }
+  }
 
-  spec scope = Scope.receiver(serial)
-  var totals = Totals.new(by), calendars = Calendars()
-  for row in @logs.all().under(serial) {
-    invariant every it in totals.counted {
-      @counts_in(viewer, scope, it) and not _rest.rows_left().has((serial, it.sighting.log_start))
+  claim result.by == by and @are_all_assigned(viewer, scope, result.counted)
+
+  var totals = Totals.new(by)
+  for code in codes {
+    invariant totals.by == by and every it in totals.counted {
+      @counts_in(viewer, scope, it) and not _rest.has(it.sighting.code)
     }
 
     invariant every key: BatchKey {
-      if @is_due(viewer, scope, key) {
-        _rest.rows_left().has((serial, key.3)) or has_batch(totals.counted, key)
-      }
+      if @is_due(viewer, scope, key) { _rest.has(key.0) or has_batch(totals.counted, key) }
     }
 
-    @count_log(viewer, row.key(), edit calendars, edit totals)
+    @count_code(viewer, scope, code, edit totals)
   }
 
   totals
 }
 
-fn State.count_log(
-  self,
-  viewer: Viewer,
-  log: LogKey,
-  edit calendars: Calendars,
-  edit totals: Totals,
-) {
-  proved require every it in totals.counted { it.sighting.log_start != log.1 }
-  proved require @are_calendars(viewer, calendars)
-  claim totals.extends(old totals) and @are_calendars(viewer, calendars)
+fn State.count_code(self, viewer: Viewer, scope: Scope, code: Text, edit totals: Totals) {
+  proved require every it in totals.counted {
+    @counts_in(viewer, scope, it) and it.sighting.code != code
+  }
+
+  claim totals.extends(old totals)
   claim every it in totals.added_since(old totals) {
-    it.sighting.log_start == log.1 and @counts_in(viewer, :receiver(log.0), it)
+    it.sighting.code == code and @counts_in(viewer, scope, it)
   }
 
   claim every key: BatchKey {
-    if @is_due(viewer, :receiver(log.0), key) and key.3 == log.1 { has_batch(totals.counted, key) }
+    if key.0 == code and @is_due(viewer, scope, key) { has_batch(totals.counted, key) }
   }
 
-  scope = Scope.receiver(log.0)
-  for row in @batches.all_with_key(it => it.log, log) {
-    invariant totals.extends(old totals) and @are_calendars(viewer, calendars)
+  calendar = Frozen.of(@calendar(viewer, code))
+  for row in @deployments.all_with_key(it => it.code, code) {
+    invariant totals.extends(old totals)
     invariant every it in totals.added_since(old totals) {
-      it.sighting.log_start == log.1
+      it.sighting.code == code
+        and @counts_in(viewer, scope, it)
+        and not _rest.rows_left().has(it.id)
+    }
+
+    invariant every key: BatchKey {
+      every id: Text {
+        if key.0 == code and @is_in_track(viewer, id, key) and @is_in_scope(scope, id, key.2) {
+          _rest.rows_left().has(id) or has_batch(totals.counted, key)
+        }
+      }
+    }
+
+    track = Track { id: row.key(), deployment: row.value(), calendar }
+    is_wanted = match scope {
+      :everything | :receiver(_) => true
+      :project(project) => track.deployment.project == project
+      :deployment(id) => track.id == id
+    }
+
+    if is_wanted and @may_see(viewer, track.deployment) {
+      @count_track(viewer, scope, track, edit totals)
+    }
+  }
+}
+
+fn State.count_track(self, viewer: Viewer, scope: Scope, track: Track, edit totals: Totals) {
+  proved require @is_track(viewer, track)
+  proved require scope is :receiver(_) or @is_in_scope(scope, track.id, "")
+  proved require every it in totals.counted { @counts_in(viewer, scope, it) and it.id != track.id }
+  claim totals.extends(old totals)
+  claim every it in totals.added_since(old totals) {
+    it.id == track.id and @counts_in(viewer, scope, it)
+  }
+
+  claim every key: BatchKey {
+    if @is_in_track(viewer, track.id, key) and @is_in_scope(scope, track.id, key.2) {
+      has_batch(totals.counted, key)
+    }
+  }
+
+  for row in @batches_during(track.deployment, @first_free_day(viewer, track)) {
+    invariant totals.extends(old totals)
+    invariant every it in totals.added_since(old totals) {
+      it.id == track.id
         and @counts_in(viewer, scope, it)
         and not _rest.rows_left().has(it.sighting.key())
     }
 
     invariant every key: BatchKey {
-      if @is_due(viewer, scope, key) and key.3 == log.1 {
+      if @is_in_track(viewer, track.id, key) and @is_in_scope(scope, track.id, key.2) {
         _rest.rows_left().has(key) or has_batch(totals.counted, key)
       }
     }
 
-    @count_batch(viewer, scope, row.key(), row.value(), edit calendars, edit totals)
+    key = row.key()
+    if scope is :receiver(serial) and key.2 != serial { continue }
+    sighting = @sighting(viewer, track.calendar.value, key, row.value()) else continue
+    if sighting.route is :assigned(_) { totals.add(sighting, track.id, track.deployment) }
   }
 }
 
-// This goes by code, since any number of the project's deployments may cover the same batches.
-fn State.count_project(self, viewer: Viewer, project: Text, by: Grouping?) -> Totals {
-  claim result.by == by and @are_all_assigned(viewer, :project(project), result.counted)
+// Looks up the batches of a receiver's logs, which is quicker if it has few of the store's.
+fn State.count_by_index(
+  self,
+  viewer: Viewer,
+  serial: Text,
+  starts: Set<Int>,
+  by: Grouping?,
+) -> Totals {
+  spec scope = Scope.receiver(serial)
+  proved require every start: Int {
+    if @logs.row((serial, start)) is not none { starts.has(start) }
+  }
 
-  scope = Scope.project(project)
-  var totals = Totals.new(by), calendars = Calendars(), done = Set<Text>()
-  for row in @deployments.all_with_key(it => it.project, project) {
+  claim result.by == by and @are_all_assigned(viewer, scope, result.counted)
+
+  var totals = Totals.new(by), calendars = Calendars()
+  keys = @batch_keys(serial, starts)
+  for done, key in keys {
     invariant totals.by == by and @are_calendars(viewer, calendars)
     invariant every it in totals.counted {
-      @counts_in(viewer, scope, it) and done.has(it.sighting.code)
+      @counts_in(viewer, scope, it) and keys[..done].has(it.sighting.key())
     }
 
-    invariant every key: BatchKey {
-      if @is_due(viewer, scope, key) and done.has(key.0) { has_batch(totals.counted, key) }
+    invariant are_in_order(totals.counted)
+    invariant every it in keys[..done] {
+      if @is_due(viewer, scope, it) { has_batch(totals.counted, it) }
     }
 
-    invariant every id: Text {
-      if @shows(id, viewer) and @deployments.row(id) is some(it) and it.project == project {
-        _rest.rows_left().has(id) or done.has(it.code)
-      }
-    }
-
-    deployment = row.value()
-    if not @may_see(viewer, deployment) or done.has(deployment.code) { continue }
-    done.add(deployment.code)
-    @count_rows(viewer, scope, @batches.all().under(deployment.code), edit calendars, edit totals)
+    // The keys come by code, so an earlier code's calendar won't be needed again.
+    if not calendars.has(key.0) { calendars.clear() }
+    @add_calendar(viewer, key.0, edit calendars)
+    heard = @batches.get(key) else panic("the key came from the table's index")
+    sighting = @sighting(viewer, calendars[key.0], key, heard) else continue
+    :assigned(id) = sighting.route else continue
+    proof days_between_are_its_own(self, viewer, totals.counted, id, key)
+    totals.add(sighting, id, @deployments.get(id) else panic("a route only names deployments"))
   }
 
   totals
 }
 
-// Counts those of the rows that are assigned, and in the scope.
-fn State.count_rows(
-  self,
-  viewer: Viewer,
-  scope: Scope,
-  take rows: store.Iter<BatchKey, Heard>,
-  edit calendars: Calendars,
-  edit totals: Totals,
-) {
-  spec given = (old rows).plan.rows
-  proved require rows.plan.is_exact
-    and not rows.plan.is_limited
-    and identical(rows.rows_left(), given)
-  proved require @are_calendars(viewer, calendars)
-  proved require every key: BatchKey {
-    if given.has(key) {
-      given.get(key) == @batches.row(key) and not has_batch(totals.counted, key)
-    }
-  }
-
-  claim totals.extends(old totals) and @are_calendars(viewer, calendars)
-  claim every it in totals.added_since(old totals) {
-    @counts_in(viewer, scope, it) and given.has(it.sighting.key())
-  }
-
-  claim every key: BatchKey {
-    if given.has(key) and @is_due(viewer, scope, key) { has_batch(totals.counted, key) }
-  }
-
-  for row in take rows {
-    invariant totals.extends(old totals) and @are_calendars(viewer, calendars)
-    invariant every it in totals.added_since(old totals) {
-      @counts_in(viewer, scope, it)
-        and given.has(it.sighting.key())
-        and not _rest.rows_left().has(it.sighting.key())
-    }
-
-    invariant every key: BatchKey {
-      if given.has(key) and @is_due(viewer, scope, key) {
-        _rest.rows_left().has(key) or has_batch(totals.counted, key)
-      }
-    }
-
-    @count_batch(viewer, scope, row.key(), row.value(), edit calendars, edit totals)
+spec fn are_in_order(counted: [Counted]) -> Bool {
+  every j in 0..counted.size {
+    every i in 0..j { counted[i].sighting.key() < counted[j].sighting.key() }
   }
 }
 
-fn State.count_batch(
-  self,
+// A deployment covers every day between two of its own, so no other has a batch there.
+proof fn days_between_are_its_own(
+  state: State,
   viewer: Viewer,
-  scope: Scope,
+  counted: [Counted],
+  id: Text,
   key: BatchKey,
-  heard: Heard,
-  edit calendars: Calendars,
-  edit totals: Totals,
-) fails nothing {
-  proved require @batches.row(key) == some(heard) and not has_batch(totals.counted, key)
-  proved require @are_calendars(viewer, calendars)
-  claim totals.extends(old totals) and @are_calendars(viewer, calendars)
-  claim every it in totals.added_since(old totals) {
-    it.sighting.key() == key and @counts_in(viewer, scope, it)
-  }
-
-  claim if @is_due(viewer, scope, key) { has_batch(totals.counted, key) }
-
-  @add_calendar(viewer, key.0, edit calendars)
-  sighting = @sighting(viewer, calendars[key.0], key, heard) else return
-  :assigned(id) = sighting.route else return
-  deployment = @deployments.get(id) else panic("a route only names deployments")
-  is_wanted = match scope {
-    :everything => true
-    :project(project) => deployment.project == project
-    :deployment(only) => id == only
-    :receiver(serial) => sighting.receiver == serial
-  }
-
-  if is_wanted { totals.add(sighting, id, deployment) }
+) {
+  require are_in_order(counted), state.belongs_to(id, key.0, key.1)
+  require every it in counted { state.may_count(viewer, it) and it.sighting.key() < key }
+  claim is_unbroken(counted, id)
 }
 
 fn day_prefix(code: Str, day: Date) -> store.Prefix<BatchKey> { (code, day) }
