@@ -211,8 +211,10 @@ fn World.take_step(self, edit model: Model, step: Step) {
   }
 }
 
+const groupings: List<Text> = ["", "species", "project", "deployment", "receiver", "day"]
+
 fn expect_summaries(client: TestClient, scope: Str, pings: [plain.Ping]) {
-  for by in ["", "species", "project", "deployment", "receiver", "day"] {
+  for by in groupings {
     expect client.get("{scope}/summary?by={by}").body == plain.summary(pings, by)
   }
 }
@@ -384,11 +386,19 @@ fn Season.logs(self, receiver: Text) -> List<Log> {
 }
 
 type GapChoice = Int where 0 <= it <= 4
+type GroupingChoice = Int where 0 <= it <= 5
 type SmallPage = Int where 1 <= it <= 3
 
-data Asking { gap: GapChoice, keeps_suspects: Bool, from: Day?, to: Day?, limit: SmallPage }
+data Asking {
+  gap: GapChoice,
+  keeps_suspects: Bool,
+  from: Day?,
+  to: Day?,
+  by: GroupingChoice,
+  limit: SmallPage,
+}
 
-fn World.expect_visits(self, model: Model, viewer: Person, asking: Asking) {
+fn World.expect_answers(self, model: Model, viewer: Person, asking: Asking) {
   query = Query {
     gap: [1, 1_800, 3_600, 79_200, 86_400][asking.gap],
     keeps_suspects: asking.keeps_suspects,
@@ -400,18 +410,30 @@ fn World.expect_visits(self, model: Model, viewer: Person, asking: Asking) {
   options = "{days}gap={query.gap}&suspects={if query.keeps_suspects { "keep" } else { "" }}&"
   (client, limit) = (viewer.client, asking.limit)
   assigned = model.pings_for(viewer.id).filter(ping => ping.claimants.size == 1)
+  in_project = assigned.filter(it => it.claimants[0].project == @projects[0])
   expect all_items(client, "/projects/{@projects[0]}/visits?{options}", limit)
-    == plain.visits(assigned.filter(it => it.claimants[0].project == @projects[0]), query)
+    == plain.visits(in_project, query)
+
+  by = groupings[asking.by]
+  summary = "summary?{days}by={by}"
+  expect client.get("/{summary}").body == plain.summary(assigned, by, query)
+  expect client.get("/projects/{@projects[0]}/{summary}").body
+    == plain.summary(in_project, by, query)
+  for serial in ["R0", "R1"] {
+    expect client.get("/receivers/{serial}/{summary}").body
+      == plain.summary(assigned.filter(it => it.receiver == serial), by, query)
+  }
 
   for deployment in model.deployments.filter(it => not model.is_hidden(it, viewer.id)) {
     (path, own) =
       ("/deployments/{deployment.id}", assigned.filter(it => it.claimants.has(deployment)))
     expect all_items(client, "{path}/detections?{days}", 4 * limit) == plain.track(own, query)
     expect all_items(client, "{path}/visits?{options}", limit) == plain.visits(own, query)
+    expect client.get("{path}/{summary}").body == plain.summary(own, by, query)
   }
 }
 
-test "flags, visits and logs are what the model says, for any days and size of page" (
+test "flags, visits, summaries and logs are what the model says, for any days and size of page" (
   seasons: [Season; 2],
   taggings: [(Pair, Tagging); 2],
   askings: [Asking; 3],
@@ -427,14 +449,17 @@ test "flags, visits and logs are what the model says, for any days and size of p
     // One track has every day at first. Then others contest or hide some, and a log is removed.
     whole = Tagging { code: 0, species: 0, first_day: 1, last_day: none, embargo_until: none }
     world.take_step(edit model, :tag(:founder, 0, whole))
-    for asking in askings { world.expect_visits(model, world.owner, asking) }
+    for asking in askings { world.expect_answers(model, world.owner, asking) }
 
     for (project, tagging) in taggings {
       world.take_step(edit model, :tag(:founder, project, tagging))
     }
 
     world.take_step(edit model, :remove_log(1))
-    for i in 0..2 { world.expect_visits(model, world.researchers[i], askings[i]) }
+    for i in 0..2 {
+      world.expect_answers(model, world.researchers[i], askings[i])
+    }
+
     expect_logs(model, world.owner, askings[0].limit)
   })
 }

@@ -206,7 +206,8 @@ fn counts(key: Text?, pings: [Ping]) -> Counts {
 }
 
 // The body of a summary of these assigned pings. `by` is empty if it has no groups.
-pub fn summary(pings: [Ping], by: Str) -> Text {
+pub fn summary(assigned: [Ping], by: Str, query: Query = Query {}) -> Text {
+  pings = assigned.filter(ping => query.has(ping))
   var groups = List<Counts>()
   if not by.is_empty() {
     for key, group in pings.group_by(ping => ping.group(by)) { groups.push(counts(key, group)) }
@@ -271,7 +272,7 @@ data Detection { time: Moment, receiver: Text, receiver_time: Moment, place: Pla
 
 Detection is Json { writes_null = true }
 
-// What a track or a list of visits is asked for by.
+// What a track, a list of visits or a summary is asked for by.
 pub data Query {
   gap: Int = 3_600,
   keeps_suspects: Bool = false,

@@ -101,6 +101,7 @@ fn send_heard(owner: Person, times: [Str], also: [(Str, Str)] = []) -> Reply {
 const closer_looks: List<Text> = [
   "/held?limit=1", "/held?code=SECRET", "/summary?by=day", "/summary?by=species",
   "/summary?by=project", "/summary?by=deployment", "/receivers/R1/summary?by=receiver",
+  "/summary?from=2027-01-10&to=2027-01-10", "/receivers/R1/summary?by=day&from=2027-01-13",
 ]
 
 // How a track that has already been heard comes to be embargoed until June.
