@@ -26,6 +26,8 @@
     them, or through a cursor or a refusal.
 12. In my list of logs, no detection is counted twice, or under any log but its own.
 13. A log's figures follow at once when a log or a deployment is added, changed or removed.
+14. A summary counts each assigned detection on my chosen days once, and no other. Unclaimed pings never
+    make it fail.
 
 ## Other rules
 - Days are in UTC. A deployment covers all of its first and last days, so a tag that's moved to

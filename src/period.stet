@@ -1,4 +1,4 @@
-// The days that a track or a list of visits is asked for.
+// The days that a track, a list of visits or a summary is asked for.
 import time { Date }
 import server/http
 
@@ -8,6 +8,9 @@ pub data Period { from: Date?, to: Date? }
     "can't have `from` after `to`"
 
 pub Period is http.Query
+
+// The claims' own wording of "this is one of the chosen days".
+pub spec fn Period.includes(self, day: Date) -> Bool { (@from else day) <= day <= (@to else day) }
 
 pub fn Period.begins_after(self, day: Date) -> Bool { @from is some(first) and day < first }
 

@@ -23,6 +23,7 @@ import ./ledger { Contribution, Entry, Ledger }
 import ./log_file { Batch, LogFile, Place }
 import ./names { Code, Name }
 import ./paging { Paging }
+import ./period { Period }
 import ./totals { Counted, Grouping, is_unbroken, Totals }
 
 // The ranks that signing in gives. Administrators come from a setting, and aren't in `users`.

@@ -234,7 +234,8 @@ test "a summary's memory doesn't grow with the pings, whatever they are and howe
     else => 0
   }
 
-  for scope in [Scope.everything, :project("cod"), :deployment("cod-0"), :receiver("R2")] {
+  for subject in [Subject.everything, :project("cod"), :deployment("cod-0"), :receiver("R2")] {
+    scope = Scope { subject, period: Period { from: none, to: none } }
     for by in [none] + Grouping.all.map(it => some(it)) {
       total = tasks.isolated(limits: tasks.Limits { memory: 256 << 10 }, () => {
         viewer = state.viewer_of("ann", user_rank, Moment.epoch())
@@ -242,7 +243,7 @@ test "a summary's memory doesn't grow with the pings, whatever they are and howe
       })
 
       expect total.detections
-        == if scope is :deployment(_) { min(detections, crowd_size) } else { detections }
+        == if subject is :deployment(_) { min(detections, crowd_size) } else { detections }
     }
   }
 }

@@ -4,6 +4,7 @@ import server/http { Request, Response, SignedIn }
 import server/verbs { Verbs }
 import ./long_reads
 import ./names { Code }
+import ./period { Period }
 import ./state { database, Scope, State, Viewer }
 import ./totals { Counted, Grouping, Summary }
 
@@ -18,20 +19,43 @@ pub fn add_routes(edit router: http.Router<Text>) {
 
 data Wanted is http.Query { by: Grouping? }
 
-fn of_everything(caller: SignedIn<Text>, request: Request, wanted: Wanted) -> Response {
-  respond(caller, request, :everything, wanted)
+fn of_everything(
+  caller: SignedIn<Text>,
+  request: Request,
+  wanted: Wanted,
+  period: Period,
+) -> Response {
+  respond(caller, request, Scope { subject: :everything, period }, wanted)
 }
 
-fn of_project(caller: SignedIn<Text>, request: Request, id: Str, wanted: Wanted) -> Response {
-  respond(caller, request, :project(id), wanted)
+fn of_project(
+  caller: SignedIn<Text>,
+  request: Request,
+  id: Str,
+  wanted: Wanted,
+  period: Period,
+) -> Response {
+  respond(caller, request, Scope { subject: :project(id), period }, wanted)
 }
 
-fn of_deployment(caller: SignedIn<Text>, request: Request, id: Str, wanted: Wanted) -> Response {
-  respond(caller, request, :deployment(id), wanted)
+fn of_deployment(
+  caller: SignedIn<Text>,
+  request: Request,
+  id: Str,
+  wanted: Wanted,
+  period: Period,
+) -> Response {
+  respond(caller, request, Scope { subject: :deployment(id), period }, wanted)
 }
 
-fn of_receiver(caller: SignedIn<Text>, request: Request, serial: Code, wanted: Wanted) -> Response {
-  respond(caller, request, :receiver(names.normalize(serial)), wanted)
+fn of_receiver(
+  caller: SignedIn<Text>,
+  request: Request,
+  serial: Code,
+  wanted: Wanted,
+  period: Period,
+) -> Response {
+  respond(caller, request, Scope { subject: :receiver(names.normalize(serial)), period }, wanted)
 }
 
 fn respond(caller: SignedIn<Text>, request: Request, scope: Scope, wanted: Wanted) -> Response {

@@ -140,11 +140,13 @@ pub spec fn State.is_from_track(self, viewer: Viewer, id: Text, sighting: Sighti
   @has_stored(sighting) and @is_in_track(viewer, id, sighting.key())
 }
 
-pub type Scope = everything | project(Text) | deployment(Text) | receiver(Text)
+// What a summary is of, and for which days.
+pub type Subject = everything | project(Text) | deployment(Text) | receiver(Text)
+pub data Scope { subject: Subject, period: Period }
 
 // Whether the viewer may ask about this scope.
 pub spec fn State.has_scope(self, viewer: Viewer, scope: Scope) -> Bool {
-  match scope {
+  match scope.subject {
     :everything => true
     :project(id) => @projects.row(id) is not none
     :deployment(id) => @shows(id, viewer)
@@ -152,14 +154,19 @@ pub spec fn State.has_scope(self, viewer: Viewer, scope: Scope) -> Bool {
   }
 }
 
-// Whether this deployment's detections at this receiver are in the scope.
-spec fn State.is_in_scope(self, scope: Scope, id: Text, receiver: Text) -> Bool {
-  match scope {
+// Whether this deployment's detections at this receiver are the subject's.
+spec fn State.is_about(self, subject: Subject, id: Text, receiver: Text) -> Bool {
+  match subject {
     :everything => true
     :project(project) => @deployments.row(id) is some(deployment) and deployment.project == project
     :deployment(only) => id == only
     :receiver(serial) => receiver == serial
   }
+}
+
+// Whether the scope has this batch, if it's this deployment's.
+spec fn State.is_in_scope(self, scope: Scope, id: Text, key: BatchKey) -> Bool {
+  @is_about(scope.subject, id, key.2) and scope.period.includes(key.1)
 }
 
 // Whether this is a stored batch that belongs to this deployment, whose track the viewer may see.
@@ -185,14 +192,12 @@ spec fn has_batch(counted: [Counted], key: BatchKey) -> Bool {
 pub spec fn State.are_all_assigned(self, viewer: Viewer, scope: Scope, counted: [Counted]) -> Bool {
   none_lost = every key: BatchKey {
     every id: Text {
-      if @is_in_track(viewer, id, key) and @is_in_scope(scope, id, key.2) {
-        has_batch(counted, key)
-      }
+      if @is_in_track(viewer, id, key) and @is_in_scope(scope, id, key) { has_batch(counted, key) }
     }
   }
 
   none_lost and every it in counted {
-    @may_count(viewer, it) and @is_in_scope(scope, it.id, it.sighting.receiver)
+    @may_count(viewer, it) and @is_in_scope(scope, it.id, it.sighting.key())
   }
 }
 
@@ -203,7 +208,7 @@ pub fn State.walk_assigned(self, viewer: Viewer, scope: Scope, by: Grouping?) ->
     result.by == by and @are_all_assigned(viewer, scope, result.counted)
   }
 
-  codes: Set<Text> = match scope {
+  codes: Set<Text> = match scope.subject {
     :everything => @deployed_codes()
     :project(project) => @codes_of(project)
     :deployment(id) => Set.of([@deployment(viewer, id).code])
@@ -211,7 +216,7 @@ pub fn State.walk_assigned(self, viewer: Viewer, scope: Scope, by: Grouping?) ->
       if not @receivers.has(serial) { fail error.not_found() }
       starts = @logs.all().under(serial).map(row => row.key().1)
       if @count_batches(serial, starts) <= max_lookups and not @is_scan_quicker(serial, starts) {
-        return @count_by_index(viewer, serial, Set.of(starts), by)
+        return @count_by_index(viewer, serial, Set.of(starts), scope.period, by)
       }
 
       @deployed_codes()
@@ -251,12 +256,12 @@ fn State.codes_of(self, project: Text) -> Set<Text> {
 // Whether this is a stored batch in the scope, from a track that the viewer may see.
 spec fn State.is_due(self, viewer: Viewer, scope: Scope, key: BatchKey) -> Bool {
   any id: Text {
-    @is_in_track(viewer, id, key) and @is_in_scope(scope, id, key.2)
+    @is_in_track(viewer, id, key) and @is_in_scope(scope, id, key)
   }
 }
 
 spec fn State.counts_in(self, viewer: Viewer, scope: Scope, it: Counted) -> Bool {
-  @may_count(viewer, it) and @is_in_scope(scope, it.id, it.sighting.receiver)
+  @may_count(viewer, it) and @is_in_scope(scope, it.id, it.sighting.key())
 }
 
 // Goes through those codes' tracks, so it never comes to an unclaimed batch.
@@ -314,14 +319,14 @@ fn State.count_code(self, viewer: Viewer, scope: Scope, code: Text, edit totals:
 
     invariant every key: BatchKey {
       every id: Text {
-        if key.0 == code and @is_in_track(viewer, id, key) and @is_in_scope(scope, id, key.2) {
+        if key.0 == code and @is_in_track(viewer, id, key) and @is_in_scope(scope, id, key) {
           _rest.rows_left().has(id) or has_batch(totals.counted, key)
         }
       }
     }
 
     track = Track { id: row.key(), deployment: row.value(), calendar }
-    is_wanted = match scope {
+    is_wanted = match scope.subject {
       :everything | :receiver(_) => true
       :project(project) => track.deployment.project == project
       :deployment(id) => track.id == id
@@ -335,7 +340,7 @@ fn State.count_code(self, viewer: Viewer, scope: Scope, code: Text, edit totals:
 
 fn State.count_track(self, viewer: Viewer, scope: Scope, track: Track, edit totals: Totals) {
   proved require @is_track(viewer, track)
-  proved require scope is :receiver(_) or @is_in_scope(scope, track.id, "")
+  proved require scope.subject is :receiver(_) or @is_about(scope.subject, track.id, "")
   proved require every it in totals.counted { @counts_in(viewer, scope, it) and it.id != track.id }
   claim totals.extends(old totals)
   claim every it in totals.added_since(old totals) {
@@ -343,12 +348,13 @@ fn State.count_track(self, viewer: Viewer, scope: Scope, track: Track, edit tota
   }
 
   claim every key: BatchKey {
-    if @is_in_track(viewer, track.id, key) and @is_in_scope(scope, track.id, key.2) {
+    if @is_in_track(viewer, track.id, key) and @is_in_scope(scope, track.id, key) {
       has_batch(totals.counted, key)
     }
   }
 
-  for row in @batches_during(track.deployment, @first_free_day(viewer, track)) {
+  (period, free) = (scope.period, @first_free_day(viewer, track))
+  for row in @batches_during(track.deployment, max(period.from else free, free), period.to) {
     invariant totals.extends(old totals)
     invariant every it in totals.added_since(old totals) {
       it.id == track.id
@@ -357,13 +363,13 @@ fn State.count_track(self, viewer: Viewer, scope: Scope, track: Track, edit tota
     }
 
     invariant every key: BatchKey {
-      if @is_in_track(viewer, track.id, key) and @is_in_scope(scope, track.id, key.2) {
+      if @is_in_track(viewer, track.id, key) and @is_in_scope(scope, track.id, key) {
         _rest.rows_left().has(key) or has_batch(totals.counted, key)
       }
     }
 
     key = row.key()
-    if scope is :receiver(serial) and key.2 != serial { continue }
+    if scope.subject is :receiver(serial) and key.2 != serial { continue }
     sighting = @sighting(viewer, track.calendar.value, key, row.value()) else continue
     if sighting.route is :assigned(_) { totals.add(sighting, track.id, track.deployment) }
   }
@@ -375,9 +381,10 @@ fn State.count_by_index(
   viewer: Viewer,
   serial: Text,
   starts: Set<Int>,
+  period: Period,
   by: Grouping?,
 ) -> Totals {
-  spec scope = Scope.receiver(serial)
+  spec scope = Scope { subject: :receiver(serial), period }
   proved require every start: Int {
     if @logs.row((serial, start)) is not none { starts.has(start) }
   }
@@ -396,6 +403,8 @@ fn State.count_by_index(
     invariant every it in keys[..done] {
       if @is_due(viewer, scope, it) { has_batch(totals.counted, it) }
     }
+
+    if period.begins_after(key.1) or period.ends_before(key.1) { continue }
 
     // The keys come by code, so an earlier code's calendar won't be needed again.
     if not calendars.has(key.0) { calendars.clear() }
@@ -444,8 +453,13 @@ proof fn batches_go_by_day(key: BatchKey, day: Date) {
   prove date_prefix(day).follows(key.1) == (key.1 < day)
 }
 
-// The batches that the deployment covers, from that day on.
-fn State.batches_during(self, deployment: Deployment, since: Date?) -> store.Iter<BatchKey, Heard> {
+// The batches that the deployment covers, from `since` through `until`.
+fn State.batches_during(
+  self,
+  deployment: Deployment,
+  since: Date?,
+  until: Date? = none,
+) -> store.Iter<BatchKey, Heard> {
   from self
 
   claim not result.has_started and result.plan.is_exact and not result.plan.is_limited
@@ -454,7 +468,7 @@ fn State.batches_during(self, deployment: Deployment, since: Date?) -> store.Ite
     result.plan.rows.get(key)
       == if key.0 == deployment.code
           and deployment.is_active(key.1)
-          and (since else key.1) <= key.1 {
+          and (since else key.1) <= key.1 <= (until else key.1) {
             @batches.row(key)
           } else {
             none
@@ -475,7 +489,8 @@ fn State.batches_during(self, deployment: Deployment, since: Date?) -> store.Ite
     batches_go_by_day(key, first_day)
   }
 
-  last = deployment.last_day else return rows
+  either = (deployment.last_day else until) else return rows
+  last = min(either, until else either)
   prove every key: BatchKey {
     if key.0 == deployment.code {
       (day_prefix(deployment.code, last).follows(key)
