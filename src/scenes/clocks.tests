@@ -1,6 +1,7 @@
 import json
-import server/scenarios
-import ./helpers { add_person, add_project, add_receiver, with_server }
+import time
+import server/scenarios { move_clock }
+import ./helpers { add_person, add_project, add_receiver, deploy, track, with_server }
 
 with scenarios
 
@@ -42,5 +43,69 @@ test "a log with a mistyped year is refused, and one that drifts by just the lim
     detections = ann.client.get("/deployments/{id}/detections")
     expect detections.int_at("items.size") == 1
     expect detections.text_at("items.0.time") == "2026-06-06T00:00:00.000Z"
+  })
+}
+
+// A log of the ten days up to this time, from a receiver whose clock is right.
+fn log_ending(at: Moment, pings: [Str] = []) -> Text {
+  (start, end) = ("{at - 240h}".trim_suffix("Z"), "{at}".trim_suffix("Z"))
+  log_between((start, start), (end, end), pings)
+}
+
+fn now() -> Moment {
+  time.parse("2027-03-01T09:00:00Z") else panic("that's a time")
+}
+
+test "a log that ends over a day from now is refused, whatever its receiver's clock showed" {
+  with_server(() => {
+    olga = add_person("olga", ["owner"])
+    for serial in ["R4", "R5"] { add_receiver(olga, serial) }
+    (start, end) = ("2062-06-01T00:00:00", "2062-06-11T00:00:00")
+    mistyped = log_between((start, start), (end, end), ["2062-06-02T00:00:00"])
+    for log in [mistyped, log_ending(now() + 25h)] {
+      refusal = olga.client.post("/receivers/R4/logs", log)
+      expect refusal.status() == 400 and refusal.text_at("error") == "future_log"
+    }
+
+    expect olga.client.get("/receivers/R4/logs").int_at("items.size") == 0
+    expect olga.client.post("/receivers/R4/logs", log_ending(now() + 23h)).status() == 201
+
+    // It's refused as such even if it overlaps another log.
+    expect olga.client.post("/receivers/R4/logs", log_ending(now() + 25h)).text_at("error")
+      == "future_log"
+
+    fast = log_between((start, "2026-06-01T00:00:00"), (end, "2026-06-11T00:00:00"))
+    expect olga.client.post("/receivers/R5/logs", fast).status() == 201
+  })
+}
+
+test "a log from the future that has another fault is refused for that" {
+  with_server(() => {
+    olga = add_person("olga", ["owner"])
+    add_receiver(olga, "R1")
+    (start, end) = ("2062-06-01T00:00:00", "2062-06-11T00:00:00")
+    send = "/receivers/R1/logs"
+    drifting = log_between((start, start), ("2062-06-12T00:00:00", end))
+    expect olga.client.post(send, drifting).text_at("error") == "implausible_drift"
+    expect olga.client.post(send, log_between((end, end), (start, start))).text_at("field") == "end"
+    outside = log_between((start, start), (end, end), ["2026-06-02T00:00:00"])
+    expect olga.client.post(send, outside).text_at("field") == "pings[0].receiver_time"
+  })
+}
+
+test "a stored log from the future is still routed, listed and removable" {
+  with_server(() => {
+    ann = add_person("ann")
+    fish = deploy(ann, add_project(ann), "T1", "01-01")
+    add_receiver(ann, "R1")
+    (logs, log) = ("/receivers/R1/logs", log_ending(now() + 240h, ["2027-03-09T00:00:00"]))
+    move_clock(240h)
+    expect ann.client.post(logs, log).status() == 201
+    move_clock(-240h)
+
+    expect track(ann.client, fish) == ["03-09T00:00 R1"]
+    expect ann.client.get(logs).int_at("items.0.detections") == 1
+    expect ann.client.post(logs, log).text_at("error") == "future_log"
+    expect ann.client.delete("{logs}/{now()}").status() == 204
   })
 }
