@@ -264,6 +264,14 @@ pub State is saved_state.Stored {
     kept_plausible = tx.keeps_rule("no new log drifts beyond the limit", plausible)
     proved require kept_plausible
 
+    has_happened = logs.all_new_values(
+      before.logs,
+      log => log.drift,
+      drift => drift.end.true_time <= tx.now.ms() + 24h.ms(),
+    )
+    kept_happened = tx.keeps_rule("no new log ends more than 24 hours from now", has_happened)
+    proved require kept_happened
+
     with_their_log = batches.all_changes(
       before.batches,
       ((_, _, serial, start), old_row, new_row) => {

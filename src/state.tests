@@ -47,10 +47,10 @@ fn batch_key(code: Str, start: Int) -> BatchKey { (code, time.date(Moment.epoch(
 fn token_of(user: Str) -> Token { Token { id: "t", user, issued: Moment.epoch() } }
 
 // Returns whether the rules let this user, or "admin", make this edit to the sample.
-fn is_allowed(user_id: Str, make_edit: fn(edit State)) -> Bool {
+fn is_allowed(user_id: Str, make_edit: fn(edit State), now: Moment = Moment.epoch()) -> Bool {
   before = sample()
   rank = if user_id == "admin" { admin_rank } else { user_rank }
-  var after = copy before, tx = saved_state.fake_tx(user_id, Moment.epoch(), rank)
+  var after = copy before, tx = saved_state.fake_tx(user_id, now, rank)
   make_edit(edit after)
   saved_state.run_rules(before, after, edit tx)
   tx.broken_rule is none
@@ -132,7 +132,13 @@ fn stretched_log() -> Log {
 }
 
 test "no new log drifts beyond the limit" {
-  expect not is_allowed("ann", state => state.logs.put(("R1", 100), stretched_log()))
+  later = Moment.epoch() + 24h * 400
+  expect not is_allowed("ann", state => state.logs.put(("R1", 100), stretched_log()), later)
+}
+
+test "no new log ends more than 24 hours from now" {
+  expect is_allowed("ann", state => state.logs.put(("R1", 100), log_from(100, 24h.ms())))
+  expect not is_allowed("ann", state => state.logs.put(("R1", 100), log_from(100, 24h.ms() + 1)))
 }
 
 test "a log that was stored before the limit is still corrected and routed, and can be removed" {
