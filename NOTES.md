@@ -28,6 +28,7 @@
 13. A log's figures follow at once when a log or a deployment is added, changed or removed.
 14. A summary counts each assigned detection on my chosen days once, and no other. Unclaimed pings never
     make it fail.
+15. No newly accepted log ends more than 24 hours in the future, by its true time and the server's clock.
 
 ## Other rules
 - Days are in UTC. A deployment covers all of its first and last days, so a tag that's moved to
@@ -56,6 +57,8 @@
 - A log with a ping from before its first comparison or after its last is refused.
 - A log that was stored before the limit on drift is still corrected and routed, but gets
   `implausible_drift` if it's sent again. One whose end isn't after its start gets a plain 400.
+- A stored log that ends too far in the future is still routed, listed and removable, but gets
+  `future_log` if it's sent again. That refusal comes after a log's other 400s and its 413, and before a 409.
 - A log gets 409 if its true span overlaps another of its receiver's, or if it has another's two
   receiver times. Logs may meet at an instant, unless both have the same tag's ping at it.
 - A log is only compared with those of the same uploader, or whoever took over a receiver or an account

@@ -53,15 +53,25 @@ spec fn State.has_overlap(self, serial: Str, drift: Drift) -> Bool {
   }
 }
 
-pub fn State.add_log(edit self, uploader: Uploader, serial: Str, file: LogFile) -> Added {
+pub fn State.add_log(
+  edit self,
+  uploader: Uploader,
+  serial: Str,
+  file: LogFile,
+  now: Moment,
+) -> Added {
   spec key = (serial, file.drift.start.true_time)
+  spec is_future = file.drift.end.true_time - now.ms() > 86_400_000
+
+  claim if is_future { fails }
 
   // Once a log has been accepted, sending it again changes nothing.
   claim if succeeds { @has_log(uploader, serial, file) }
   claim if fails or (old @logs).row(key) is not none { identical(self, old self) }
 
   // Only the same log is called a repeat. Any other with that start is refused.
-  claim (succeeds and result == :repeat) == (old self).has_log(uploader, serial, file)
+  claim (succeeds and result == :repeat)
+    == (not is_future and (old self).has_log(uploader, serial, file))
   claim if succeeds and result == :new { (old @logs).row(key) is none }
 
   // A new log is stored with all of its pings, and no other log gains or loses any.
@@ -69,14 +79,22 @@ pub fn State.add_log(edit self, uploader: Uploader, serial: Str, file: LogFile) 
     @logs.differs_only_at(old @logs, key) and @has_gained(old self, key, file.batches)
   }
 
-  // A log that's clear of the others is only refused for its uploader's quota.
+  // A log that's clear of the others and isn't from the future is only refused for its quota.
   claim if (old self).is_valid()
+      and not is_future
       and (old self).has_room_for(serial, file.drift)
       and (old self).is_within_quota(uploader, estimate_bytes(file)) {
     succeeds and result == :new
   }
 
   claim if (old self).is_valid() { @is_valid() }
+
+  if Moment.from_ms(file.drift.end.true_time) > now + 24h {
+    fail error.bad_request(
+      "The log ends more than 24 hours from now. Is a true time mistyped?",
+      code: "future_log",
+    )
+  }
 
   start = file.drift.start.true_time
   if @logs.get((serial, start)) is some(log) {

@@ -47,7 +47,7 @@ fn upload(caller: SignedIn<Text>, request: Request, serial: Code, body: http.Bod
   // would tell the account's next holder whether they'd guessed the log.
   added = database.change(caller, (state, tx) => {
     state.need_own_receiver(state.writer(tx), key)
-    state.add_log(state.uploader(tx.user_id), key, file)
+    state.add_log(state.uploader(tx.user_id), key, file, tx.now)
   })
 
   status: u16 = match added {

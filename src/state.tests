@@ -181,10 +181,11 @@ test "an uploader has a quota" {
       + `"end":{"receiver_time":"2027-01-02T00:00:00Z","true_time":"2027-01-02T00:00:00Z"},`
       + `"pings":[]}`
   )
-  expect state.add_log(("ann", 0), "R1", file) fails e and e.client_code() == "over_quota"
+  now = Moment.from_ms(file.drift.end.true_time)
+  expect state.add_log(("ann", 0), "R1", file, now) fails e and e.client_code() == "over_quota"
 
   // The room that's left would tell whoever holds the account after a reset how many pings it has.
-  expect state.add_log(each(("bo", 0), ("ann", 1)), "R1", file) == :new
+  expect state.add_log(each(("bo", 0), ("ann", 1)), "R1", file, now) == :new
 }
 
 test "only its project changes a deployment, or an administrator if it's open" {

@@ -42,7 +42,7 @@ fn signed_in(token: Str) -> web.Client {
 }
 
 fn midnight(day: Int) -> Moment {
-  (time.parse("2026-01-01T00:00:00Z") else panic("that's a time")) + 24h * day
+  (time.parse("2020-01-01T00:00:00Z") else panic("that's a time")) + 24h * day
 }
 
 data Comparison { receiver_time: Moment, true_time: Moment }
@@ -77,7 +77,7 @@ fn main() {
       .put("code", "T{number}")
       .put("animal", "Fish {number}")
       .put("species", "Gadus morhua")
-      .put("first_day", "2026-01-01")
+      .put("first_day", "2020-01-01")
     _ = api.post("/projects/{projects[number % projects.size]}/deployments", :json(fields.finish()))
   }
 

@@ -1,5 +1,5 @@
 import json
-import server/scenarios { stored_rows }
+import server/scenarios { move_clock, stored_rows }
 import ./helpers {
   add_person, add_project, add_receiver, admin, deploy, exchange, log_of, upload, with_server,
   with_token,
@@ -118,6 +118,7 @@ test "whoever is handed a receiver or its owner's account can't test a guess at 
   set_time_limit(5m)
   moves = [each(Move.all), each(Move.all), each(Move.all)]
   with_server(() => {
+    move_clock(24h * 31)
     ann = add_person("ann")
     _ = deploy(ann, add_project(ann), "SECRET", "01-01", embargo_until: "06-01")
     open = ("OPEN", "01-02T00:00")
@@ -140,6 +141,7 @@ test "whoever is handed a receiver or its owner's account can't test a guess at 
 
 test "an owner's repeats are known under a token of their own, and from a reset on" {
   with_server(() => {
+    move_clock(24h * 31)
     oz = add_person("oz")
     upload(oz, "R1", [])
     own = with_token("oz", oz.client.post("/me/tokens", "").text_at("token"))

@@ -3,7 +3,7 @@
 import json
 import server/scenarios { Reply, TestClient, kill, move_clock, start }
 import ./helpers { Person, add_person, add_project, add_receiver, admin, all_items, with_server }
-import ./plain { admin_id, day_ms, Deployment, Fields, Log, Model, Place, Query }
+import ./plain { admin_id, day_ms, Deployment, Fields, Log, march, Model, Place, Query }
 
 // Logs and deployments are in the first days of January, and embargoes end in the first of March.
 // With so few days, logs often meet or overlap, and so do deployments.
@@ -29,8 +29,8 @@ data Upload {
   pings: [(Pair, Spot); 5],
 }
 
-fn Upload.log(self) -> Log {
-  begin = january + @start * day_ms / 2
+fn Upload.log(self, month: Int) -> Log {
+  begin = month + @start * day_ms / 2
   end = begin + @length * day_ms / 2
   var log = Log {
     receiver: "R{@receiver}",
@@ -44,7 +44,7 @@ fn Upload.log(self) -> Log {
     elapsed = match spot {
       :part_way(part) => span * Int(part) / 255
       :by_midnight(day, nudge) =>
-        ((january + (day - 1) * day_ms - begin) * span).ceil_div(end - begin) + nudge
+        ((month + (day - 1) * day_ms - begin) * span).ceil_div(end - begin) + nudge
     }
 
     _ = log.pings.add((code_of(code), log.start.0 + elapsed.clamp(0, span)))
@@ -102,6 +102,7 @@ type Step =
   | leave(by: Sender, project: Pair, user: Pair)
   | set_is_researcher(Pair, Bool)
   | upload(Upload)
+  | upload_recent(Upload)  // It's in the first days of March, so it may be from the future.
   | upload_again(u8)
   | remove_log(u8)
   | next_day
@@ -188,7 +189,8 @@ fn World.take_step(self, edit model: Model, step: Step) {
       model.former_researchers.retain(it => it != user)
       if not is_researcher { _ = model.former_researchers.add(user) }
     }
-    :upload(upload) => @upload(edit model, upload.log())
+    :upload(upload) => @upload(edit model, upload.log(january))
+    :upload_recent(upload) => @upload(edit model, upload.log(march))
     :upload_again(pick) => if not model.logs.is_empty() {
       @upload(edit model, model.logs[Int(pick) % model.logs.size])
     }
@@ -200,9 +202,9 @@ fn World.take_step(self, edit model: Model, step: Step) {
     }
     :next_day => {
       // The scene starts just after 09:00, so this ends just after midnight.
-      move_clock(if model.today == "2027-03-01" { 15h } else { 24h })
-      model.today =
-        "2027-03-{((model.today[8..].to_int() else panic("it's a day")) + 1).zero_pad(2)}"
+      to_midnight = 1ms * (day_ms - model.now.ms() % day_ms)
+      move_clock(to_midnight)
+      model.now += to_midnight
     }
     :restart => {
       kill()

@@ -64,8 +64,10 @@ pub fn Deployment.body(self) -> Text {
   "\{\"id\":\"{@id}\",\"project\":\"{@project}\",{fields[1..]}"
 }
 
+pub const march = 1_803_859_200_000
+
 pub data Model {
-  today: Text = "2027-03-01",
+  now: Moment = Moment.from_ms(march) + 9h,
   members: Set<(Text, Text)> = Set(),  // a project's id and a user's
   former_researchers: Set<Text> = Set(),
   deployments: List<Deployment> = [],
@@ -76,6 +78,7 @@ pub data Model {
 pub fn Model.upload(edit self, log: Log) -> Int {
   (receiver_span, true_span) = (log.end.0 - log.start.0, log.end.1 - log.start.1)
   if 1_000 * ((receiver_span - true_span).abs() - 10 * 60_000) > true_span { return 400 }
+  if log.end.1 - @now.ms() > day_ms { return 400 }
   if @logs.has(log) { return 200 }
   if @logs.any(other => other.clashes_with(log)) { return 409 }
   @logs.push(log)
@@ -123,7 +126,7 @@ pub fn Model.remove_member(edit self, by: Text, project: Text, user: Text) -> In
 
 pub fn Model.is_hidden(self, deployment: Deployment, viewer: Text) -> Bool {
   deployment.fields.embargo_until is some(day)
-    and @today < day
+    and "{time.date(@now)}" < day
     and not @is_member(viewer, deployment.project)
 }
 

@@ -106,9 +106,10 @@ test "an embargoed track can't be had by registering the same code" {
   })
 }
 
+// A scene can't upload a log of the year 9999, so src/tracks.tests has that case.
 test "a track can be paged in any year, with pings that are corrected to the same millisecond" {
   with_server(() => {
-    year = each("0000", "1969", "9999")
+    year = each("0000", "1969")
     ann = add_person("ann")
     body = deployment_of("A", "12-30", "12-31", "12-31").replace("2027", year)
     id = ann.client.post("/projects/{add_project(ann)}/deployments", body).text_at("id")
@@ -127,7 +128,7 @@ test "a track can be paged in any year, with pings that are corrected to the sam
 
     expect track(ann.client, "/deployments/{id}", limit: 1)
       == ["12-30T23:59 R1", "12-30T23:59 R1", "12-31T00:00 R1"]
-    expect admin().get("/summary").int_at("total.detections") == if year == "9999" { 0 } else { 3 }
+    expect admin().get("/summary").int_at("total.detections") == 3
 
     // A cursor from after the last day is at the end of the track.
     next = ann.client.get("/deployments/{id}/detections?limit=2").text_at("next")
