@@ -29,6 +29,8 @@
 14. A summary counts each assigned detection on my chosen days once, and no other. Unclaimed pings never
     make it fail.
 15. No newly accepted log ends more than 24 hours in the future, by its true time and the server's clock.
+16. No choice of days, and no repeated idempotency key, tells an outsider anything about an embargoed
+    deployment or its track.
 
 ## Other rules
 - Days are in UTC. A deployment covers all of its first and last days, so a tag that's moved to
@@ -67,6 +69,10 @@
 - Once an administrator has replaced a user's tokens, they count as a new uploader, with a new quota of
   pings. They can still list and remove their earlier logs.
 - An upload ignores the idempotency-key header.
+- Whoever may not make a write gets the refusal that a new key would get. A retry still gets its first
+  reply once what it names is gone, unless its user has since lost a membership or a receiver, or had
+  their account changed. An administrator's only does if it's a withdrawal.
+- A reset forgets the account's idempotency keys.
 - To correct a log, its owner removes it and uploads it again.
 - A user with no roles is suspended, and a membership only counts while its holder is a researcher.
 - An administrator can't replace the tokens of a user who's in a project. A colleague has to remove

@@ -6,4 +6,6 @@ limits src/main.stet
   may read $BACKUP_SENT
   // `including` lets an operator link a subfolder to another disk, which they name in MORE_DATA.
   may edit ($DATA or data) including $MORE_DATA
+  // The other two use it just for an administrator's routes, which check their caller first.
+  only src/writes, src/receivers, src/users may use saved_state.Database.write
   nobody may use saved_state.Tx.skip_proof

@@ -8,6 +8,7 @@ import server/verbs { Verbs }
 import ./names { Code, Name }
 import ./paging { Listing, Paging }
 import ./state { database, Deployment }
+import ./writes
 
 pub fn add_routes(edit router: http.Router<Text>) {
   router.write("POST /projects/:id/deployments", register)
@@ -62,11 +63,17 @@ fn reply(id: Str, deployment: Deployment) -> DeploymentReply {
 }
 
 fn register(caller: SignedIn<Text>, request: Request, id: Str, fields: Fields) -> Response {
-  database.write(request, caller, (state, tx) => {
-    (new_id, deployment) = (names.new_id(), fields.in_project(id))
-    state.add_deployment(state.writer(tx), new_id, deployment)
-    Created(reply(new_id, deployment)).respond()
-  })
+  deployment = fields.in_project(id)
+  writes.make(
+    request,
+    caller,
+    (state, viewer) => state.own_project(viewer, id),
+    (state, tx) => {
+      new_id = names.new_id()
+      state.add_deployment(state.writer(tx), new_id, deployment)
+      Created(reply(new_id, deployment)).respond()
+    },
+  )
 }
 
 fn list(
@@ -95,18 +102,28 @@ fn change(
   id: Str,
   patch: http.Patch<Fields>,
 ) -> Response {
-  database.write(request, caller, (state, tx) => {
-    viewer = state.writer(tx)
-    current = state.deployment_to_change(viewer, id)
-    changed = patch.applied_to(Fields.of(current)).in_project(current.project)
-    state.replace_deployment(viewer, id, changed)
-    http.json_of(200, reply(id, changed))
-  })
+  writes.make(
+    request,
+    caller,
+    (state, viewer) => state.deployment_to_change(viewer, id),
+    (state, tx) => {
+      viewer = state.writer(tx)
+      current = state.deployment_to_change(viewer, id)
+      changed = patch.applied_to(Fields.of(current)).in_project(current.project)
+      state.replace_deployment(viewer, id, changed)
+      http.json_of(200, reply(id, changed))
+    },
+  )
 }
 
 fn withdraw(caller: SignedIn<Text>, request: Request, id: Str) -> Response {
-  database.write(request, caller, (state, tx) => {
-    state.remove_deployment(state.writer(tx), id)
-    http.empty(204)
-  })
+  writes.make(
+    request,
+    caller,
+    (state, viewer) => state.deployment_to_change(viewer, id),
+    (state, tx) => {
+      state.remove_deployment(state.writer(tx), id)
+      http.empty(204)
+    },
+  )
 }

@@ -10,6 +10,7 @@ import ./long_reads
 import ./names { Code }
 import ./paging { Listing, Paging }
 import ./state { database }
+import ./writes
 
 // This has room for about a million pings.
 const upload_limits = http.Options { max_body: 64 << 20, memory: 512 << 20, time_limit: 120s }
@@ -87,9 +88,14 @@ fn list(
 // A log goes by the true time of its first comparison.
 fn remove(caller: SignedIn<Text>, request: Request, serial: Code, start: Moment) -> Response {
   key = names.normalize(serial)
-  database.write(request, caller, (state, tx) => {
-    state.need_own_receiver(state.writer(tx), key)
-    state.remove_log(key, start.ms())
-    http.empty(204)
-  })
+  writes.make(
+    request,
+    caller,
+    (state, viewer) => state.need_own_receiver(viewer, key),
+    (state, tx) => {
+      state.need_own_receiver(state.writer(tx), key)
+      state.remove_log(key, start.ms())
+      http.empty(204)
+    },
+  )
 }

@@ -6,6 +6,7 @@ import server/verbs { Verbs }
 import ./names { Name }
 import ./paging { Listing, Paging }
 import ./state { database, Project }
+import ./writes
 
 const max_projects_per_researcher = 1_000
 
@@ -25,17 +26,22 @@ fn reply(id: Str, project: Project) -> ProjectReply {
 }
 
 fn create(caller: SignedIn<Text>, request: Request, new: NewProject) -> Response {
-  database.write(request, caller, (state, tx) => {
-    state.writer(tx).need_role(:researcher)
-    if state.projects.count_by(it => it.founder, tx.user_id) >= max_projects_per_researcher {
-      fail error.conflict("You've started too many projects.", code: "over_quota")
-    }
+  writes.make(
+    request,
+    caller,
+    (_, viewer) => viewer.need_role(:researcher),
+    (state, tx) => {
+      state.writer(tx).need_role(:researcher)
+      if state.projects.count_by(it => it.founder, tx.user_id) >= max_projects_per_researcher {
+        fail error.conflict("You've started too many projects.", code: "over_quota")
+      }
 
-    (id, project) =
-      (names.new_id(), Project { name: new.name, members: [tx.user_id], founder: tx.user_id })
-    state.projects.insert(id, project)
-    Created(reply(id, project)).respond()
-  })
+      (id, project) =
+        (names.new_id(), Project { name: new.name, members: [tx.user_id], founder: tx.user_id })
+      state.projects.insert(id, project)
+      Created(reply(id, project)).respond()
+    },
+  )
 }
 
 fn list(_: SignedIn<Text>, request: Request, paging: Paging) -> Listing<ProjectReply> {
@@ -49,29 +55,39 @@ fn show(_: SignedIn<Text>, id: Str) -> ProjectReply {
 }
 
 fn add_member(caller: SignedIn<Text>, request: Request, id: Str, user: Str) -> Response {
-  database.write(request, caller, (state, tx) => {
-    var project = state.own_project(state.writer(tx), id)
-    if not error.found(state.users.get(user)).roles.has(:researcher) {
-      fail error.conflict("Only a researcher can join a project.", code: "not_a_researcher")
-    }
+  writes.make(
+    request,
+    caller,
+    (state, viewer) => state.own_project(viewer, id),
+    (state, tx) => {
+      var project = state.own_project(state.writer(tx), id)
+      if not error.found(state.users.get(user)).roles.has(:researcher) {
+        fail error.conflict("Only a researcher can join a project.", code: "not_a_researcher")
+      }
 
-    project.members.push_unique(user)
-    state.projects.put(id, project)
-    http.empty(204)
-  })
+      project.members.push_unique(user)
+      state.projects.put(id, project)
+      http.empty(204)
+    },
+  )
 }
 
 fn remove_member(caller: SignedIn<Text>, request: Request, id: Str, user: Str) -> Response {
-  database.write(request, caller, (state, tx) => {
-    var project = state.own_project(state.writer(tx), id)
-    if not project.members.has(user) { fail error.not_found() }
-    project.members.retain(member => member != user)
-    if project.members.is_empty() {
-      fail error.conflict("A project needs a member.", code: "last_member")
-    }
+  writes.make(
+    request,
+    caller,
+    (state, viewer) => state.own_project(viewer, id),
+    (state, tx) => {
+      var project = state.own_project(state.writer(tx), id)
+      if not project.members.has(user) { fail error.not_found() }
+      project.members.retain(member => member != user)
+      if project.members.is_empty() {
+        fail error.conflict("A project needs a member.", code: "last_member")
+      }
 
-    state.projects.put(id, project)
-    tx.withhold_stored_responses(user)
-    http.empty(204)
-  })
+      state.projects.put(id, project)
+      tx.withhold_stored_responses(user)
+      http.empty(204)
+    },
+  )
 }

@@ -7,6 +7,7 @@ import server/verbs { Verbs }
 import ./names { Code }
 import ./paging { Listing, Paging }
 import ./state { database, Receiver }
+import ./writes
 
 const max_receivers_per_owner = 10_000
 
@@ -22,19 +23,24 @@ data ReceiverReply is Json { serial: Text, owner: Text }
 
 fn register(caller: SignedIn<Text>, request: Request, new: NewReceiver) -> Response {
   serial = names.normalize(new.serial)
-  database.write(request, caller, (state, tx) => {
-    state.writer(tx).need_role(:owner)
-    if state.receivers.has(serial) {
-      fail error.conflict("That receiver is already registered.", code: "taken")
-    }
+  writes.make(
+    request,
+    caller,
+    (_, viewer) => viewer.need_role(:owner),
+    (state, tx) => {
+      state.writer(tx).need_role(:owner)
+      if state.receivers.has(serial) {
+        fail error.conflict("That receiver is already registered.", code: "taken")
+      }
 
-    if state.receivers.count_by(it => it.owner, tx.user_id) >= max_receivers_per_owner {
-      fail error.conflict("You have too many receivers.", code: "over_quota")
-    }
+      if state.receivers.count_by(it => it.owner, tx.user_id) >= max_receivers_per_owner {
+        fail error.conflict("You have too many receivers.", code: "over_quota")
+      }
 
-    state.receivers.insert(serial, Receiver { owner: tx.user_id })
-    Created(ReceiverReply { serial, owner: tx.user_id }).respond()
-  })
+      state.receivers.insert(serial, Receiver { owner: tx.user_id })
+      Created(ReceiverReply { serial, owner: tx.user_id }).respond()
+    },
+  )
 }
 
 fn list(_: SignedIn<Text>, request: Request, paging: Paging) -> Listing<ReceiverReply> {

@@ -9,6 +9,7 @@ import server/verbs { Verbs }
 import ./names { Name }
 import ./paging { Listing, Paging }
 import ./state { database, Role, State, Token, User }
+import ./writes
 
 const max_tokens_per_user = 20
 
@@ -74,7 +75,7 @@ fn change(admin: Staff<Text>, request: Request, id: Str, fields: UserFields) -> 
 
 // Replaces all of a user's tokens with a first one, for when theirs is lost or stolen.
 fn reset_token(admin: Staff<Text>, request: Request, id: Str) -> Response {
-  database.write(request, admin, (state, tx) => {
+  response = database.write(request, admin, (state, tx) => {
     user = error.found(state.users.get(id))
     if state.is_in_a_project(id) {
       fail error.conflict("Their projects have to remove them first.", code: "in_a_project")
@@ -85,6 +86,11 @@ fn reset_token(admin: Staff<Text>, request: Request, id: Str) -> Response {
     tx.withhold_stored_responses(id)
     issue_token(edit state, first_token(tx, id), Created(reply(id, user)).respond())
   })
+
+  // The account may be in other hands from now on, and a key may say what it was used for. There
+  // can be too many for one change, but nobody has a token until they're gone.
+  while database.change(admin, (_, tx) => tx.remove_idempotency_keys(id)) {}
+  response
 }
 
 fn show_own(caller: SignedIn<Text>, request: Request) -> OwnReply {
@@ -103,37 +109,51 @@ fn show_own(caller: SignedIn<Text>, request: Request) -> OwnReply {
 // This revokes a first token, which is its user's only one, and so is the caller's. A full token
 // works until it's revoked.
 fn add_token(caller: SignedIn<Text>, request: Request) -> Response {
-  database.write(request, caller, (state, tx) => {
-    _ = state.account(tx.user_id)
-    own = state.tokens.all_with_key(it => it.user, tx.user_id).to_list()
-    if own.size >= max_tokens_per_user {
-      fail error.conflict("You have too many tokens.", code: "over_quota")
-    }
+  writes.make(
+    request,
+    caller,
+    (state, _) => state.account(caller.id),
+    (state, tx) => {
+      _ = state.account(tx.user_id)
+      own = state.tokens.all_with_key(it => it.user, tx.user_id).to_list()
+      if own.size >= max_tokens_per_user {
+        fail error.conflict("You have too many tokens.", code: "over_quota")
+      }
 
-    (id, exchanged) = (names.new_id(), own.any(((_, token)) => token.is_first))
-    response = issue_token(
-      edit state,
-      Token { id, user: tx.user_id, issued: tx.now },
-      Created(NewTokenReply { id, issued: tx.now, exchanged }).respond(),
-    )
+      (id, exchanged) = (names.new_id(), own.any(((_, token)) => token.is_first))
+      response = issue_token(
+        edit state,
+        Token { id, user: tx.user_id, issued: tx.now },
+        Created(NewTokenReply { id, issued: tx.now, exchanged }).respond(),
+      )
 
-    for (hash, token) in own {
-      if token.is_first { state.tokens.remove(hash) }
-    }
+      for (hash, token) in own {
+        if token.is_first { state.tokens.remove(hash) }
+      }
 
-    response
-  })
+      response
+    },
+  )
+}
+
+fn hash_of_own_token(state: State, user: Str, id: Str) -> Text {
+  own = state.tokens.all_with_key(it => it.user, user).to_list()
+  error.found(own.first_where(((_, token)) => token.id == id)).0
 }
 
 fn revoke_token(caller: SignedIn<Text>, request: Request, id: Str) -> Response {
-  database.write(request, caller, (state, tx) => {
-    own = state.tokens.all_with_key(it => it.user, tx.user_id).to_list()
-    (hash, _) = error.found(own.first_where(((_, token)) => token.id == id))
-    if own.size == 1 {
-      fail error.conflict("That's your only token.", code: "last_token")
-    }
+  writes.make(
+    request,
+    caller,
+    (state, _) => hash_of_own_token(state, caller.id, id),
+    (state, tx) => {
+      hash = hash_of_own_token(state, tx.user_id, id)
+      if state.tokens.count_by(it => it.user, tx.user_id) == 1 {
+        fail error.conflict("That's your only token.", code: "last_token")
+      }
 
-    state.tokens.remove(hash)
-    http.empty(204)
-  })
+      state.tokens.remove(hash)
+      http.empty(204)
+    },
+  )
 }

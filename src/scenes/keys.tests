@@ -103,7 +103,14 @@ const good_writes = Write.all.filter(it => it is not (:register_badly | :correct
 fn Desk.expect_same_refusals(self, client: TestClient) {
   for write in Write.all {
     fresh = @send(under(client, "new-{write}"), write)
-    if fresh.status() is 403 | 404 or fresh.status() == 400 and write == :register_badly {
+    is_refused = match write {
+      // A 404 is only for someone who may make these, if the member or the log is already gone.
+      :remove_member | :remove_log => fresh.status() == 403
+      :register_badly => true
+      else => fresh.status() is 403 | 404
+    }
+
+    if is_refused {
       expect answer(@send(under(client, "k"), write)) == answer(fresh)
     }
   }
@@ -115,14 +122,27 @@ type Loss = membership | researcher_role | owner_role | receiver | account
 fn Desk.take_away(self, loss: Loss) -> TestClient {
   user = "/users/{@ann.id}"
   reply = match loss {
-    :membership | :account => @bob.client.delete("{@project}/members/{@ann.id}")
+    :membership => @bob.client.delete("{@project}/members/{@ann.id}")
+    :account => return @reset_ann()
     :researcher_role => admin().put(user, `{"name":"Ann","roles":["owner"]}`)
     :owner_role => admin().put(user, `{"name":"Ann","roles":["researcher"]}`)
     :receiver => admin().put("/receivers/R1/owner", json.object().put("owner", @bob.id).finish())
   }
 
   expect reply.status() is 200 | 204
-  if loss == :account { exchange("holder", admin().post("{user}/token", "")) } else { @ann.client }
+  @ann.client
+}
+
+// She has to be out of all of her projects first.
+fn Desk.reset_ann(self) -> TestClient {
+  projects = admin().get("/projects")
+  for i in 0..projects.int_at("items.size") {
+    members = "/projects/{projects.text_at("items.{i}.id")}/members"
+    expect @ann.client.put("{members}/{@bob.id}", "").status() == 204
+    expect @bob.client.delete("{members}/{@ann.id}").status() == 204
+  }
+
+  exchange("holder", admin().post("/users/{@ann.id}/token", ""))
 }
 
 test "whoever may not make a write gets the refusal of a new key, whatever the key was used for" {
@@ -156,6 +176,21 @@ test "an account's new holder can't tell which keys it has used" {
     expect desk.send(under(desk.ann.client, "k"), write).status() < 300
     reply = under(desk.take_away(:account), "k").post("/projects", `{"name":"Mine"}`)
     expect reply.status() == 201
+  })
+}
+
+test "a reset forgets every key, however many batches that takes" {
+  set_time_limit(5m)
+  with_server(() => {
+    desk = Desk.new()
+    for i in 0..1_200 {
+      expect desk.send(under(desk.ann.client, "k{i}"), :correct).status() == 200
+    }
+
+    holder = desk.reset_ann()
+    for i in 0..1_200 by 100 {
+      expect under(holder, "k{i}").post("/projects", `{"name":"Mine"}`).status() == 201
+    }
   })
 }
 
