@@ -214,7 +214,7 @@ pub fn State.walk_assigned(self, viewer: Viewer, scope: Scope, by: Grouping?) ->
     :deployment(id) => Set.of([@deployment(viewer, id).code])
     :receiver(serial) => {
       if not @receivers.has(serial) { fail error.not_found() }
-      starts = @logs.all().under(serial).map(row => row.key().1)
+      starts = @logs.all().under(serial).keys().map(key => key.1)
       if @count_batches(serial, starts) <= max_lookups and not @is_scan_quicker(serial, starts) {
         return @count_by_index(viewer, serial, Set.of(starts), scope.period, by)
       }
