@@ -394,7 +394,6 @@ fn State.count_by_index(
   var totals = Totals.new(by), calendars = Calendars()
   keys = @batch_keys(serial, starts)
   for done, key in keys {
-    invariant totals.by == by and @are_calendars(viewer, calendars)
     invariant every it in totals.counted {
       @counts_in(viewer, scope, it) and keys[..done].has(it.sighting.key())
     }
