@@ -1,10 +1,10 @@
 # Notes
 
 ## Open questions about the spec
-- **Should a log's figures include embargoed tracks?** The ticket counts every assigned detection, and
-  doesn't mention embargoes. SPEC.md and rule 1 allow no count that others see to include one, so all
-  three figures leave out what's embargoed from the owner. A trip can look less useful than it was, or
-  a receiver quiet, until the embargo ends.
+- **Is a retry from after a reset still the member's own?** It's taken not to be. A key may be made from
+  what was sent, so the account's new holder mustn't learn which were used, and a reset forgets them. So
+  if a member is removed, reset and added again within a day, and then repeats a registration from
+  before, it's registered twice. Her project's overlaps show that.
 
 ## Rules that must always hold
 1. Nobody outside my project sees my embargoed track before the day I chose, not even in a total.
@@ -48,7 +48,7 @@
 - A receiver's owner is never told how many pings a log had, nor which are unclaimed. Either would
   give away embargoed ones.
 - A log's figures are for whoever owns the receiver now, whoever uploaded it. They include an embargoed
-  track only while that owner is a member of its project.
+  track only while that owner is a member of its project, so a receiver can look quiet until an embargo ends.
 - An administrator sees a detection as unclaimed until a deployment covers it, and again if that's
   withdrawn. So a tag has to be registered before its logs come in to be hidden from the start.
 - Codes and serial numbers ignore case, and are shown in capitals. A serial is registered only once.
@@ -97,3 +97,7 @@
 - The quotas are 20 tokens, 1,000 projects, 10,000 receivers and about 2 GB of pings for each user,
   and 100,000 deployments for each project. A project counts for the user who started it, even after
   they leave, and not for its other members. A transfer can take an owner past their 10,000.
+- The quota of pings is 2 GiB by an estimate, and not by what's on disk. A log counts 500 bytes, each of
+  its pairs of code and day 500 more, and each ping 8. So it stops an owner at 4.2 million pings if each
+  has its own pair. Removing a log gives its share back.
+- Unknown query options are ignored.

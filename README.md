@@ -10,8 +10,12 @@ deployment is added, corrected or withdrawn.
 
 A receiver's clock may be off by any steady amount. But if a log's receiver span and true span differ
 by more than ten minutes plus a thousandth of the true span, which is 24 min 24 s in ten days, it gets
-400 `implausible_drift`. A slip that's smaller, or the same in both comparisons, can't be noticed. A
-log is also refused if it partly repeats another, or has a ping outside its comparisons.
+400 `implausible_drift`. One whose last true time is more than 24 hours after the server's clock gets
+400 `future_log`. Any other slip that's smaller, or the same in both comparisons, can't be noticed.
+
+A log is also refused if it has a ping outside its comparisons, or partly repeats another. But the
+service can't tell a second download with wrong true times from a receiver whose clock was reset, so if
+those times miss the first log's, its pings are stored again.
 
 ## Running it
 
@@ -21,7 +25,7 @@ log is also refused if it partly repeats another, or has a ping outside its comp
 `ADMIN_TOKENS` lists the administrators as `name:token` pairs, with commas between them. `HOST` and
 `PORT` default to 127.0.0.1:8080, and `DATA`, the folder for its data, to data/. The data is also
 kept in memory: 19 million pings on a million different tag, day and receiver combinations took
-about 250 MB, and a summary of them all took 2 seconds.
+about 250 MB, and 67 million on as many combinations took 3.4 GB and 4 minutes to start.
 
 In another terminal:
 
@@ -54,6 +58,24 @@ In another terminal:
     api /receivers/VR2W-101/logs         # one log, with that detection and Ann's project
     api '/summary?by=species'
     api "/projects/$PROJECT/visits?suspects=keep&format=csv"
+
+## Summaries
+A summary takes `from` and `to` as a track does. They're UTC days by corrected time, both are included,
+and either may be left out. The total and every group then cover just those days.
+
+Unclaimed pings never make a summary fail. Enough assigned data does, since a read gets 504 after 30
+seconds. The time goes by how many combinations of tag, day and log there are on the chosen days, and by
+how many deployments there are, heard or not. These were measured on four cores:
+
+| Assigned data | A summary of it all |
+|-|-|
+| 20,000 tags, in 13 million combinations | 7 seconds |
+| The same tags in 25 million | 15 seconds |
+| The same tags in 67 million | 504, so the limit is about 50 million. One month of them took 0.7 seconds |
+| A million deployments, each heard once | 7 seconds, or 8 by deployment |
+| Three million | 25 seconds, and by deployment just at the limit |
+
+Past that, ask for fewer days, or for one project at a time.
 
 ## What each log contributed
 Each item in an owner's list of logs has three figures, which are worked out at every read.
@@ -112,6 +134,11 @@ deployment, and suspending its author doesn't lift it. Any researcher can also l
 uses a code, and on which days, by registering it too. An embargo still hides the deployment's id,
 animal, species, embargo day and detections.
 
+## Made-up pings
+Any owner can upload pings of any code, and a project can't set them aside. To clear them, an
+administrator transfers the receiver to an owner who then removes the log. **So an administrator can have
+any log removed,** even one that has an embargoed track's detections.
+
 ## Tokens
 A token that an administrator issues, for a new user or by a reset, is a *first token*. It only works
 for `GET /me` and `POST /me/tokens`, and gets 403 `first_token` elsewhere. `POST /me/tokens` returns a
@@ -129,6 +156,9 @@ If that blocks a reset, the administrator suspends the account and makes another
 ## Routes
 Every route but `GET /healthz` needs a bearer token. A list takes `limit` and `cursor`, and returns
 `items` and `next`. An error has an `error` code and a `message`.
+
+A write, other than an upload, takes an `idempotency-key` header. For a day, a retry with that key gets
+the first reply and isn't done again. Whoever may not make the write gets the refusal that a new key would.
 
 | Route | Who | What it does |
 |-|-|-|
@@ -154,7 +184,7 @@ Every route but `GET /healthz` needs a bearer token. A list takes `limit` and `c
 | `POST /receivers/:serial/logs` | Its owner | Uploads a log. `place` is optional. A new log gets 201, and a repeat of your own 200 |
 | `GET /receivers/:serial/logs` | Its owner | Lists its logs' places and comparisons, and what each contributed* |
 | `DELETE /receivers/:serial/logs/:start` | Its owner | Removes the log that has this `start.true_time` |
-| `GET /summary`, also under `/projects/:id`, `/deployments/:id` and `/receivers/:serial` | Everyone* | Counts assigned detections. `?by=` groups them by `species`, `project`, `deployment`, `receiver` or `day` |
+| `GET /summary`, also under `/projects/:id`, `/deployments/:id` and `/receivers/:serial` | Everyone* | Counts assigned detections. `?by=` groups them by `species`, `project`, `deployment`, `receiver` or `day`. It takes `from` and `to` |
 
 "Everyone" is an administrator, or a user with a full token.
 
@@ -170,16 +200,18 @@ the rules about logs below. No route can break those rules, but data that's load
   log's comparisons, and correcting never reverses two pings.
 - No route can store a new log that drifts beyond the limit. So each of its pings is within that limit
   of where the first comparison alone would put it.
+- No route can store a new log that ends more than 24 hours after the server's clock.
 - Once a log's JSON has been read, each of its pings is filed just once, under its own code and the
   day of its corrected time. None is lost or made up. Filing never refuses up to 50,000 pings that
   are between the comparisons.
 - A new log is stored with all of its pings, and removing one removes just its own. Neither changes
   another log.
 - Adding a log changes nothing if its receiver already has one with the same true start. It's called
-  a repeat if its uploader, comparisons, place and the digest of its pings are the same, and is
-  refused otherwise.
-- An owner's log that has been read and filed is accepted if it fits their quota, neither overlaps
-  nor meets another of its receiver's logs, and doesn't have the same two receiver times as one.
+  a repeat if its uploader, comparisons, place and the digest of its pings are the same and it
+  isn't from the future, and is refused otherwise.
+- An owner's log that has been read and filed is accepted if it fits their quota, isn't from the future,
+  neither overlaps nor meets another of its receiver's logs, and doesn't have the same two receiver
+  times as one.
 - No route can make a receiver's logs overlap in true time. Their receiver times may overlap, so a
   second download with wrong true times can store a ping again.
 - No route can edit a log, or add or remove pings apart from their log. Every stored ping stays under
@@ -196,9 +228,10 @@ correction doesn't mention it.
 - While an embargoed deployment covers a detection, it's in no outsider's summary, track or held list,
   even if their own deployment covers it too. Withdrawing the embargoed one ends that protection, and
   so does changing its code or days to leave the detection out.
-- A summary counts each assigned detection in its scope once, unless it's embargoed from the viewer.
-  Its total and each of its groups have the right numbers of detections and deployments, and the right
-  first and last times.
+- A summary counts each assigned detection in its scope and on its chosen days once, unless it's
+  embargoed from the viewer, and counts no other. Its total and each of its groups have the right
+  numbers of detections and deployments, and the right first and last times. Reading the days from the
+  request is only tested.
 - A log's figures count each of that log's assigned detections once, unless it's embargoed from the
   viewer, and count nothing else. They have just those detections' projects, each once and sorted, and
   the latest of their corrected times. Putting the figures beside the right log, and showing the list
@@ -250,9 +283,15 @@ user's only one.
   embargo comes after the track was heard, and when two embargoed deployments share a code. Another
   compares the pages and cursors of overlaps. How long a reply takes isn't covered, and Overlaps above
   says what can be learned on purpose.
+- That a used idempotency key changes no refusal, for each write and each way to lose access, and that a
+  member's retry gets its first reply.
+- That a summary's memory doesn't grow with the pings, and that it doesn't spend time on unclaimed ones.
+  That it gets 200 however long its read takes, within the 30 seconds. The largest of these go through
+  the built server, in the scripts that `slow/run` runs after `stet build`. The gate leaves those out.
 - That a first token is refused by every route but its two, that just one of several simultaneous
   exchanges succeeds, and what `exchanged` says.
-- That a log within the limit on drift isn't refused for it, and which error one beyond it gets.
+- That a log within the limit on drift isn't refused for it, and which error one beyond it or from the
+  future gets.
 - That logs with different pings have different digests, and how a quota is added up.
 - That an accepted log or embargo is kept through crashes, power failures and a bad disk, that a log
   is added or removed whole, and that uploads at the same time don't double it.
