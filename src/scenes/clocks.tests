@@ -38,9 +38,8 @@ test "a log with a mistyped year is refused, and one that drifts by just the lim
     losing = log_between(("2000-01-01T00:00:00", june_1), ("2000-01-10T23:35:36", june_11))
     expect olga.client.post("/receivers/R2/logs", losing).status() == 201
 
-    fish = `{"code":"T1","animal":"Smolt","species":"Salmo salar","first_day":"2026-05-01"}`
-    id = ann.client.post("/projects/{add_project(ann)}/deployments", fish).text_at("id")
-    detections = ann.client.get("/deployments/{id}/detections")
+    fish = deploy(ann, add_project(ann), "T1", "2026-05-01")
+    detections = ann.client.get("{fish}/detections")
     expect detections.int_at("items.size") == 1
     expect detections.text_at("items.0.time") == "2026-06-06T00:00:00.000Z"
   })

@@ -2,7 +2,9 @@
 import json
 import tasks
 import server/scenarios { Reply, TestClient, fill_in_path, kill, served_routes, start, stored_rows }
-import ./helpers { Person, add_person, add_project, admin, deploy, upload, with_server, with_token }
+import ./helpers {
+  Person, add_person, add_project, admin, deploy, id_of, upload, with_server, with_token,
+}
 
 with scenarios
 
@@ -103,7 +105,7 @@ test "a first token works for two routes and no others, and gets 401 from all on
 
     // Ann has a project, an embargoed deployment and a receiver with a log.
     project = add_project(bo)
-    fish = deploy(bo, project, "A", "01-01", embargo_until: "06-01").trim_prefix("/deployments/")
+    fish = id_of(deploy(bo, project, "A", "01-01", embargo_until: "06-01"))
     upload(bo, "R1", [("A", "01-02T00:00")])
     expect bo.client.put("/projects/{project}/members/{id}", "").status() == 204
     expect admin().put("/receivers/R1/owner", json.object().put("owner", id).finish()).status()

@@ -1,5 +1,5 @@
 import server/scenarios { move_clock }
-import ./helpers { add_person, add_project, admin, deploy, upload, with_server }
+import ./helpers { add_person, add_project, admin, deploy, id_of, upload, with_server }
 
 with scenarios
 
@@ -34,7 +34,7 @@ test "a project sees whose deployment contests its detections" {
       admin().get("/held"),
     ] {
       expect held.int_at("items.size") == 1 and held.text_at("items.0.reason") == "contested"
-      expect [first, second].all(path => held.contains(path.trim_prefix("/deployments/")))
+      expect [first, second].all(path => held.contains(id_of(path)))
     }
   })
 }

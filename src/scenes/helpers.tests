@@ -55,7 +55,12 @@ fn midnight(day: Str) -> Text {
   json.object().put("receiver_time", at).put("true_time", at).finish()
 }
 
-// Registers a deployment, whose days are written as for `log_of`, and returns its path.
+// A day or a time that begins with its month, as "01-31" does, is in 2027.
+fn with_year(text: Str) -> Text {
+  if text.get(2) == '-' { "2027-{text}" } else { text }
+}
+
+// Registers a deployment, and returns its path. Its days are written as "2026-06-01" or "06-01".
 pub fn deploy(
   member: Person,
   project: Str,
@@ -63,19 +68,30 @@ pub fn deploy(
   first_day: Str,
   last_day: Str? = none,
   embargo_until: Str? = none,
+  animal: Str? = none,
+  species: Str? = none,
 ) -> Text {
-  body = deployment_of(code, first_day, last_day, embargo_until)
+  body = deployment_of(code, first_day, last_day, embargo_until, animal, species)
   "/deployments/{member.client.post("/projects/{project}/deployments", body).text_at("id")}"
 }
 
-pub fn deployment_of(code: Str, first_day: Str, last_day: Str?, embargo_until: Str?) -> Text {
+pub fn id_of(deployment: Str) -> Text { deployment.trim_prefix("/deployments/") }
+
+pub fn deployment_of(
+  code: Str,
+  first_day: Str,
+  last_day: Str? = none,
+  embargo_until: Str? = none,
+  animal: Str? = none,
+  species: Str? = none,
+) -> Text {
   json.object()
     .put("code", code)
-    .put("animal", "Fish {code}")
-    .put("species", "Salmo salar")
-    .put("first_day", "2027-{first_day}")
-    .put("last_day", last_day.map(day => "2027-{day}"))
-    .put("embargo_until", embargo_until.map(day => "2027-{day}"))
+    .put("animal", animal else "Fish {code}")
+    .put("species", species else "Salmo salar")
+    .put("first_day", with_year(first_day))
+    .put("last_day", last_day.map(day => with_year(day)))
+    .put("embargo_until", embargo_until.map(day => with_year(day)))
     .finish()
 }
 
@@ -86,29 +102,29 @@ pub fn upload(owner: Person, serial: Str, pings: [(Str, Str)]) {
     == 201
 }
 
-// Reads every page of a deployment's detections, each as in "01-31T23:59 R1".
-pub fn track(client: TestClient, deployment: Str, limit: Int = 100) -> List<Text> {
-  var found = List<Text>(), cursor = ""
+// Reads every page of a list, and expects all but the last to be full. The path ends in "?" or "&".
+pub fn all_pages(client: TestClient, path: Str, limit: Int) -> List<Reply> {
+  var pages = List<Reply>(), cursor = ""
   loop {
-    page = client.get("{deployment}/detections?limit={limit}&cursor={cursor}")
-    for i in 0..page.int_at("items.size") {
-      found.push("{page.text_at("items.{i}.time")[5..16]} {page.text_at("items.{i}.receiver")}")
-    }
-
-    if page.json_at("next") == "null" { return found }
+    page = client.get("{path}limit={limit}&cursor={cursor}")
+    pages.push(page)
+    if page.json_at("next") == "null" { return pages }
     expect page.int_at("items.size") == limit
     cursor = page.text_at("next")
   }
 }
 
-// Reads every page of a list. The path ends in "?" or "&".
+// The JSON of each item on those pages.
 pub fn all_items(client: TestClient, path: Str, limit: Int = 2) -> List<Text> {
-  var items = List<Text>(), cursor = ""
-  loop {
-    page = client.get("{path}limit={limit}&cursor={cursor}")
-    for i in 0..page.int_at("items.size") { items.push(page.json_at("items.{i}")) }
-    if page.json_at("next") == "null" { return items }
-    expect page.int_at("items.size") == limit
-    cursor = page.text_at("next")
-  }
+  all_pages(client, path, limit).flat_map(page => {
+    List.filled_by(page.int_at("items.size"), i => page.json_at("items.{i}"))
+  })
+}
+
+// All of a deployment's detections, each as in "01-31T23:59 R1".
+pub fn track(client: TestClient, deployment: Str, limit: Int = 100) -> List<Text> {
+  all_items(client, "{deployment}/detections?", limit).map(item => {
+    detection = json.parse(item)
+    "{detection.at("time").text()[5..16]} {detection.at("receiver").text()}"
+  })
 }

@@ -3,7 +3,9 @@
 import json
 import time
 import server/scenarios { kill, move_clock, start }
-import ./helpers { Person, add_person, add_project, add_receiver, admin, all_items, with_server }
+import ./helpers {
+  Person, add_person, add_project, add_receiver, admin, all_items, deploy, with_server,
+}
 
 with scenarios
 
@@ -63,24 +65,13 @@ fn Person.logs(self, serial: Str, limit: Int = 100) -> List<Text> {
   all_items(@client, "/receivers/{serial}/logs?", limit)
 }
 
-// Returns the deployment's path.
-fn Person.register(self, project: Str, code: Str, first_day: Str, last_day: Str? = none) -> Text {
-  body = json.object()
-    .put("code", code)
-    .put("animal", "Smolt")
-    .put("species", "Salmo salar")
-    .put("first_day", "2026-06-{first_day}")
-    .put("last_day", last_day.map(day => "2026-06-{day}"))
-  "/deployments/{@client.post("/projects/{project}/deployments", body.finish()).text_at("id")}"
-}
-
 // `a` and `b` are Ann's and Bob's projects, and `da` and `db` are their deployments' paths.
 data Season { ann: Person, bob: Person, olga: Person, a: Text, b: Text, da: Text, db: Text }
 
 fn Season.new() -> Season {
   (ann, bob) = (add_person("ann", ["researcher"]), add_person("bob", ["researcher"]))
   (a, b) = (add_project(ann), add_project(bob))
-  (da, db) = (ann.register(a, "T1", "01"), bob.register(b, "T2", "01"))
+  (da, db) = (deploy(ann, a, "T1", "2026-06-01"), deploy(bob, b, "T2", "2026-06-01"))
   olga = add_person("olga", ["owner"])
   for serial in ["R1", "R2"] { add_receiver(olga, serial) }
   for trip in [l1, l2, l3, l4] {
@@ -117,7 +108,7 @@ test "a log's figures are its own, and follow each change to a log or a deployme
     expect olga.logs("R1") == shortened and olga.logs("R2") == at_r2
 
     // T1's pings on the 6th are contested for a while.
-    rival = bob.register(b, "T1", "06", "06")
+    rival = deploy(bob, b, "T1", "2026-06-06", "2026-06-06")
     expect olga.logs("R1")
       == [l1.item(3, [a, b], "03T08:00"), l2.item(0, [], none), l3.item(0, [], none)]
     expect bob.client.delete(rival).status() == 204

@@ -1,37 +1,20 @@
 import json
 import server/scenarios
 import ./helpers {
-  Person, add_person, add_project, add_receiver, admin, all_items, log_of, track, with_server,
+  Person, add_person, add_project, add_receiver, admin, all_items, all_pages, deploy, id_of, log_of,
+  track, with_server,
 }
 import ./plain
 
 with scenarios
 
-// Registers a deployment, and returns its id.
-fn register(
-  member: Person,
-  project: Str,
-  code: Str,
-  first_day: Str,
-  last_day: Str? = none,
-  embargo_until: Str? = none,
-) -> Text {
-  body = json.object()
-    .put("code", code)
-    .put("animal", "Smolt")
-    .put("species", "Salmo salar")
-    .put("first_day", first_day)
-    .put("last_day", last_day)
-    .put("embargo_until", embargo_until)
-  member.client.post("/projects/{project}/deployments", body.finish()).text_at("id")
-}
-
 fn overlaps(member: Person, project: Str, limit: Int = 100) -> List<Text> {
   all_items(member.client, "/projects/{project}/overlaps?", limit)
 }
 
+// An item in the list, for the deployment that has this path.
 fn item(deployment: Str, code: Str, project: Str, first_day: Str, last_day: Str?) -> Text {
-  "\{\"deployment\":\"{deployment}\",\"code\":\"{code}\",\"project\":\"{project}\","
+  "\{\"deployment\":\"{id_of(deployment)}\",\"code\":\"{code}\",\"project\":\"{project}\","
     + "\"first_day\":\"{first_day}\",\"last_day\":{json.encode(last_day)}}"
 }
 
@@ -44,29 +27,29 @@ test "when two embargoed deployments overlap, both projects can find the clash" 
       + `"pings":[{"code":"T1","receiver_time":"2026-06-06T00:12:12Z"}]}`
     add_receiver(olga, "R1")
     expect olga.client.post("/receivers/R1/logs", log).status() == 201
-    da = register(ann, a, "T1", "2026-05-01", "2026-12-31", "2099-01-01")
-    expect track(ann.client, "/deployments/{da}") == ["06-06T00:00 R1"]
+    da = deploy(ann, a, "T1", "2026-05-01", "2026-12-31", "2099-01-01")
+    expect track(ann.client, da) == ["06-06T00:00 R1"]
 
-    db = register(bob, b, "T1", "2026-06-05", embargo_until: "9999-12-31")
-    expect track(ann.client, "/deployments/{da}").is_empty()
-    expect ann.client.get("/deployments/{da}/held").int_at("items.size") == 0
+    db = deploy(bob, b, "T1", "2026-06-05", embargo_until: "9999-12-31")
+    expect track(ann.client, da).is_empty()
+    expect ann.client.get("{da}/held").int_at("items.size") == 0
     expect overlaps(ann, a) == [item(da, "T1", b, "2026-06-05", "2026-12-31")]
     of_db = item(db, "T1", a, "2026-06-05", "2026-12-31")
     expect overlaps(bob, b) == [of_db]
-    expect ann.client.get("/deployments/{db}").status() == 404
+    expect ann.client.get(db).status() == 404
     for outsider in [bob.client, olga.client, admin()] {
       expect outsider.get("/projects/{a}/overlaps").status() == 403
       expect outsider.get("/projects/nobodys/overlaps").status() == 404
     }
 
-    db2 = register(bob, b, "T1", "2026-04-01", "2026-05-01", "9999-12-31")
+    db2 = deploy(bob, b, "T1", "2026-04-01", "2026-05-01", "9999-12-31")
     expect overlaps(ann, a) == [item(da, "T1", b, "2026-05-01", "2026-12-31")]
     expect overlaps(bob, b) == [of_db, item(db2, "T1", a, "2026-05-01", "2026-05-01")].sorted()
 
-    expect bob.client.patch("/deployments/{db2}", `{"last_day":"2026-04-30"}`).status() == 200
-    expect bob.client.delete("/deployments/{db}").status() == 204
+    expect bob.client.patch(db2, `{"last_day":"2026-04-30"}`).status() == 200
+    expect bob.client.delete(db).status() == 204
     expect overlaps(ann, a).is_empty() and overlaps(bob, b).is_empty()
-    expect track(ann.client, "/deployments/{da}") == ["06-06T00:00 R1"]
+    expect track(ann.client, da) == ["06-06T00:00 R1"]
   })
 }
 
@@ -74,12 +57,12 @@ test "a project's own deployments overlap when one was never closed" {
   with_server(() => {
     ann = add_person("ann")
     a = add_project(ann)
-    july = register(ann, a, "T2", "2026-07-01")
+    july = deploy(ann, a, "T2", "2026-07-01")
     expect overlaps(ann, a).is_empty()
 
-    august = register(ann, a, "T2", "2026-08-01")
+    august = deploy(ann, a, "T2", "2026-08-01")
     expect overlaps(ann, a, limit: each(100, 1))
-      == [july, august].sorted().map(id => item(id, "T2", a, "2026-08-01", none))
+      == [july, august].sorted().map(path => item(path, "T2", a, "2026-08-01", none))
     expect ann.client.get("/projects/{a}/overlaps?cursor=nonsense").text_at("field") == "cursor"
   })
 }
@@ -127,32 +110,21 @@ test "no page or cursor of overlaps tells more of an embargoed deployment than t
   with_server(() => {
     (ann, bo) = (add_person("ann"), add_person("bo"))
     (a, b) = (add_project(ann), add_project(bo))
-    for _ in 0..2 { _ = register(ann, a, "T1", "2027-01-10", "2027-01-20") }
+    for _ in 0..2 { _ = deploy(ann, a, "T1", "2027-01-10", "2027-01-20") }
     add_receiver(bo, "R1")
-    path = "/projects/{a}/overlaps?limit=1"
-    hidden = register(bo, b, "T1", "2027-01-15", "2027-01-25", "2099-01-01")
-    pages = raw_pages(ann, path)
+    path = "/projects/{a}/overlaps?"
+    hidden = deploy(bo, b, "T1", "2027-01-15", "2027-01-25", "2099-01-01")
+    pages = all_pages(ann.client, path, limit: 1).map(page => page.body)
     expect pages.size == 4
 
     // Its id, animal, species, embargo, other days and detections all change, and so does the
     // count.
-    expect bo.client.delete("/deployments/{hidden}").status() == 204
-    _ = register(bo, b, "T1", "2027-01-15", "2027-01-15")
-    other = register(bo, b, "T1", "2027-01-18", embargo_until: "2028-02-02")
-    expect bo.client.patch("/deployments/{other}", `{"animal":"Elver","species":"Eel"}`).status()
-      == 200
+    expect bo.client.delete(hidden).status() == 204
+    _ = deploy(bo, b, "T1", "2027-01-15", "2027-01-15")
+    other = deploy(bo, b, "T1", "2027-01-18", embargo_until: "2028-02-02")
+    expect bo.client.patch(other, `{"animal":"Elver","species":"Eel"}`).status() == 200
     log = log_of("01-01", "02-01", [("T1", "01-19T00:00")])
     expect bo.client.post("/receivers/R1/logs", log).status() == 201
-    expect raw_pages(ann, path) == pages
+    expect all_pages(ann.client, path, limit: 1).map(page => page.body) == pages
   })
-}
-
-fn raw_pages(member: Person, path: Str) -> List<Text> {
-  var bodies = List<Text>(), cursor = ""
-  loop {
-    page = member.client.get("{path}&cursor={cursor}")
-    bodies.push(page.body)
-    if page.json_at("next") == "null" { return bodies }
-    cursor = page.text_at("next")
-  }
 }

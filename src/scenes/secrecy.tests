@@ -5,8 +5,8 @@ import server/request_search
 import server/scenarios { Reply, anonymous, move_clock }
 import server/two_worlds
 import ./helpers {
-  Person, add_person, add_project, add_receiver, admin, all_items, deploy, deployment_of, log_of,
-  track, upload, with_server,
+  Person, add_person, add_project, add_receiver, admin, all_items, deploy, deployment_of, id_of,
+  log_of, track, upload, with_server,
 }
 
 with scenarios
@@ -84,7 +84,7 @@ test "no flag, visit or cursor shows an embargoed detection that's next to an op
         "{open}/detections?from=2027-01-09",
         "{open}/visits?gap=86400",
         "{visits}&format=csv",
-        "{visits}&cursor=TAIL~{secret.trim_prefix("/deployments/")}~0~R1~0",
+        "{visits}&cursor=TAIL~{id_of(secret)}~0~R1~0",
       ]
     )
   })

@@ -1,5 +1,5 @@
 import server/scenarios { TestClient, move_clock }
-import ./helpers { add_person, add_project, admin, deploy, upload, with_server }
+import ./helpers { add_person, add_project, admin, deploy, id_of, upload, with_server }
 
 with scenarios
 
@@ -30,8 +30,7 @@ test "a summary counts assigned detections, in each scope and grouping" {
     expect groups(client, "/summary?by=day") == ["2027-01-02 2/2", "2027-01-03 2/1"]
     expect groups(client, "/projects/{eels}/summary?by=project") == ["{eels} 1/1"]
     expect groups(client, "{a}/summary?by=receiver") == ["R1 2/1", "R2 1/1"]
-    expect groups(client, "/receivers/r2/summary?by=deployment")
-      == ["{a.trim_prefix("/deployments/")} 1/1"]
+    expect groups(client, "/receivers/r2/summary?by=deployment") == ["{id_of(a)} 1/1"]
 
     expect client.get("/summary?by=color").status() == 400
     for kind in ["projects", "deployments", "receivers"] {

@@ -3,7 +3,7 @@
 import json
 import time
 import server/scenarios { TestClient }
-import ./helpers { Person, add_person, add_project, add_receiver, admin, with_server }
+import ./helpers { Person, add_person, add_project, add_receiver, admin, deploy, with_server }
 
 with scenarios
 
@@ -21,17 +21,6 @@ fn Person.send_log(self, serial: Str, code: Str, times: [Str], lead: Duration = 
   body = "\{\"start\":{ends[0]},\"end\":{ends[1]},\"pings\":[{pings.join(",")}]}"
   add_receiver(self, serial)
   expect @client.post("/receivers/{serial}/logs", body).status() == 201
-}
-
-// Returns the deployment's path.
-fn Person.register(self, project: Str, code: Str, embargo_until: Str? = none) -> Text {
-  body = json.object()
-    .put("code", code)
-    .put("animal", "Smolt")
-    .put("species", "Salmo salar")
-    .put("first_day", "2026-06-01")
-    .put("embargo_until", embargo_until)
-  "/deployments/{@client.post("/projects/{project}/deployments", body.finish()).text_at("id")}"
 }
 
 // The detections and the deployments in a summary's total.
@@ -54,7 +43,7 @@ test "a summary covers just its days, by corrected time, and no days show an emb
   with_server(() => {
     (ann, bob) = (add_person("ann", ["researcher"]), add_person("bob", ["researcher"]))
     (olga, project) = (add_person("olga", ["owner"]), add_project(ann))
-    da = ann.register(project, "T1")
+    da = deploy(ann, project, "T1", "2026-06-01")
     olga.send_log("R1", "T1", ["02T00:00:00", "02T10:00:00", "02T23:59:59.999", "03T00:00:00"])
     paths = ["", "/projects/{project}", da, "/receivers/R1"].map(scope => "{scope}/summary")
     for path in paths {
@@ -80,7 +69,7 @@ test "a summary covers just its days, by corrected time, and no days show an emb
       }
     }
 
-    db = bob.register(add_project(bob), "T2", embargo_until: "9999-01-01")
+    db = deploy(bob, add_project(bob), "T2", "2026-06-01", embargo_until: "9999-01-01")
     olga.send_log("R3", "T2", ["02T12:00:00"])
     expect total(bob.client, "/summary?{the_2nd}") == (5, 2)
     for outsider in [ann.client, olga.client, admin()] {

@@ -1,7 +1,7 @@
 import server/scenarios { move_clock }
 import ./helpers {
-  add_person, add_project, add_receiver, admin, all_items, deploy, deployment_of, log_of, track,
-  upload, with_server,
+  add_person, add_project, add_receiver, admin, all_items, deploy, log_of, track, upload,
+  with_server,
 }
 
 with scenarios
@@ -111,8 +111,7 @@ test "a track can be paged in any year, with pings that are corrected to the sam
   with_server(() => {
     year = each("0000", "1969")
     ann = add_person("ann")
-    body = deployment_of("A", "12-30", "12-31", "12-31").replace("2027", year)
-    id = ann.client.post("/projects/{add_project(ann)}/deployments", body).text_at("id")
+    fish = deploy(ann, add_project(ann), "A", "{year}-12-30", "{year}-12-31", "{year}-12-31")
 
     // The receiver's clock runs for ten minutes in one true millisecond.
     log = log_of("01-01", "12-01", [
@@ -126,16 +125,15 @@ test "a track can be paged in any year, with pings that are corrected to the sam
     add_receiver(ann, "R1")
     expect ann.client.post("/receivers/R1/logs", log).status() == 201
 
-    expect track(ann.client, "/deployments/{id}", limit: 1)
+    expect track(ann.client, fish, limit: 1)
       == ["12-30T23:59 R1", "12-30T23:59 R1", "12-31T00:00 R1"]
     expect admin().get("/summary").int_at("total.detections") == 3
 
     // A cursor from after the last day is at the end of the track.
-    next = ann.client.get("/deployments/{id}/detections?limit=2").text_at("next")
-    expect ann.client.patch(
-      "/deployments/{id}",
-      "\{\"first_day\":\"{year}-01-01\",\"last_day\":\"{year}-01-02\"}",
-    ).status() == 200
-    expect ann.client.get("/deployments/{id}/detections?cursor={next}").int_at("items.size") == 0
+    next = ann.client.get("{fish}/detections?limit=2").text_at("next")
+    expect ann.client.patch(fish, "\{\"first_day\":\"{year}-01-01\",\"last_day\":\"{year}-01-02\"}")
+        .status()
+      == 200
+    expect ann.client.get("{fish}/detections?cursor={next}").int_at("items.size") == 0
   })
 }

@@ -4,7 +4,9 @@ import csv
 import json { Json }
 import time
 import server/scenarios { TestClient }
-import ./helpers { Person, add_person, add_project, add_receiver, admin, all_items, with_server }
+import ./helpers {
+  Person, add_person, add_project, add_receiver, admin, all_items, deploy, id_of, with_server,
+}
 
 with scenarios
 
@@ -32,15 +34,11 @@ fn Person.send_log(
   expect @client.post("/receivers/{serial}/logs", body).status() == 201
 }
 
-fn Person.register(self, project: Str, body: Str) -> Text {
-  @client.post("/projects/{project}/deployments", body).text_at("id")
-}
-
 const weir = `{"station":"Weir","latitude":44.5,"longitude":-63.5}`
 const upper_weir = `{"station":"Weir","latitude":44.75,"longitude":-63.5}`
 const bay = `{"station":"=Bay","latitude":44.25,"longitude":-63.25}`
 
-// `smolt` is a deployment in Ann's `project`.
+// `smolt` is the path of a deployment in Ann's `project`.
 data River { ann: Person, bob: Person, olga: Person, project: Text, smolt: Text }
 
 fn River.new() -> River {
@@ -67,17 +65,13 @@ fn River.new() -> River {
   ])
 
   project = add_project(ann)
-  smolt = ann.register(
-    project,
-    `{"code":"T1","animal":"Smolt 7","species":"Salmo salar",`
-      + `"first_day":"2026-06-01","last_day":"2026-06-05"}`,
-  )
+  smolt = deploy(ann, project, "T1", "2026-06-01", "2026-06-05", animal: "Smolt 7")
   River { ann, bob, olga, project, smolt }
 }
 
 // The positions of the suspect detections in the smolt's track, and how many it has in all.
 fn River.suspects(self, client: TestClient, query: Str = "") -> (List<Int>, Int) {
-  items = all_items(client, "/deployments/{@smolt}/detections?{query}&")
+  items = all_items(client, "{@smolt}/detections?{query}&")
   (
     List.filled_by(items.size, at => at).filter(at => items[at].contains(`"suspect":true`)),
     items.size,
@@ -87,7 +81,7 @@ fn River.suspects(self, client: TestClient, query: Str = "") -> (List<Int>, Int)
 fn River.expect_track(self, client: TestClient) {
   expect @suspects(client) == ([3, 5, 6, 9], 10)
   expect @suspects(client, "from=2026-06-03&to=2026-06-03") == ([2], 4)
-  expect client.get("/deployments/{@smolt}/summary").int_at("total.detections") == 10
+  expect client.get("{@smolt}/summary").int_at("total.detections") == 10
 }
 
 test "the smolt's track has four suspect detections" {
@@ -124,16 +118,15 @@ const at_weir = "Weir 44.5 R1+R2 02T23:30 to 03T00:42: 4"
 const at_r4 = "- null R4 04T15:00 to 04T15:02: 2"
 
 fn River.expect_visits(self, client: TestClient) {
-  path = "/deployments/{@smolt}"
-  expect visits(client, path) == [at_weir, at_r4]
-  expect visits(client, path, "gap=86400") == [at_weir, at_r4]
-  expect visits(client, path, "from=2026-06-03&to=2026-06-03") == [at_weir]
-  expect visits(client, path, "to=2026-06-02") == [at_weir]
-  expect visits(client, path, "from=2026-06-05").is_empty()
-  expect visits(client, path, "gap=3599")
+  expect visits(client, @smolt) == [at_weir, at_r4]
+  expect visits(client, @smolt, "gap=86400") == [at_weir, at_r4]
+  expect visits(client, @smolt, "from=2026-06-03&to=2026-06-03") == [at_weir]
+  expect visits(client, @smolt, "to=2026-06-02") == [at_weir]
+  expect visits(client, @smolt, "from=2026-06-05").is_empty()
+  expect visits(client, @smolt, "gap=3599")
     == ["Weir 44.5 R1 02T23:30 to 02T23:30: 1", "Weir 44.5 R1+R2 03T00:30 to 03T00:42: 3", at_r4]
 
-  expect visits(client, path, "suspects=keep") == [
+  expect visits(client, @smolt, "suspects=keep") == [
     "Weir 44.5 R1+R2 02T23:30 to 03T00:40: 3",
     "=Bay 44.25 R3 03T00:41 to 03T00:41: 1",
     "Weir 44.75 R2 03T00:42 to 03T00:42: 1",
@@ -149,9 +142,9 @@ test "the smolt has two visits, or seven with its suspect detections" {
     river = River()
     river.expect_visits(river.ann.client)
 
-    smolt = "\{\"deployment\":\"{river.smolt}\","
+    smolt = "\{\"deployment\":\"{id_of(river.smolt)}\","
       + `"code":"T1","animal":"Smolt 7","species":"Salmo salar",`
-    expect all_items(river.olga.client, "/deployments/{river.smolt}/visits?") == [
+    expect all_items(river.olga.client, "{river.smolt}/visits?") == [
       smolt
         + `"station":"Weir","latitude":44.5,"longitude":-63.5,"receivers":["R1","R2"],`
         + `"arrived":"2026-06-02T23:30:00.000Z","left":"2026-06-03T00:42:00.000Z","detections":4}`,
@@ -165,30 +158,32 @@ test "the smolt has two visits, or seven with its suspect detections" {
 test "the smolt gains a visit with another day, and loses it when that day is held" {
   with_server(() => {
     river = River()
-    (ann, bob, path) = (river.ann.client, river.bob.client, "/deployments/{river.smolt}")
+    (ann, bob, path) = (river.ann.client, river.bob.client, river.smolt)
     expect ann.patch(path, `{"last_day":"2026-06-06"}`).status() == 200
     expect river.suspects(ann) == ([3, 5, 6], 11)
     expect visits(ann, path) == [at_weir, at_r4, "Weir 44.5 R1 05T23:50 to 06T00:10: 2"]
 
-    rival = river.bob.register(
-      add_project(river.bob),
-      `{"code":"T1","animal":"Cod","species":"Gadus morhua",`
-        + `"first_day":"2026-06-06","last_day":"2026-06-06","embargo_until":"2099-01-01"}`,
-    )
+    day = "2026-06-06"
+    rival =
+      deploy(river.bob, add_project(river.bob), "T1", day, day, "2099-01-01", "Cod", "Gadus morhua")
     for client in [ann, bob] {
       river.expect_track(client)
       river.expect_visits(client)
     }
 
-    expect visits(bob, "/deployments/{rival}", "suspects=keep").is_empty()
+    expect visits(bob, rival, "suspects=keep").is_empty()
   })
 }
 
 fn River.add_eel(self) -> Text {
-  @ann.register(
+  deploy(
+    @ann,
     @project,
-    `{"code":"T0","animal":"Eel, large","species":"Anguilla rostrata",`
-      + `"first_day":"2026-06-01","embargo_until":"2099-01-01"}`,
+    "T0",
+    "2026-06-01",
+    embargo_until: "2099-01-01",
+    animal: "Eel, large",
+    species: "Anguilla rostrata",
   )
 }
 
@@ -201,7 +196,7 @@ test "a project's visits go by code, and only its members get the embargoed eel'
 
     for outsider in [river.bob.client, river.olga.client, admin()] {
       expect visits(outsider, path) == [at_weir, at_r4]
-      refusal = outsider.get("/deployments/{eel}/visits")
+      refusal = outsider.get("{eel}/visits")
       expect refusal.status() == 404
       for unknown in ["/deployments/unknown/visits", "/projects/unknown/visits"] {
         reply = outsider.get(unknown)
@@ -218,11 +213,12 @@ test "a CSV has every visit that its viewer may see, whatever the limit and the 
   with_server(() => {
     river = River()
     (ann, path) = (river.ann.client, "/projects/{river.project}/visits")
-    eel = "{river.add_eel()},T0,\"Eel, large\",Anguilla rostrata,'=Bay,44.25,-63.25,R3,"
+    embargoed = river.add_eel()
+    eel = "{id_of(embargoed)},T0,\"Eel, large\",Anguilla rostrata,'=Bay,44.25,-63.25,R3,"
       + "2026-06-07T08:00:00.000Z,2026-06-07T08:05:00.000Z,2\r\n"
-    smolt = "{river.smolt},T1,Smolt 7,Salmo salar,Weir,44.5,-63.5,R1 R2,"
+    smolt = "{id_of(river.smolt)},T1,Smolt 7,Salmo salar,Weir,44.5,-63.5,R1 R2,"
       + "2026-06-02T23:30:00.000Z,2026-06-03T00:42:00.000Z,4\r\n"
-      + "{river.smolt},T1,Smolt 7,Salmo salar,,,,R4,"
+      + "{id_of(river.smolt)},T1,Smolt 7,Salmo salar,,,,R4,"
       + "2026-06-04T15:00:00.000Z,2026-06-04T15:02:00.000Z,2\r\n"
 
     file = ann.get("{path}?format=csv&limit=1")
@@ -235,8 +231,8 @@ test "a CSV has every visit that its viewer may see, whatever the limit and the 
 
     for outsider in [river.bob.client, river.olga.client, admin()] {
       expect outsider.get("{path}?format=csv").body == header + smolt
-      expect outsider.get("/deployments/{river.smolt}/visits?format=csv").body == header + smolt
-      expect outsider.get("/deployments/{eel.cut(',').0}/visits?format=csv").status() == 404
+      expect outsider.get("{river.smolt}/visits?format=csv").body == header + smolt
+      expect outsider.get("{embargoed}/visits?format=csv").status() == 404
     }
   })
 }
@@ -248,7 +244,7 @@ test "no name runs as a formula, or breaks out of its cell" {
     add_receiver(river.olga, "R5")
     place = json.object().put("station", station).put("latitude", -1).put("longitude", 0).finish()
     river.olga.send_log("R5", place, ("01", "11"), [("T1", "01T09:00:00"), ("T1", "01T09:01:00")])
-    path = "/deployments/{river.smolt}"
+    path = river.smolt
     expect river.ann.client.patch(path, `{"animal":"+1+1","species":"@A1"}`).status() == 200
 
     rows = csv.rows(river.ann.client.get("{path}/visits?format=csv").body, ',')
@@ -260,7 +256,7 @@ test "no name runs as a formula, or breaks out of its cell" {
 test "a visit that grows past a page's cursor doesn't come again in part" {
   with_server(() => {
     river = River()
-    (ann, path) = (river.ann.client, "/deployments/{river.smolt}/visits?gap=86400")
+    (ann, path) = (river.ann.client, "{river.smolt}/visits?gap=86400")
     add_receiver(river.olga, "R5")
     next = ann.get("{path}&limit=1").text_at("next")
     river.olga.send_log("R5", weir, ("01", "11"), [("T1", "02T09:00:00"), ("T1", "02T09:01:00")])
@@ -274,7 +270,7 @@ test "a visit that grows past a page's cursor doesn't come again in part" {
 test "a bad option gets 400" {
   with_server(() => {
     river = River()
-    (ann, path) = (river.ann.client, "/deployments/{river.smolt}")
+    (ann, path) = (river.ann.client, river.smolt)
     for query in ["cursor=zz", "from=2026-02-30", "to=6", "from=2026-06-04&to=2026-06-03"] {
       expect ann.get("{path}/detections?{query}").status() == 400
       expect ann.get("{path}/visits?{query}").status() == 400
