@@ -2,7 +2,10 @@
 // replies.
 import json
 import server/scenarios { Reply, TestClient, kill, move_clock, start }
-import ./helpers { Person, add_person, add_project, add_receiver, admin, all_items, with_server }
+import ./helpers {
+  Comparison, Person, Ping, SentLog, add_person, add_project, add_receiver, admin, all_items,
+  with_server,
+}
 import ./plain { admin_id, day_ms, Deployment, Fields, Log, march, Model, Place, Query }
 
 // Logs and deployments are in the first days of January, and embargoes end in the first of March.
@@ -59,19 +62,12 @@ fn code_of(code: Pair) -> Text {
 }
 
 fn body_of(log: Log) -> Text {
-  pings = log.pings.keys().map(((code, reading)) => {
-    json.object().put("code", code).put("receiver_time", Moment.from_ms(reading)).finish()
-  })
-
   ends = [log.start, log.end].map(((reading, true_time)) => {
-    json.object()
-      .put("receiver_time", Moment.from_ms(reading))
-      .put("true_time", Moment.from_ms(true_time))
-      .finish()
+    Comparison { receiver_time: Moment.from_ms(reading), true_time: Moment.from_ms(true_time) }
   })
 
-  "\{\"place\":{json.encode(log.place)},"
-    + "\"start\":{ends[0]},\"end\":{ends[1]},\"pings\":[{pings.join(",")}]}"
+  pings = log.pings.keys().map(((code, at)) => Ping { code, receiver_time: Moment.from_ms(at) })
+  json.encode(SentLog { place: some(log.place), start: ends[0], end: ends[1], pings })
 }
 
 data Tagging { code: Pair, species: Pair, first_day: Day, last_day: Day?, embargo_until: Day? }

@@ -1,42 +1,39 @@
-import json
-import time
 import server/scenarios { move_clock }
-import ./helpers { add_person, add_project, add_receiver, deploy, track, with_server }
+import ./helpers {
+  add_log, add_person, add_project, add_receiver, deploy, log_of, moment, track, with_server,
+}
 
 with scenarios
 
-// Each end is a receiver's time and a true time, and each ping is T1's.
-fn log_between(start: (Str, Str), end: (Str, Str), pings: [Str] = []) -> Text {
-  ends = [start, end].map(((reading, true_time)) => {
-    json.object().put("receiver_time", "{reading}Z").put("true_time", "{true_time}Z").finish()
-  })
+const june_1 = "2026-06-01"
+const june_11 = "2026-06-11"
 
-  items = pings.map(at => json.object().put("code", "T1").put("receiver_time", "{at}Z").finish())
-  "\{\"start\":{ends[0]},\"end\":{ends[1]},\"pings\":[{items.join(",")}]}"
-}
+// The most that a clock may gain or lose in those ten days.
+const most_drift = 24m + 24s
+
+// How far ahead a clock is that shows June 2062 in June 2026.
+const to_2062 = moment("2062-06-01") - moment(june_1)
 
 test "a log with a mistyped year is refused, and one that drifts by just the limit isn't" {
   with_server(() => {
     (ann, olga) = (add_person("ann"), add_person("olga", ["owner"]))
     for serial in ["R1", "R2"] { add_receiver(olga, serial) }
-    (june_1, june_11) = ("2026-06-01T00:00:00", "2026-06-11T00:00:00")
-    for end in [
-      ("2026-06-11T00:02:00", "2027-06-11T00:00:00"),
-      ("2026-06-11T00:24:24.001", june_11),
-      ("2026-06-10T23:35:35.999", june_11),
+    pings = [("T1", "2026-06-06T00:01")]
+    for log in [
+      // The receiver's clock ends at 2026-06-11T00:02, a year short of the mistyped true time.
+      log_of(june_1, "2027-06-11", pings, gain: 2m - 24h * 365),
+      log_of(june_1, june_11, pings, gain: most_drift + 1ms),
+      log_of(june_1, june_11, pings, gain: -most_drift - 1ms),
     ] {
-      log = log_between((june_1, june_1), end, ["2026-06-06T00:01:00"])
       refusal = olga.client.post("/receivers/R1/logs", log)
       expect refusal.status() == 400 and refusal.text_at("error") == "implausible_drift"
     }
 
     expect olga.client.get("/receivers/R1/logs").int_at("items.size") == 0
 
-    gaining =
-      log_between((june_1, june_1), ("2026-06-11T00:24:24", june_11), ["2026-06-06T00:12:12"])
-    expect olga.client.post("/receivers/R1/logs", gaining).status() == 201
-    losing = log_between(("2000-01-01T00:00:00", june_1), ("2000-01-10T23:35:36", june_11))
-    expect olga.client.post("/receivers/R2/logs", losing).status() == 201
+    add_log(olga, "R1", log_of(june_1, june_11, [("T1", "2026-06-06T00:12:12")], gain: most_drift))
+    to_2000 = moment("2000-01-01") - moment(june_1)
+    add_log(olga, "R2", log_of(june_1, june_11, [], lead: to_2000, gain: -most_drift))
 
     fish = deploy(ann, add_project(ann), "T1", "2026-05-01")
     detections = ann.client.get("{fish}/detections")
@@ -45,36 +42,27 @@ test "a log with a mistyped year is refused, and one that drifts by just the lim
   })
 }
 
-// A log of the ten days up to this time, from a receiver whose clock is right.
-fn log_ending(at: Moment, pings: [Str] = []) -> Text {
-  (start, end) = ("{at - 240h}".trim_suffix("Z"), "{at}".trim_suffix("Z"))
-  log_between((start, start), (end, end), pings)
-}
-
-fn now() -> Moment {
-  time.parse("2027-03-01T09:00:00Z") else panic("that's a time")
-}
+// Each scene starts just after 03-01T09:00, so these two logs end in 23 and in 25 hours.
+const ends_in_time = log_of("02-20T08:00", "03-02T08:00", [])
+const ends_too_late = log_of("02-20T10:00", "03-02T10:00", [])
 
 test "a log that ends over a day from now is refused, whatever its receiver's clock showed" {
   with_server(() => {
     olga = add_person("olga", ["owner"])
     for serial in ["R4", "R5"] { add_receiver(olga, serial) }
-    (start, end) = ("2062-06-01T00:00:00", "2062-06-11T00:00:00")
-    mistyped = log_between((start, start), (end, end), ["2062-06-02T00:00:00"])
-    for log in [mistyped, log_ending(now() + 25h)] {
+    mistyped = log_of("2062-06-01", "2062-06-11", [("T1", "2062-06-02")])
+    for log in [mistyped, ends_too_late] {
       refusal = olga.client.post("/receivers/R4/logs", log)
       expect refusal.status() == 400 and refusal.text_at("error") == "future_log"
     }
 
     expect olga.client.get("/receivers/R4/logs").int_at("items.size") == 0
-    expect olga.client.post("/receivers/R4/logs", log_ending(now() + 23h)).status() == 201
+    add_log(olga, "R4", ends_in_time)
 
     // It's refused as such even if it overlaps another log.
-    expect olga.client.post("/receivers/R4/logs", log_ending(now() + 25h)).text_at("error")
-      == "future_log"
+    expect olga.client.post("/receivers/R4/logs", ends_too_late).text_at("error") == "future_log"
 
-    fast = log_between((start, "2026-06-01T00:00:00"), (end, "2026-06-11T00:00:00"))
-    expect olga.client.post("/receivers/R5/logs", fast).status() == 201
+    add_log(olga, "R5", log_of(june_1, june_11, [], lead: to_2062))
   })
 }
 
@@ -82,12 +70,12 @@ test "a log from the future that has another fault is refused for that" {
   with_server(() => {
     olga = add_person("olga", ["owner"])
     add_receiver(olga, "R1")
-    (start, end) = ("2062-06-01T00:00:00", "2062-06-11T00:00:00")
+    (start, end) = ("2062-06-01", "2062-06-11")
     send = "/receivers/R1/logs"
-    drifting = log_between((start, start), ("2062-06-12T00:00:00", end))
+    drifting = log_of(start, end, [], gain: 24h)
     expect olga.client.post(send, drifting).text_at("error") == "implausible_drift"
-    expect olga.client.post(send, log_between((end, end), (start, start))).text_at("field") == "end"
-    outside = log_between((start, start), (end, end), ["2026-06-02T00:00:00"])
+    expect olga.client.post(send, log_of(end, start, [])).text_at("field") == "end"
+    outside = log_of(start, end, [("T1", "2026-06-02")])
     expect olga.client.post(send, outside).text_at("field") == "pings[0].receiver_time"
   })
 }
@@ -97,7 +85,7 @@ test "a stored log from the future is still routed, listed and removable" {
     ann = add_person("ann")
     fish = deploy(ann, add_project(ann), "T1", "01-01")
     add_receiver(ann, "R1")
-    (logs, log) = ("/receivers/R1/logs", log_ending(now() + 240h, ["2027-03-09T00:00:00"]))
+    (logs, log) = ("/receivers/R1/logs", log_of("03-01T09:00", "03-11T09:00", [("T1", "03-09")]))
     move_clock(240h)
     expect ann.client.post(logs, log).status() == 201
     move_clock(-240h)
@@ -105,6 +93,6 @@ test "a stored log from the future is still routed, listed and removable" {
     expect track(ann.client, fish) == ["03-09T00:00 R1"]
     expect ann.client.get(logs).int_at("items.0.detections") == 1
     expect ann.client.post(logs, log).text_at("error") == "future_log"
-    expect ann.client.delete("{logs}/{now()}").status() == 204
+    expect ann.client.delete("{logs}/{moment("03-01T09:00")}").status() == 204
   })
 }

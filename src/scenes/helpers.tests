@@ -1,8 +1,10 @@
 // The steps that scenes share. A scene runs the real server on a simulated network, disk and clock,
 // and starts on 2027-03-01.
-import json
+import json { Json }
+import time
 import server/scenarios { Reply, TestClient, as_user }
 import ../main
+import ./plain { Place }
 
 const admin_token = "the-administrators-token"
 
@@ -38,26 +40,53 @@ pub fn add_receiver(owner: Person, serial: Str) {
   expect owner.client.post("/receivers", body).status() == 201
 }
 
-// A log from a receiver whose clock is right. Its days are in 2027, as in "01-31", and so are its
-// pings' times, as in "01-31T23:59".
-pub fn log_of(start: Str, end: Str, pings: [(Str, Str)]) -> Text {
-  place = `{"station":"Weir","latitude":44.5,"longitude":-63.5}`
-  items = pings.map(((code, at)) => {
-    json.object().put("code", code).put("receiver_time", "2027-{at}:00Z").finish()
-  })
-
-  "\{\"place\":{place},\"start\":{midnight(start)},\"end\":{midnight(end)},"
-    + "\"pings\":[{items.join(",")}]}"
-}
-
-fn midnight(day: Str) -> Text {
-  at = "2027-{day}T00:00:00Z"
-  json.object().put("receiver_time", at).put("true_time", at).finish()
-}
-
 // A day or a time that begins with its month, as "01-31" does, is in 2027.
 fn with_year(text: Str) -> Text {
   if text.get(2) == '-' { "2027-{text}" } else { text }
+}
+
+// Reads a UTC time such as "2026-06-02T10:00:00.001", "01-31T23:59" or "01-31", which is midnight.
+pub fn moment(text: Str) -> Moment {
+  given = with_year(text)
+  zeros = "0000-00-00T00:00:00".slice(given.size, 19) else ""
+  time.parse("{given}{zeros}Z") else panic("{text} isn't a time")
+}
+
+pub data Comparison { receiver_time: Moment, true_time: Moment }
+pub data Ping { code: Text, receiver_time: Moment }
+
+// A `place` of none is left out, and `some(none)` is sent as null.
+pub data SentLog { place: Place??, start: Comparison, end: Comparison, pings: List<Ping> }
+pub SentLog is Json
+
+pub const weir = Place { station: "Weir", latitude: 44.5, longitude: -63.5 }
+
+// The body of a log. Its ends are true times, and its pings' times are by the receiver's clock,
+// which starts ahead by `lead` and has added `gain` by the end. Times are written as for `moment`.
+pub fn log_of(
+  start: Str,
+  end: Str,
+  pings: [(Str, Str)],
+  place: Place? = weir,
+  lead: Duration = 0s,
+  gain: Duration = 0s,
+) -> Text {
+  json.encode(SentLog {
+    place: if place is none { none } else { some(place) },
+    start: Comparison { receiver_time: moment(start) + lead, true_time: moment(start) },
+    end: Comparison { receiver_time: moment(end) + lead + gain, true_time: moment(end) },
+    pings: pings.map(((code, at)) => Ping { code, receiver_time: moment(at) }),
+  })
+}
+
+pub fn add_log(owner: Person, serial: Str, log: Str) {
+  expect owner.client.post("/receivers/{serial}/logs", log).status() == 201
+}
+
+// Registers a receiver, and uploads its log for January and February.
+pub fn upload(owner: Person, serial: Str, pings: [(Str, Str)]) {
+  add_receiver(owner, serial)
+  add_log(owner, serial, log_of("01-01", "03-01", pings))
 }
 
 // Registers a deployment, and returns its path. Its days are written as "2026-06-01" or "06-01".
@@ -93,13 +122,6 @@ pub fn deployment_of(
     .put("last_day", last_day.map(day => with_year(day)))
     .put("embargo_until", embargo_until.map(day => with_year(day)))
     .finish()
-}
-
-// Registers a receiver, and uploads its log for January and February.
-pub fn upload(owner: Person, serial: Str, pings: [(Str, Str)]) {
-  add_receiver(owner, serial)
-  expect owner.client.post("/receivers/{serial}/logs", log_of("01-01", "03-01", pings)).status()
-    == 201
 }
 
 // Reads every page of a list, and expects all but the last to be full. The path ends in "?" or "&".

@@ -1,9 +1,10 @@
 import json
 import server/scenarios { move_clock, stored_rows }
 import ./helpers {
-  add_person, add_project, add_receiver, admin, deploy, exchange, log_of, upload, with_server,
+  add_person, add_project, add_receiver, admin, deploy, exchange, log_of, upload, weir, with_server,
   with_token,
 }
+import ./plain { Place }
 
 with scenarios
 
@@ -40,8 +41,8 @@ test "a log that repeats part of another is refused" {
       log_of("01-19", "01-30", []),
       log_of("01-01", "01-10", pings[..1]),
       log_of("01-20", "01-30", pings[1..]),
-      log.replace(`"true_time":"2027`, `"true_time":"2026`),
-      log.replace("Weir", "Dam"),
+      log_of("2026-01-10", "2026-01-20", pings, lead: 24h * 365),
+      log_of("01-10", "01-20", pings, Place { ..weir, station: "Dam" }),
     ] {
       expect oz.client.post(logs, other).text_at("error") == "overlaps"
     }

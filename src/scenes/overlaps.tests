@@ -1,8 +1,8 @@
 import json
 import server/scenarios
 import ./helpers {
-  Person, add_person, add_project, add_receiver, admin, all_items, all_pages, deploy, id_of, log_of,
-  track, with_server,
+  Person, add_log, add_person, add_project, add_receiver, admin, all_items, all_pages, deploy,
+  id_of, log_of, track, with_server,
 }
 import ./plain
 
@@ -22,11 +22,9 @@ test "when two embargoed deployments overlap, both projects can find the clash" 
   with_server(() => {
     (ann, bob, olga) = (add_person("ann"), add_person("bob"), add_person("olga", ["owner"]))
     (a, b) = (add_project(ann), add_project(bob))
-    log = `{"start":{"receiver_time":"2026-06-01T00:00:00Z","true_time":"2026-06-01T00:00:00Z"},`
-      + `"end":{"receiver_time":"2026-06-11T00:24:24Z","true_time":"2026-06-11T00:00:00Z"},`
-      + `"pings":[{"code":"T1","receiver_time":"2026-06-06T00:12:12Z"}]}`
+    log = log_of("2026-06-01", "2026-06-11", [("T1", "2026-06-06T00:12:12")], gain: 24m + 24s)
     add_receiver(olga, "R1")
-    expect olga.client.post("/receivers/R1/logs", log).status() == 201
+    add_log(olga, "R1", log)
     da = deploy(ann, a, "T1", "2026-05-01", "2026-12-31", "2099-01-01")
     expect track(ann.client, da) == ["06-06T00:00 R1"]
 

@@ -1,26 +1,16 @@
-// The owner's worked cases for a summary's days. Times are in June 2026, and are written as in
-// "02T10:00:00".
-import json
-import time
+// The owner's worked cases for a summary's days.
 import server/scenarios { TestClient }
-import ./helpers { Person, add_person, add_project, add_receiver, admin, deploy, with_server }
+import ./helpers {
+  Person, add_log, add_person, add_project, add_receiver, admin, deploy, log_of, with_server,
+}
 
 with scenarios
 
-fn in_june(at: Str) -> Moment { time.parse("2026-06-{at}Z") else panic("that's a time") }
-
-// The log runs from the 1st to the 11th. Its pings' times are by the receiver's clock, which is
-// ahead by `lead` throughout.
-fn Person.send_log(self, serial: Str, code: Str, times: [Str], lead: Duration = 0s) {
-  ends = [in_june("01T00:00:00"), in_june("11T00:00:00")].map(at => {
-    json.object().put("receiver_time", at + lead).put("true_time", at).finish()
-  })
-
-  pings =
-    times.map(at => json.object().put("code", code).put("receiver_time", in_june(at)).finish())
-  body = "\{\"start\":{ends[0]},\"end\":{ends[1]},\"pings\":[{pings.join(",")}]}"
-  add_receiver(self, serial)
-  expect @client.post("/receivers/{serial}/logs", body).status() == 201
+// Registers a receiver, and uploads its log from June 1 to 11.
+fn add_heard(owner: Person, serial: Str, code: Str, times: [Str], lead: Duration = 0s) {
+  pings = times.map(at => (code, at))
+  add_receiver(owner, serial)
+  add_log(owner, serial, log_of("2026-06-01", "2026-06-11", pings, place: none, lead: lead))
 }
 
 // The detections and the deployments in a summary's total.
@@ -44,7 +34,10 @@ test "a summary covers just its days, by corrected time, and no days show an emb
     (ann, bob) = (add_person("ann", ["researcher"]), add_person("bob", ["researcher"]))
     (olga, project) = (add_person("olga", ["owner"]), add_project(ann))
     da = deploy(ann, project, "T1", "2026-06-01")
-    olga.send_log("R1", "T1", ["02T00:00:00", "02T10:00:00", "02T23:59:59.999", "03T00:00:00"])
+    add_heard(olga, "R1", "T1", [
+      "2026-06-02T00:00:00", "2026-06-02T10:00:00", "2026-06-02T23:59:59.999",
+      "2026-06-03T00:00:00",
+    ])
     paths = ["", "/projects/{project}", da, "/receivers/R1"].map(scope => "{scope}/summary")
     for path in paths {
       expect ann.client.get("{path}?{the_2nd}").json_at("total")
@@ -56,7 +49,7 @@ test "a summary covers just its days, by corrected time, and no days show an emb
       expect total(ann.client, "{path}?from=&to=") == (4, 1)
     }
 
-    olga.send_log("R2", "T1", ["03T00:30:00"], lead: 1h)
+    add_heard(olga, "R2", "T1", ["2026-06-03T00:30:00"], lead: 1h)
     expect total(ann.client, "/summary?by=receiver&{the_2nd}") == (4, 1)
     expect receivers(ann.client, the_2nd) == ["R1 3", "R2 1"]
     expect receivers(ann.client, "from=2026-06-03&to=2026-06-03") == ["R1 1"]
@@ -70,7 +63,7 @@ test "a summary covers just its days, by corrected time, and no days show an emb
     }
 
     db = deploy(bob, add_project(bob), "T2", "2026-06-01", embargo_until: "9999-01-01")
-    olga.send_log("R3", "T2", ["02T12:00:00"])
+    add_heard(olga, "R3", "T2", ["2026-06-02T12:00:00"])
     expect total(bob.client, "/summary?{the_2nd}") == (5, 2)
     for outsider in [ann.client, olga.client, admin()] {
       expect total(outsider, "/summary?{the_2nd}") == (4, 1)

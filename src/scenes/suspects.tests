@@ -1,6 +1,6 @@
 import server/scenarios { TestClient }
 import ./helpers {
-  add_person, add_project, add_receiver, all_items, deploy, log_of, upload, with_server,
+  add_log, add_person, add_project, add_receiver, all_items, deploy, log_of, upload, with_server,
 }
 
 with scenarios
@@ -14,26 +14,22 @@ fn flags(client: TestClient, deployment: Str) -> List<Bool> {
 
 test "a detection is suspect unless its receiver has another within an hour" {
   // The two are in one batch, on either side of midnight, in two logs, or both.
-  (first, second) = each(("01-10T10:00", "01-10T11:00"), ("01-10T23:00", "01-11T00:00"))
+  (first, between, hour_later) = each(
+    ("01-10T10:00", "01-10T10:30", "01-10T11:00"),
+    ("01-10T23:00", "01-10T23:30", "01-11T00:00"),
+  )
   has_two_logs = each(false, true)
   is_too_late = each(false, true)
   with_server(() => {
     ann = add_person("ann")
     fish = deploy(ann, add_project(ann), "A", "01-01")
     add_receiver(ann, "R1")
-    between = first.replace(":00", ":30")
-    logs: List<Text> = if has_two_logs {
-      [
-        log_of("01-01", "02-01", [("A", first)]).replace("02-01T00:00", between),
-        log_of("01-01", "02-01", [("A", second)]).replace("01-01T00:00", between),
-      ]
+    second = if is_too_late { "{hour_later}:00.001" } else { "{hour_later}:00" }
+    if has_two_logs {
+      add_log(ann, "R1", log_of("01-01", between, [("A", first)]))
+      add_log(ann, "R1", log_of(between, "02-01", [("A", second)]))
     } else {
-      [log_of("01-01", "02-01", [("A", first), ("A", second)])]
-    }
-
-    for log in logs {
-      sent = if is_too_late { log.replace("{second}:00Z", "{second}:00.001Z") } else { log }
-      expect ann.client.post("/receivers/R1/logs", sent).status() == 201
+      add_log(ann, "R1", log_of("01-01", "02-01", [("A", first), ("A", second)]))
     }
 
     expect flags(ann.client, fish) == [is_too_late, is_too_late]

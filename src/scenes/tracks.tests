@@ -1,7 +1,7 @@
 import server/scenarios { move_clock }
 import ./helpers {
-  add_person, add_project, add_receiver, admin, all_items, deploy, log_of, track, upload,
-  with_server,
+  add_log, add_person, add_project, add_receiver, admin, all_items, deploy, log_of, moment, track,
+  upload, with_server,
 }
 
 with scenarios
@@ -14,10 +14,9 @@ test "a detection goes by its corrected time, and not the receiver's" {
       (deploy(ann, project, "A", "01-01", "01-05"), deploy(ann, project, "A", "01-06"))
 
     // The receiver gains twenty minutes in ten days, so it's ten ahead when January 6 begins.
-    log = log_of("01-01", "01-11", [("a", "01-06T00:05"), ("a", "01-06T00:10")])
-      .replace(`"receiver_time":"2027-01-11T00:00`, `"receiver_time":"2027-01-11T00:20`)
+    log = log_of("01-01", "01-11", [("a", "01-06T00:05"), ("a", "01-06T00:10")], gain: 20m)
     add_receiver(oz, "R1")
-    expect oz.client.post("/receivers/R1/logs", log).status() == 201
+    add_log(oz, "R1", log)
 
     expect track(ann.client, early) == ["01-05T23:55 R1"]
     expect ann.client.get("{late}/detections").json_at("items")
@@ -114,16 +113,11 @@ test "a track can be paged in any year, with pings that are corrected to the sam
     fish = deploy(ann, add_project(ann), "A", "{year}-12-30", "{year}-12-31", "{year}-12-31")
 
     // The receiver's clock runs for ten minutes in one true millisecond.
-    log = log_of("01-01", "12-01", [
-      ("A", "01-01T00:01"),
-      ("A", "01-01T00:02"),
-      ("A", "01-01T00:10"),
-    ])
-      .replace(`"receiver_time":"2027-12-01T00:00`, `"receiver_time":"2027-01-01T00:10`)
-      .replace(`"true_time":"2027-01-01T00:00:00Z`, "\"true_time\":\"{year}-12-30T23:59:59.999Z")
-      .replace(`"true_time":"2027-12-01T00:00:00Z`, "\"true_time\":\"{year}-12-31T00:00:00Z")
+    (start, end) = ("{year}-12-30T23:59:59.999", "{year}-12-31")
+    pings = [("A", "01-01T00:01"), ("A", "01-01T00:02"), ("A", "01-01T00:10")]
+    log = log_of(start, end, pings, lead: moment("01-01") - moment(start), gain: 10m - 1ms)
     add_receiver(ann, "R1")
-    expect ann.client.post("/receivers/R1/logs", log).status() == 201
+    add_log(ann, "R1", log)
 
     expect track(ann.client, fish, limit: 1)
       == ["12-30T23:59 R1", "12-30T23:59 R1", "12-31T00:00 R1"]

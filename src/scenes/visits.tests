@@ -1,42 +1,22 @@
 // A smolt and an eel pass four receivers in June 2026. These are the owner's worked cases for
-// suspect detections and visits, and times are written as in "02T23:30:00".
+// suspect detections and visits.
 import csv
 import json { Json }
-import time
 import server/scenarios { TestClient }
 import ./helpers {
-  Person, add_person, add_project, add_receiver, admin, all_items, deploy, id_of, with_server,
+  Person, add_log, add_person, add_project, add_receiver, admin, all_items, deploy, id_of, log_of,
+  weir, with_server,
 }
+import ./plain { Place }
 
 with scenarios
 
-fn in_june(at: Str) -> Moment { time.parse("2026-06-{at}Z") else panic("that's a time") }
+const upper_weir = Place { station: "Weir", latitude: 44.75, longitude: -63.5 }
+const bay = Place { station: "=Bay", latitude: 44.25, longitude: -63.25 }
 
-// The times are corrected ones, and the receiver's clock is ahead by `lead` throughout.
-fn Person.send_log(
-  self,
-  serial: Str,
-  place: Str,
-  days: (Str, Str),
-  pings: [(Str, Str)],
-  lead: Duration = 0s,
-) {
-  ends = [days.0, days.1].map(day => {
-    at = in_june("{day}T00:00:00")
-    json.object().put("receiver_time", at + lead).put("true_time", at).finish()
-  })
-
-  items = pings.map(((code, at)) => {
-    json.object().put("code", code).put("receiver_time", in_june(at) + lead).finish()
-  })
-
-  body = "\{\"place\":{place},\"start\":{ends[0]},\"end\":{ends[1]},\"pings\":[{items.join(",")}]}"
-  expect @client.post("/receivers/{serial}/logs", body).status() == 201
-}
-
-const weir = `{"station":"Weir","latitude":44.5,"longitude":-63.5}`
-const upper_weir = `{"station":"Weir","latitude":44.75,"longitude":-63.5}`
-const bay = `{"station":"=Bay","latitude":44.25,"longitude":-63.25}`
+const june_1 = "2026-06-01"
+const june_3 = "2026-06-03"
+const june_11 = "2026-06-11"
 
 // `smolt` is the path of a deployment in Ann's `project`.
 data River { ann: Person, bob: Person, olga: Person, project: Text, smolt: Text }
@@ -45,24 +25,23 @@ fn River.new() -> River {
   (ann, bob) = (add_person("ann", ["researcher"]), add_person("bob", ["researcher"]))
   olga = add_person("olga", ["owner"])
   for serial in ["R1", "R2", "R3", "R4"] { add_receiver(olga, serial) }
-  olga.send_log("R1", weir, ("01", "03"), [("T1", "02T23:30:00")])
-  olga.send_log("R1", weir, ("03", "11"), [
-    ("T1", "03T00:30:00"),
-    ("T1", "05T23:50:00"),
-    ("T1", "06T00:10:00"),
-  ])
-  olga.send_log("R2", upper_weir, ("01", "11"), [("T1", "03T00:40:00"), ("T1", "03T00:42:00")], 2h)
-  olga.send_log("R3", bay, ("01", "11"), [
-    ("T1", "03T00:41:00"),
-    ("T0", "07T08:00:00"),
-    ("T0", "07T08:05:00"),
-  ])
-  olga.send_log("R4", "null", ("01", "11"), [
-    ("T1", "04T10:00:00"),
-    ("T1", "04T11:00:00.001"),
-    ("T1", "04T15:00:00"),
-    ("T1", "04T15:02:00"),
-  ])
+  add_log(olga, "R1", log_of(june_1, june_3, [("T1", "2026-06-02T23:30")], weir))
+  later = [("T1", "2026-06-03T00:30"), ("T1", "2026-06-05T23:50"), ("T1", "2026-06-06T00:10")]
+  add_log(olga, "R1", log_of(june_3, june_11, later, weir))
+
+  // R2's clock is two hours ahead, so these are corrected to 00:40 and 00:42.
+  upstream = [("T1", "2026-06-03T02:40"), ("T1", "2026-06-03T02:42")]
+  add_log(olga, "R2", log_of(june_1, june_11, upstream, upper_weir, lead: 2h))
+
+  in_bay = [("T1", "2026-06-03T00:41"), ("T0", "2026-06-07T08:00"), ("T0", "2026-06-07T08:05")]
+  add_log(olga, "R3", log_of(june_1, june_11, in_bay, bay))
+  unplaced = [
+    ("T1", "2026-06-04T10:00"),
+    ("T1", "2026-06-04T11:00:00.001"),
+    ("T1", "2026-06-04T15:00"),
+    ("T1", "2026-06-04T15:02"),
+  ]
+  add_log(olga, "R4", log_of(june_1, june_11, unplaced, place: none))
 
   project = add_project(ann)
   smolt = deploy(ann, project, "T1", "2026-06-01", "2026-06-05", animal: "Smolt 7")
@@ -242,8 +221,9 @@ test "no name runs as a formula, or breaks out of its cell" {
     river = River()
     station = "=A1\",\r\n\"x"
     add_receiver(river.olga, "R5")
-    place = json.object().put("station", station).put("latitude", -1).put("longitude", 0).finish()
-    river.olga.send_log("R5", place, ("01", "11"), [("T1", "01T09:00:00"), ("T1", "01T09:01:00")])
+    place = Place { station, latitude: -1.0, longitude: 0.0 }
+    pings = [("T1", "2026-06-01T09:00"), ("T1", "2026-06-01T09:01")]
+    add_log(river.olga, "R5", log_of(june_1, june_11, pings, place))
     path = river.smolt
     expect river.ann.client.patch(path, `{"animal":"+1+1","species":"@A1"}`).status() == 200
 
@@ -259,7 +239,8 @@ test "a visit that grows past a page's cursor doesn't come again in part" {
     (ann, path) = (river.ann.client, "{river.smolt}/visits?gap=86400")
     add_receiver(river.olga, "R5")
     next = ann.get("{path}&limit=1").text_at("next")
-    river.olga.send_log("R5", weir, ("01", "11"), [("T1", "02T09:00:00"), ("T1", "02T09:01:00")])
+    pings = [("T1", "2026-06-02T09:00"), ("T1", "2026-06-02T09:01")]
+    add_log(river.olga, "R5", log_of(june_1, june_11, pings, weir))
     expect ann.get(path).int_at("items.0.detections") == 6
 
     rest = ann.get("{path}&cursor={next}")
