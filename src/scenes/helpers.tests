@@ -150,3 +150,12 @@ pub fn track(client: TestClient, deployment: Str, limit: Int = 100) -> List<Text
     "{detection.at("time").text()[5..16]} {detection.at("receiver").text()}"
   })
 }
+
+// Each group of a summary, as "key detections/deployments".
+pub fn groups(client: TestClient, path: Str) -> List<Text> {
+  reply = client.get(path)
+  List.filled_by(reply.int_at("groups.size"), i => {
+    counts = "{reply.int_at("groups.{i}.detections")}/{reply.int_at("groups.{i}.deployments")}"
+    "{reply.text_at("groups.{i}.key")} {counts}"
+  })
+}

@@ -1,16 +1,7 @@
-import server/scenarios { TestClient, move_clock }
-import ./helpers { add_person, add_project, admin, deploy, id_of, upload, with_server }
+import server/scenarios { move_clock }
+import ./helpers { add_person, add_project, admin, deploy, groups, id_of, upload, with_server }
 
 with scenarios
-
-// Each group as "key detections/deployments".
-fn groups(client: TestClient, path: Str) -> List<Text> {
-  reply = client.get(path)
-  List.filled_by(reply.int_at("groups.size"), i => {
-    counts = "{reply.int_at("groups.{i}.detections")}/{reply.int_at("groups.{i}.deployments")}"
-    "{reply.text_at("groups.{i}.key")} {counts}"
-  })
-}
 
 test "a summary counts assigned detections, in each scope and grouping" {
   with_server(() => {
