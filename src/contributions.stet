@@ -75,16 +75,6 @@ pub fn State.contributions(
   starts.map(start => ledger.contribution(start, @log((serial, start)).drift))
 }
 
-// Batches are stored by code, so a log's are scattered. Looking up one of them, or a code's first,
-// takes about ten times as long as passing one in a scan.
-fn State.is_scan_quicker(self, serial: Text, starts: [Int]) -> Bool {
-  @deployments.size() + @batches.size() / 10 < @count_batches(serial, starts)
-}
-
-fn State.count_batches(self, serial: Text, starts: [Int]) -> Int {
-  starts.sum(start => @batches.count_by(it => it.log, (serial, start)))
-}
-
 // Whether the ledger has nothing that it shouldn't.
 spec fn State.is_sound(self, viewer: Viewer, serial: Text, ledger: Ledger) -> Bool {
   every start: Int {
@@ -131,23 +121,6 @@ fn State.credit_by_scan(self, viewer: Viewer, serial: Text, starts: Set<Int>) ->
   ledger
 }
 
-fn State.deployed_codes(self) -> Set<Text> {
-  claim every id: Text {
-    if @deployments.row(id) is some(it) { result.has(it.code) }
-  }
-
-  var codes = Set<Text>()
-  for row in @deployments.all() {
-    invariant every id: Text {
-      if @deployments.row(id) is some(it) { _rest.rows_left().has(id) or codes.has(it.code) }
-    }
-
-    codes.add(row.value().code)
-  }
-
-  codes
-}
-
 // Looks up just those logs' batches, and credits them.
 fn State.credit_by_index(self, viewer: Viewer, serial: Text, starts: Set<Int>) -> Ledger {
   claim every start: Int {
@@ -169,31 +142,6 @@ fn State.credit_by_index(self, viewer: Viewer, serial: Text, starts: Set<Int>) -
   }
 
   ledger
-}
-
-// The keys of those logs' batches, by code and then day.
-fn State.batch_keys(self, serial: Text, starts: Set<Int>) -> List<BatchKey> {
-  claim result.all_distinct(key => key) and result.is_sorted()
-  claim every key: BatchKey {
-    result.has(key) == (@batches.row(key) is not none and key.2 == serial and starts.has(key.3))
-  }
-
-  var keys = List<BatchKey>()
-  for start in starts {
-    invariant keys.all_distinct(key => key)
-    invariant every key: BatchKey {
-      keys.has(key)
-        == (@batches.row(key) is not none
-          and key.2 == serial
-          and starts.has(key.3)
-          and not _rest.has(key.3))
-    }
-
-    keys.append(@batches.all_with_key(it => it.log, (serial, start)).keys())
-  }
-
-  keys.sort()
-  keys
 }
 
 // The last code's calendar, and the last deployment's project. Batches come by code and day, so

@@ -2,11 +2,13 @@
 // change is synced to disk before its response is sent.
 part access
 part archive
+part batches
 part contributions
 part embargo
 part held_pages
 part routing
 part sharing
+part summing
 part suspects
 part validity
 part walks

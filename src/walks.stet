@@ -1,4 +1,4 @@
-// Finds the detections for a track or a summary.
+// Finds a deployment's track, and walks through its detections by day.
 part of state
 
 // A deployment that the viewer may see, with its code's calendar. That's private, since it has the
@@ -140,365 +140,10 @@ pub spec fn State.is_from_track(self, viewer: Viewer, id: Text, sighting: Sighti
   @has_stored(sighting) and @is_in_track(viewer, id, sighting.key())
 }
 
-// What a summary is of, and for which days.
-pub type Subject = everything | project(Text) | deployment(Text) | receiver(Text)
-pub data Scope { subject: Subject, period: Period }
-
-// Whether the viewer may ask about this scope.
-pub spec fn State.has_scope(self, viewer: Viewer, scope: Scope) -> Bool {
-  match scope.subject {
-    :everything => true
-    :project(id) => @projects.row(id) is not none
-    :deployment(id) => @shows(id, viewer)
-    :receiver(serial) => @receivers.row(serial) is not none
-  }
-}
-
-// Whether this deployment's detections at this receiver are the subject's.
-spec fn State.is_about(self, subject: Subject, id: Text, receiver: Text) -> Bool {
-  match subject {
-    :everything => true
-    :project(project) => @deployments.row(id) is some(deployment) and deployment.project == project
-    :deployment(only) => id == only
-    :receiver(serial) => receiver == serial
-  }
-}
-
-// Whether the scope has this batch, if it's this deployment's.
-spec fn State.is_in_scope(self, scope: Scope, id: Text, key: BatchKey) -> Bool {
-  @is_about(scope.subject, id, key.2) and scope.period.includes(key.1)
-}
-
 // Whether this is a stored batch that belongs to this deployment, whose track the viewer may see.
 spec fn State.is_in_track(self, viewer: Viewer, id: Text, key: BatchKey) -> Bool {
   @batches.row(key) is not none
     and @logs.row((key.2, key.3)) is not none
     and @belongs_to(id, key.0, key.1)
     and @shows(id, viewer)
-}
-
-// Whether it has a stored batch of such a track, and that deployment's own row.
-spec fn State.may_count(self, viewer: Viewer, it: Counted) -> Bool {
-  @has_stored(it.sighting)
-    and @is_in_track(viewer, it.id, it.sighting.key())
-    and @deployments.row(it.id) == some(it.deployment)
-}
-
-spec fn has_batch(counted: [Counted], key: BatchKey) -> Bool {
-  any it in counted { it.sighting.key() == key }
-}
-
-// Whether these are the assigned detections in the scope that the viewer may see, and no others.
-pub spec fn State.are_all_assigned(self, viewer: Viewer, scope: Scope, counted: [Counted]) -> Bool {
-  none_lost = every key: BatchKey {
-    every id: Text {
-      if @is_in_track(viewer, id, key) and @is_in_scope(scope, id, key) { has_batch(counted, key) }
-    }
-  }
-
-  none_lost and every it in counted {
-    @may_count(viewer, it) and @is_in_scope(scope, it.id, it.sighting.key())
-  }
-}
-
-// Adds up the assigned sightings in the scope.
-pub fn State.walk_assigned(self, viewer: Viewer, scope: Scope, by: Grouping?) -> Totals {
-  claim succeeds == @has_scope(viewer, scope)
-  claim if succeeds {
-    result.by == by and @are_all_assigned(viewer, scope, result.counted)
-  }
-
-  codes: Set<Text> = match scope.subject {
-    :everything => @deployed_codes()
-    :project(project) => @codes_of(project)
-    :deployment(id) => Set.of([@deployment(viewer, id).code])
-    :receiver(serial) => {
-      if not @receivers.has(serial) { fail error.not_found() }
-      starts = @logs.all().under(serial).keys().map(key => key.1)
-      if @count_batches(serial, starts) <= max_lookups and not @is_scan_quicker(serial, starts) {
-        return @count_by_index(viewer, serial, Set.of(starts), scope.period, by)
-      }
-
-      @deployed_codes()
-    }
-  }
-
-  @count_codes(viewer, scope, codes, by)
-}
-
-// The most of a receiver's batches that are looked up one by one. That keeps all of their keys,
-// unclaimed or not, and this many take up to a third of a request's memory.
-const max_lookups = 1_000_000
-
-fn State.codes_of(self, project: Text) -> Set<Text> {
-  claim succeeds == (@projects.row(project) is not none)
-  claim if succeeds {
-    every id: Text {
-      if @deployments.row(id) is some(it) and it.project == project { result.has(it.code) }
-    }
-  }
-
-  if not @projects.has(project) { fail error.not_found() }
-  var codes = Set<Text>()
-  for row in @deployments.all_with_key(it => it.project, project) {
-    invariant every id: Text {
-      if @deployments.row(id) is some(it) and it.project == project {
-        _rest.rows_left().has(id) or codes.has(it.code)
-      }
-    }
-
-    codes.add(row.value().code)
-  }
-
-  codes
-}
-
-// Whether this is a stored batch in the scope, from a track that the viewer may see.
-spec fn State.is_due(self, viewer: Viewer, scope: Scope, key: BatchKey) -> Bool {
-  any id: Text {
-    @is_in_track(viewer, id, key) and @is_in_scope(scope, id, key)
-  }
-}
-
-spec fn State.counts_in(self, viewer: Viewer, scope: Scope, it: Counted) -> Bool {
-  @may_count(viewer, it) and @is_in_scope(scope, it.id, it.sighting.key())
-}
-
-// Goes through those codes' tracks, so it never comes to an unclaimed batch.
-fn State.count_codes(
-  self,
-  viewer: Viewer,
-  scope: Scope,
-  codes: Set<Text>,
-  by: Grouping?,
-) -> Totals {
-  proved require every key: BatchKey {
-    if @is_due(viewer, scope, key) { codes.has(key.0) }
-  }
-
-  claim result.by == by and @are_all_assigned(viewer, scope, result.counted)
-
-  var totals = Totals.new(by)
-  for code in codes {
-    invariant totals.by == by and every it in totals.counted {
-      @counts_in(viewer, scope, it) and not _rest.has(it.sighting.code)
-    }
-
-    invariant every key: BatchKey {
-      if @is_due(viewer, scope, key) { _rest.has(key.0) or has_batch(totals.counted, key) }
-    }
-
-    @count_code(viewer, scope, code, edit totals)
-  }
-
-  totals
-}
-
-fn State.count_code(self, viewer: Viewer, scope: Scope, code: Text, edit totals: Totals) {
-  proved require every it in totals.counted {
-    @counts_in(viewer, scope, it) and it.sighting.code != code
-  }
-
-  claim totals.extends(old totals)
-  claim every it in totals.added_since(old totals) {
-    it.sighting.code == code and @counts_in(viewer, scope, it)
-  }
-
-  claim every key: BatchKey {
-    if key.0 == code and @is_due(viewer, scope, key) { has_batch(totals.counted, key) }
-  }
-
-  calendar = Frozen.of(@calendar(viewer, code))
-  for row in @deployments.all_with_key(it => it.code, code) {
-    invariant totals.extends(old totals)
-    invariant every it in totals.added_since(old totals) {
-      it.sighting.code == code
-        and @counts_in(viewer, scope, it)
-        and not _rest.rows_left().has(it.id)
-    }
-
-    invariant every key: BatchKey {
-      every id: Text {
-        if key.0 == code and @is_in_track(viewer, id, key) and @is_in_scope(scope, id, key) {
-          _rest.rows_left().has(id) or has_batch(totals.counted, key)
-        }
-      }
-    }
-
-    track = Track { id: row.key(), deployment: row.value(), calendar }
-    is_wanted = match scope.subject {
-      :everything | :receiver(_) => true
-      :project(project) => track.deployment.project == project
-      :deployment(id) => track.id == id
-    }
-
-    if is_wanted and @may_see(viewer, track.deployment) {
-      @count_track(viewer, scope, track, edit totals)
-    }
-  }
-}
-
-fn State.count_track(self, viewer: Viewer, scope: Scope, track: Track, edit totals: Totals) {
-  proved require @is_track(viewer, track)
-  proved require scope.subject is :receiver(_) or @is_about(scope.subject, track.id, "")
-  proved require every it in totals.counted { @counts_in(viewer, scope, it) and it.id != track.id }
-  claim totals.extends(old totals)
-  claim every it in totals.added_since(old totals) {
-    it.id == track.id and @counts_in(viewer, scope, it)
-  }
-
-  claim every key: BatchKey {
-    if @is_in_track(viewer, track.id, key) and @is_in_scope(scope, track.id, key) {
-      has_batch(totals.counted, key)
-    }
-  }
-
-  (period, free) = (scope.period, @first_free_day(viewer, track))
-  for row in @batches_during(track.deployment, max(period.from else free, free), period.to) {
-    invariant totals.extends(old totals)
-    invariant every it in totals.added_since(old totals) {
-      it.id == track.id
-        and @counts_in(viewer, scope, it)
-        and not _rest.rows_left().has(it.sighting.key())
-    }
-
-    invariant every key: BatchKey {
-      if @is_in_track(viewer, track.id, key) and @is_in_scope(scope, track.id, key) {
-        _rest.rows_left().has(key) or has_batch(totals.counted, key)
-      }
-    }
-
-    key = row.key()
-    if scope.subject is :receiver(serial) and key.2 != serial { continue }
-    sighting = @sighting(viewer, track.calendar.value, key, row.value()) else continue
-    if sighting.route is :assigned(_) { totals.add(sighting, track.id, track.deployment) }
-  }
-}
-
-// Looks up the batches of a receiver's logs, which is quicker if it has few of the store's.
-fn State.count_by_index(
-  self,
-  viewer: Viewer,
-  serial: Text,
-  starts: Set<Int>,
-  period: Period,
-  by: Grouping?,
-) -> Totals {
-  spec scope = Scope { subject: :receiver(serial), period }
-  proved require every start: Int {
-    if @logs.row((serial, start)) is not none { starts.has(start) }
-  }
-
-  claim result.by == by and @are_all_assigned(viewer, scope, result.counted)
-
-  var totals = Totals.new(by), calendars = Calendars()
-  keys = @batch_keys(serial, starts)
-  for done, key in keys {
-    invariant every it in totals.counted {
-      @counts_in(viewer, scope, it) and keys[..done].has(it.sighting.key())
-    }
-
-    invariant are_in_order(totals.counted)
-    invariant every it in keys[..done] {
-      if @is_due(viewer, scope, it) { has_batch(totals.counted, it) }
-    }
-
-    if period.begins_after(key.1) or period.ends_before(key.1) { continue }
-
-    // The keys come by code, so an earlier code's calendar won't be needed again.
-    if not calendars.has(key.0) { calendars.clear() }
-    @add_calendar(viewer, key.0, edit calendars)
-    heard = @batches.get(key) else panic("the key came from the table's index")
-    sighting = @sighting(viewer, calendars[key.0], key, heard) else continue
-    :assigned(id) = sighting.route else continue
-    proof days_between_are_its_own(self, viewer, totals.counted, id, key)
-    totals.add(sighting, id, @deployments.get(id) else panic("a route only names deployments"))
-  }
-
-  totals
-}
-
-spec fn are_in_order(counted: [Counted]) -> Bool {
-  every j in 0..counted.size {
-    every i in 0..j { counted[i].sighting.key() < counted[j].sighting.key() }
-  }
-}
-
-// A deployment covers every day between two of its own, so no other has a batch there.
-proof fn days_between_are_its_own(
-  state: State,
-  viewer: Viewer,
-  counted: [Counted],
-  id: Text,
-  key: BatchKey,
-) {
-  require are_in_order(counted), state.belongs_to(id, key.0, key.1)
-  require every it in counted { state.may_count(viewer, it) and it.sighting.key() < key }
-  claim is_unbroken(counted, id)
-}
-
-fn day_prefix(code: Str, day: Date) -> store.Prefix<BatchKey> { (code, day) }
-
-spec fn date_prefix(day: Date) -> store.Prefix<Date> { day }
-
-// The store keeps a code's batches in the order of their days.
-proof fn batches_go_by_day(key: BatchKey, day: Date) {
-  require key.0.size <= Size.max_items(),
-    key.2.size <= Size.max_items(),
-    Int.min_value() <= key.3 <= Int.max_value()
-  claim day_prefix(key.0, day).follows(key) == (key.1 < day)
-  claim day_prefix(key.0, day).covers(key) == (key.1 == day)
-
-  prove date_prefix(day).follows(key.1) == (key.1 < day)
-}
-
-// The batches that the deployment covers, from `since` through `until`.
-fn State.batches_during(
-  self,
-  deployment: Deployment,
-  since: Date?,
-  until: Date? = none,
-) -> store.Iter<BatchKey, Heard> {
-  from self
-
-  claim not result.has_started and result.plan.is_exact and not result.plan.is_limited
-  claim identical(result.rows_left(), result.plan.rows)
-  claim every key: BatchKey {
-    result.plan.rows.get(key)
-      == if key.0 == deployment.code
-          and deployment.is_active(key.1)
-          and (since else key.1) <= key.1 <= (until else key.1) {
-            @batches.row(key)
-          } else {
-            none
-          }
-  }
-
-  first_day = if since is some(day) and day > deployment.first_day {
-    day
-  } else {
-    deployment.first_day
-  }
-
-  rows = @batches.all().under(deployment.code).from(day_prefix(deployment.code, first_day))
-  prove every key: BatchKey {
-    rows.plan.rows.get(key)
-      == if key.0 == deployment.code and first_day <= key.1 { @batches.row(key) } else { none }
-  } by {
-    batches_go_by_day(key, first_day)
-  }
-
-  either = (deployment.last_day else until) else return rows
-  last = min(either, until else either)
-  prove every key: BatchKey {
-    if key.0 == deployment.code {
-      (day_prefix(deployment.code, last).follows(key)
-          or day_prefix(deployment.code, last).covers(key))
-        == (key.1 <= last)
-    }
-  } by {
-    batches_go_by_day(key, last)
-  }
-
-  rows.through(day_prefix(deployment.code, last))
 }
