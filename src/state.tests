@@ -246,7 +246,7 @@ test "a summary's memory doesn't grow with the pings, whatever they are and howe
     for by in [none] + Grouping.all.map(it => some(it)) {
       total = tasks.isolated(limits: tasks.Limits { memory: 256 << 10 }, () => {
         viewer = state.viewer_of("ann", user_rank, Moment.epoch())
-        state.walk_assigned(viewer, scope, by).summary().total
+        state.totals_of(viewer, scope, by).summary().total
       })
 
       expect total.detections

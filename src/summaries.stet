@@ -88,7 +88,7 @@ fn summarize(state: State, viewer: Viewer, scope: Scope, by: Grouping?) -> Summa
     }
   }
 
-  sums = state.walk_assigned(viewer, scope, by)
+  sums = state.totals_of(viewer, scope, by)
   summary = sums.summary()
   summary
 }

@@ -15,25 +15,33 @@ pub spec fn State.has_scope(self, viewer: Viewer, scope: Scope) -> Bool {
   }
 }
 
-// Whether this deployment's detections at this receiver are the subject's.
-spec fn State.is_about(self, subject: Subject, id: Text, receiver: Text) -> Bool {
+// Whether the subject takes in this deployment. A receiver may have heard any of them.
+spec fn State.has_deployment(self, subject: Subject, id: Text) -> Bool {
   match subject {
-    :everything => true
+    :everything | :receiver(_) => true
     :project(project) => @deployments.row(id) is some(deployment) and deployment.project == project
     :deployment(only) => id == only
-    :receiver(serial) => receiver == serial
+  }
+}
+
+spec fn Subject.has_receiver(self, serial: Text) -> Bool {
+  match self {
+    :everything | :project(_) | :deployment(_) => true
+    :receiver(only) => serial == only
   }
 }
 
 // Whether the scope has this batch, if it's this deployment's.
 spec fn State.is_in_scope(self, scope: Scope, id: Text, key: BatchKey) -> Bool {
-  @is_about(scope.subject, id, key.2) and scope.period.includes(key.1)
+  @has_deployment(scope.subject, id)
+    and scope.subject.has_receiver(key.2)
+    and scope.period.includes(key.1)
 }
 
 // Whether it has a stored batch of such a track, and that deployment's own row.
 spec fn State.may_count(self, viewer: Viewer, it: Counted) -> Bool {
   @has_stored(it.sighting)
-    and @is_in_track(viewer, it.id, it.sighting.key())
+    and @is_batch_of_track(viewer, it.id, it.sighting.key())
     and @deployments.row(it.id) == some(it.deployment)
 }
 
@@ -45,7 +53,9 @@ spec fn has_batch(counted: [Counted], key: BatchKey) -> Bool {
 pub spec fn State.are_all_assigned(self, viewer: Viewer, scope: Scope, counted: [Counted]) -> Bool {
   none_lost = every key: BatchKey {
     every id: Text {
-      if @is_in_track(viewer, id, key) and @is_in_scope(scope, id, key) { has_batch(counted, key) }
+      if @is_batch_of_track(viewer, id, key) and @is_in_scope(scope, id, key) {
+        has_batch(counted, key)
+      }
     }
   }
 
@@ -55,7 +65,7 @@ pub spec fn State.are_all_assigned(self, viewer: Viewer, scope: Scope, counted: 
 }
 
 // Adds up the assigned sightings in the scope.
-pub fn State.walk_assigned(self, viewer: Viewer, scope: Scope, by: Grouping?) -> Totals {
+pub fn State.totals_of(self, viewer: Viewer, scope: Scope, by: Grouping?) -> Totals {
   claim succeeds == @has_scope(viewer, scope)
   claim if succeeds {
     result.by == by and @are_all_assigned(viewer, scope, result.counted)
@@ -69,14 +79,14 @@ pub fn State.walk_assigned(self, viewer: Viewer, scope: Scope, by: Grouping?) ->
       if not @receivers.has(serial) { fail error.not_found() }
       starts = @logs.all().under(serial).keys().map(key => key.1)
       if @count_batches(serial, starts) <= max_lookups and not @is_scan_quicker(serial, starts) {
-        return @count_by_index(viewer, serial, Set.of(starts), scope.period, by)
+        return @totals_by_index(viewer, serial, Set.of(starts), scope.period, by)
       }
 
       @deployed_codes()
     }
   }
 
-  @count_codes(viewer, scope, codes, by)
+  @totals_by_scan(viewer, scope, codes, by)
 }
 
 // The most of a receiver's batches that are looked up one by one. That keeps all of their keys,
@@ -86,7 +96,7 @@ const max_lookups = 1_000_000
 // Whether this is a stored batch in the scope, from a track that the viewer may see.
 spec fn State.is_due(self, viewer: Viewer, scope: Scope, key: BatchKey) -> Bool {
   any id: Text {
-    @is_in_track(viewer, id, key) and @is_in_scope(scope, id, key)
+    @is_batch_of_track(viewer, id, key) and @is_in_scope(scope, id, key)
   }
 }
 
@@ -95,7 +105,7 @@ spec fn State.counts_in(self, viewer: Viewer, scope: Scope, it: Counted) -> Bool
 }
 
 // Goes through those codes' tracks, so it never comes to an unclaimed batch.
-fn State.count_codes(
+fn State.totals_by_scan(
   self,
   viewer: Viewer,
   scope: Scope,
@@ -118,13 +128,14 @@ fn State.count_codes(
       if @is_due(viewer, scope, key) { _rest.has(key.0) or has_batch(totals.counted, key) }
     }
 
-    @count_code(viewer, scope, code, edit totals)
+    @add_up_code(viewer, scope, code, edit totals)
   }
 
   totals
 }
 
-fn State.count_code(self, viewer: Viewer, scope: Scope, code: Text, edit totals: Totals) {
+// Adds each of the code's tracks that's in the scope, and that the viewer may see.
+fn State.add_up_code(self, viewer: Viewer, scope: Scope, code: Text, edit totals: Totals) {
   proved require every it in totals.counted {
     @counts_in(viewer, scope, it) and it.sighting.code != code
   }
@@ -149,7 +160,7 @@ fn State.count_code(self, viewer: Viewer, scope: Scope, code: Text, edit totals:
 
     invariant every key: BatchKey {
       every id: Text {
-        if key.0 == code and @is_in_track(viewer, id, key) and @is_in_scope(scope, id, key) {
+        if key.0 == code and @is_batch_of_track(viewer, id, key) and @is_in_scope(scope, id, key) {
           _rest.rows_left().has(id) or has_batch(totals.counted, key)
         }
       }
@@ -163,14 +174,15 @@ fn State.count_code(self, viewer: Viewer, scope: Scope, code: Text, edit totals:
     }
 
     if is_wanted and @may_see(viewer, track.deployment) {
-      @count_track(viewer, scope, track, edit totals)
+      @add_up_track(viewer, scope, track, edit totals)
     }
   }
 }
 
-fn State.count_track(self, viewer: Viewer, scope: Scope, track: Track, edit totals: Totals) {
+// Adds the track's sightings that are on the scope's days, and at its receiver if it has one.
+fn State.add_up_track(self, viewer: Viewer, scope: Scope, track: Track, edit totals: Totals) {
   proved require @is_track(viewer, track)
-  proved require scope.subject is :receiver(_) or @is_about(scope.subject, track.id, "")
+  proved require @has_deployment(scope.subject, track.id)
   proved require every it in totals.counted { @counts_in(viewer, scope, it) and it.id != track.id }
   claim totals.extends(old totals)
   claim every it in totals.added_since(old totals) {
@@ -178,7 +190,7 @@ fn State.count_track(self, viewer: Viewer, scope: Scope, track: Track, edit tota
   }
 
   claim every key: BatchKey {
-    if @is_in_track(viewer, track.id, key) and @is_in_scope(scope, track.id, key) {
+    if @is_batch_of_track(viewer, track.id, key) and @is_in_scope(scope, track.id, key) {
       has_batch(totals.counted, key)
     }
   }
@@ -193,7 +205,7 @@ fn State.count_track(self, viewer: Viewer, scope: Scope, track: Track, edit tota
     }
 
     invariant every key: BatchKey {
-      if @is_in_track(viewer, track.id, key) and @is_in_scope(scope, track.id, key) {
+      if @is_batch_of_track(viewer, track.id, key) and @is_in_scope(scope, track.id, key) {
         _rest.rows_left().has(key) or has_batch(totals.counted, key)
       }
     }
@@ -206,7 +218,7 @@ fn State.count_track(self, viewer: Viewer, scope: Scope, track: Track, edit tota
 }
 
 // Looks up the batches of a receiver's logs, which is quicker if it has few of the store's.
-fn State.count_by_index(
+fn State.totals_by_index(
   self,
   viewer: Viewer,
   serial: Text,

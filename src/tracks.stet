@@ -50,7 +50,7 @@ spec fn Detection.is_from(self, sighting: Sighting) -> Bool {
 }
 
 // Whether it's a ping from this deployment's track, which the viewer may see.
-spec fn is_in_track(state: State, viewer: Viewer, id: Text, item: Detection) -> Bool {
+spec fn is_ping_of_track(state: State, viewer: Viewer, id: Text, item: Detection) -> Bool {
   any sighting: Sighting {
     state.is_from_track(viewer, id, sighting) and item.is_from(sighting)
   }
@@ -68,7 +68,7 @@ fn track(
 
   // Each item is a stored ping of this deployment's, which no embargo keeps from the viewer.
   claim if succeeds {
-    every item in result.items { is_in_track(state, viewer, id, item) }
+    every item in result.items { is_ping_of_track(state, viewer, id, item) }
   }
 
   // No animal is given a detection from a time when its tag wasn't in it, or may have been in
@@ -88,7 +88,7 @@ fn track(
   since = if resumed is some(day) and not period.begins_after(day) { resumed } else { period.from }
   var items = List<Detection>()
   state.walk_track(viewer, own, since, sighting => {
-    invariant every item in items { is_in_track(state, viewer, id, item) }
+    invariant every item in items { is_ping_of_track(state, viewer, id, item) }
     invariant if state.is_valid() {
       every item in items { state.was_alone_at(id, item.time) }
     }

@@ -45,8 +45,8 @@ test "a track of the last possible days can be paged, and is kept from outsiders
 
   admin = stored.writer(saved_state.fake_tx("root", Moment.epoch(), admin_rank))
   scope = Scope { subject: :everything, period: ever }
-  expect stored.walk_assigned(ann, scope, none).summary().total.detections == 3
-  expect stored.walk_assigned(admin, scope, none).summary().total.detections == 0
+  expect stored.totals_of(ann, scope, none).summary().total.detections == 3
+  expect stored.totals_of(admin, scope, none).summary().total.detections == 0
 
   // A cursor from after the last day is at the end of the track.
   earlier = Deployment { ..eel, first_day: in_9999(1, 1), last_day: in_9999(1, 2) }

@@ -75,7 +75,7 @@ pub fn State.walk_track(
 
   // And it passes on all of those from that day, unless it's told to stop.
   claim every key: BatchKey {
-    if @is_in_track(viewer, id, key) and (since else key.1) <= key.1 {
+    if @is_batch_of_track(viewer, id, key) and (since else key.1) <= key.1 {
       pass_on returned false or any pass_on(sighting, _) returned _ { sighting.key() == key }
     }
   }
@@ -83,7 +83,7 @@ pub fn State.walk_track(
   free = @first_free_day(viewer, track)
   for row in @batches_during(track.deployment, max(since else free, free)) {
     invariant every key: BatchKey {
-      if @is_in_track(viewer, id, key) and (since else key.1) <= key.1 {
+      if @is_batch_of_track(viewer, id, key) and (since else key.1) <= key.1 {
         _rest.rows_left().has(key) or any pass_on(sighting, _) returned _ { sighting.key() == key }
       }
     }
@@ -137,11 +137,11 @@ fn pass_on(sighting: Sighting, visit: fn(Sighting) -> Bool) -> Bool { visit(sigh
 
 // Whether the sighting is a stored one from this deployment's track, which the viewer may see.
 pub spec fn State.is_from_track(self, viewer: Viewer, id: Text, sighting: Sighting) -> Bool {
-  @has_stored(sighting) and @is_in_track(viewer, id, sighting.key())
+  @has_stored(sighting) and @is_batch_of_track(viewer, id, sighting.key())
 }
 
 // Whether this is a stored batch that belongs to this deployment, whose track the viewer may see.
-spec fn State.is_in_track(self, viewer: Viewer, id: Text, key: BatchKey) -> Bool {
+spec fn State.is_batch_of_track(self, viewer: Viewer, id: Text, key: BatchKey) -> Bool {
   @batches.row(key) is not none
     and @logs.row((key.2, key.3)) is not none
     and @belongs_to(id, key.0, key.1)
