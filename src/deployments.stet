@@ -67,10 +67,10 @@ fn register(caller: SignedIn<Text>, request: Request, id: Str, fields: Fields) -
   writes.make(
     request,
     caller,
-    (state, viewer) => state.own_project(viewer, id),
-    (state, tx) => {
+    (state, viewer) => state.own_project(viewer, deployment.project),
+    (state, _, _) => {
       new_id = names.new_id()
-      state.add_deployment(state.writer(tx), new_id, deployment)
+      state.add_deployment(new_id, deployment)
       Created(reply(new_id, deployment)).respond()
     },
   )
@@ -106,11 +106,9 @@ fn change(
     request,
     caller,
     (state, viewer) => state.deployment_to_change(viewer, id),
-    (state, tx) => {
-      viewer = state.writer(tx)
-      current = state.deployment_to_change(viewer, id)
+    (state, _, current) => {
       changed = patch.applied_to(Fields.of(current)).in_project(current.project)
-      state.replace_deployment(viewer, id, changed)
+      state.replace_deployment(id, changed)
       http.json_of(200, reply(id, changed))
     },
   )
@@ -121,8 +119,8 @@ fn withdraw(caller: SignedIn<Text>, request: Request, id: Str) -> Response {
     request,
     caller,
     (state, viewer) => state.deployment_to_change(viewer, id),
-    (state, tx) => {
-      state.remove_deployment(state.writer(tx), id)
+    (state, _, _) => {
+      state.remove_deployment(id)
       http.empty(204)
     },
   )

@@ -42,18 +42,6 @@ pub fn State.deployments_of(
   })
 }
 
-const max_deployments_per_project = 100_000
-
-// Any researcher may register any code, so this doesn't look at the code's other deployments.
-pub fn State.add_deployment(edit self, viewer: Viewer, id: Str, take deployment: Deployment) {
-  _ = @own_project(viewer, deployment.project)
-  if @deployments.count_by(it => it.project, deployment.project) >= max_deployments_per_project {
-    fail error.conflict("The project has too many deployments.", code: "over_quota")
-  }
-
-  @deployments.insert(id, deployment)
-}
-
 // An administrator may mend what they can see, to settle a dispute over a code.
 pub fn State.deployment_to_change(self, viewer: Viewer, id: Str) -> Deployment {
   deployment = @deployment(viewer, id)
@@ -61,12 +49,20 @@ pub fn State.deployment_to_change(self, viewer: Viewer, id: Str) -> Deployment {
   deployment
 }
 
-pub fn State.replace_deployment(edit self, viewer: Viewer, id: Str, take deployment: Deployment) {
-  project = @deployment_to_change(viewer, id).project
-  @deployments.put(id, Deployment { ..deployment, project })
+const max_deployments_per_project = 100_000
+
+// This and the two below leave the access check to their route. Any researcher may register any
+// code, so this doesn't look at the code's other deployments.
+pub fn State.add_deployment(edit self, id: Str, take deployment: Deployment) {
+  if @deployments.count_by(it => it.project, deployment.project) >= max_deployments_per_project {
+    fail error.conflict("The project has too many deployments.", code: "over_quota")
+  }
+
+  @deployments.insert(id, deployment)
 }
 
-pub fn State.remove_deployment(edit self, viewer: Viewer, id: Str) {
-  _ = @deployment_to_change(viewer, id)
-  @deployments.remove(id)
+pub fn State.replace_deployment(edit self, id: Str, take deployment: Deployment) {
+  @deployments.put(id, deployment)
 }
+
+pub fn State.remove_deployment(edit self, id: Str) { @deployments.remove(id) }

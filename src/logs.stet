@@ -92,8 +92,7 @@ fn remove(caller: SignedIn<Text>, request: Request, serial: Code, start: Moment)
     request,
     caller,
     (state, viewer) => state.need_own_receiver(viewer, key),
-    (state, tx) => {
-      state.need_own_receiver(state.writer(tx), key)
+    (state, _, _) => {
       state.remove_log(key, start.ms())
       http.empty(204)
     },

@@ -30,8 +30,7 @@ fn create(caller: SignedIn<Text>, request: Request, new: NewProject) -> Response
     request,
     caller,
     (_, viewer) => viewer.need_role(:researcher),
-    (state, tx) => {
-      state.writer(tx).need_role(:researcher)
+    (state, tx, _) => {
       if state.projects.count_by(it => it.founder, tx.user_id) >= max_projects_per_researcher {
         fail error.conflict("You've started too many projects.", code: "over_quota")
       }
@@ -59,8 +58,7 @@ fn add_member(caller: SignedIn<Text>, request: Request, id: Str, user: Str) -> R
     request,
     caller,
     (state, viewer) => state.own_project(viewer, id),
-    (state, tx) => {
-      var project = state.own_project(state.writer(tx), id)
+    (state, _, project) => {
       if not error.found(state.users.get(user)).roles.has(:researcher) {
         fail error.conflict("Only a researcher can join a project.", code: "not_a_researcher")
       }
@@ -77,8 +75,7 @@ fn remove_member(caller: SignedIn<Text>, request: Request, id: Str, user: Str) -
     request,
     caller,
     (state, viewer) => state.own_project(viewer, id),
-    (state, tx) => {
-      var project = state.own_project(state.writer(tx), id)
+    (state, tx, project) => {
       if not project.members.has(user) { fail error.not_found() }
       project.members.retain(member => member != user)
       if project.members.is_empty() {

@@ -27,8 +27,7 @@ fn register(caller: SignedIn<Text>, request: Request, new: NewReceiver) -> Respo
     request,
     caller,
     (_, viewer) => viewer.need_role(:owner),
-    (state, tx) => {
-      state.writer(tx).need_role(:owner)
+    (state, tx, _) => {
       if state.receivers.has(serial) {
         fail error.conflict("That receiver is already registered.", code: "taken")
       }

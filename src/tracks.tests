@@ -29,7 +29,7 @@ test "a track of the last possible days can be paged, and is kept from outsiders
     embargo_until: in_9999(12, 31),
   }
 
-  stored.add_deployment(ann, "eel", eel)
+  stored.add_deployment("eel", eel)
   file = log_file.parse(last_log)
   expect stored.add_log(("ann", 0), "R1", file, in_9999(12, 31).start_of_day()) == :new
 
@@ -50,6 +50,6 @@ test "a track of the last possible days can be paged, and is kept from outsiders
 
   // A cursor from after the last day is at the end of the track.
   earlier = Deployment { ..eel, first_day: in_9999(1, 1), last_day: in_9999(1, 2) }
-  stored.replace_deployment(ann, "eel", earlier)
+  stored.replace_deployment("eel", earlier)
   expect track(stored, ann, "eel", ever, Paging { cursor: cursors[2] }).items.is_empty()
 }

@@ -113,8 +113,7 @@ fn add_token(caller: SignedIn<Text>, request: Request) -> Response {
     request,
     caller,
     (state, _) => state.account(caller.id),
-    (state, tx) => {
-      _ = state.account(tx.user_id)
+    (state, tx, _) => {
       own = state.tokens.all_with_key(it => it.user, tx.user_id).to_list()
       if own.size >= max_tokens_per_user {
         fail error.conflict("You have too many tokens.", code: "over_quota")
@@ -146,8 +145,7 @@ fn revoke_token(caller: SignedIn<Text>, request: Request, id: Str) -> Response {
     request,
     caller,
     (state, _) => hash_of_own_token(state, caller.id, id),
-    (state, tx) => {
-      hash = hash_of_own_token(state, tx.user_id, id)
+    (state, tx, hash) => {
       if state.tokens.count_by(it => it.user, tx.user_id) == 1 {
         fail error.conflict("That's your only token.", code: "last_token")
       }
