@@ -63,12 +63,12 @@ fn reply(id: Str, deployment: Deployment) -> DeploymentReply {
 }
 
 fn register(caller: SignedIn<Text>, request: Request, id: Str, fields: Fields) -> Response {
-  deployment = fields.in_project(id)
+  sent = fields.in_project(id)
   writes.make(
     request,
     caller,
-    (state, viewer) => state.own_project(viewer, deployment.project),
-    (state, _, _) => {
+    (state, viewer) => state.deployment_to_add(viewer, sent),
+    (state, _, deployment) => {
       new_id = names.new_id()
       state.add_deployment(new_id, deployment)
       Created(reply(new_id, deployment)).respond()

@@ -42,6 +42,12 @@ pub fn State.deployments_of(
   })
 }
 
+// Only a project's members register its deployments.
+pub fn State.deployment_to_add(self, viewer: Viewer, deployment: Deployment) -> Deployment {
+  _ = @own_project(viewer, deployment.project)
+  deployment
+}
+
 // An administrator may mend what they can see, to settle a dispute over a code.
 pub fn State.deployment_to_change(self, viewer: Viewer, id: Str) -> Deployment {
   deployment = @deployment(viewer, id)
