@@ -90,10 +90,10 @@ fn State.credit_by_scan(self, viewer: Viewer, serial: Text, starts: Set<Int>) ->
     }
   }
 
-  var ledger = Ledger.new(), recent = Recent {}
+  var ledger = Ledger.new(), kept = Kept {}
   codes = @deployed_codes()
   for code in codes {
-    invariant @is_sound(viewer, serial, ledger) and @agrees_with(viewer, recent)
+    invariant @is_sound(viewer, serial, ledger) and @agrees_with(viewer, kept)
     invariant every it: BatchKey { not (ledger.has(it) and _rest.has(it.0)) }
     invariant every it: BatchKey {
       if @is_owed(viewer, serial, it) and starts.has(it.3) { _rest.has(it.0) or ledger.has(it) }
@@ -101,7 +101,7 @@ fn State.credit_by_scan(self, viewer: Viewer, serial: Text, starts: Set<Int>) ->
 
     spec was = ledger
     for row in @batches.all().under(code) {
-      invariant @is_sound(viewer, serial, ledger) and @agrees_with(viewer, recent)
+      invariant @is_sound(viewer, serial, ledger) and @agrees_with(viewer, kept)
       invariant every it: BatchKey {
         ledger.has(it)
           == if it.0 == code {
@@ -113,7 +113,7 @@ fn State.credit_by_scan(self, viewer: Viewer, serial: Text, starts: Set<Int>) ->
 
       key = row.key()
       if key.2 == serial and starts.has(key.3) {
-        @credit_batch(viewer, key, row.value(), edit recent, edit ledger)
+        @credit_batch(viewer, key, row.value(), edit kept, edit ledger)
       }
     }
   }
@@ -129,16 +129,16 @@ fn State.credit_by_index(self, viewer: Viewer, serial: Text, starts: Set<Int>) -
     }
   }
 
-  var ledger = Ledger.new(), recent = Recent {}
+  var ledger = Ledger.new(), kept = Kept {}
   keys = @batch_keys(serial, starts)
   for done, key in keys {
-    invariant @is_sound(viewer, serial, ledger) and @agrees_with(viewer, recent)
+    invariant @is_sound(viewer, serial, ledger) and @agrees_with(viewer, kept)
     invariant every it: BatchKey {
       ledger.has(it) == (keys[..done].has(it) and @is_owed(viewer, serial, it))
     }
 
     heard = @batches.get(key) else panic("the key came from the table's index")
-    @credit_batch(viewer, key, heard, edit recent, edit ledger)
+    @credit_batch(viewer, key, heard, edit kept, edit ledger)
   }
 
   ledger
@@ -146,12 +146,11 @@ fn State.credit_by_index(self, viewer: Viewer, serial: Text, starts: Set<Int>) -
 
 // The last code's calendar, and the last deployment's project. Batches come by code and day, so
 // there's no need to remember earlier ones.
-data Recent { calendar: (Text, Calendar)? = none, project: (Text, Text)? = none }
+data Kept { calendar: Recent<Calendar> = Recent.new(), project: Recent<Text> = Recent.new() }
 
-spec fn State.agrees_with(self, viewer: Viewer, recent: Recent) -> Bool {
-  not (recent.calendar is some((code, calendar)) and not @is_calendar(viewer, code, calendar))
-    and not (recent.project is some((id, project))
-      and @deployments.row(id)?.project != some(project))
+spec fn State.agrees_with(self, viewer: Viewer, kept: Kept) -> Bool {
+  @is_recent_calendar(viewer, kept.calendar)
+    and every it in kept.project.last { @deployments.row(it.0)?.project == some(it.1) }
 }
 
 // Adds the batch to its log's figures, if it's in a track that the viewer may see.
@@ -160,29 +159,23 @@ fn State.credit_batch(
   viewer: Viewer,
   key: BatchKey,
   heard: Heard,
-  edit recent: Recent,
+  edit kept: Kept,
   edit ledger: Ledger,
 ) {
   proved require @batches.row(key) == some(heard) and not ledger.has(key)
-  proved require @is_sound(viewer, key.2, ledger) and @agrees_with(viewer, recent)
-  claim @is_sound(viewer, key.2, ledger) and @agrees_with(viewer, recent)
+  proved require @is_sound(viewer, key.2, ledger) and @agrees_with(viewer, kept)
+  claim @is_sound(viewer, key.2, ledger) and @agrees_with(viewer, kept)
   claim every it: BatchKey {
     ledger.has(it) == if it == key { @is_owed(viewer, key.2, key) } else { (old ledger).has(it) }
   }
 
   (code, day, _, _) = key
-  if not (recent.calendar is some((known, _)) and known == code) {
-    recent.calendar = (code, @calendar(viewer, code))
-  }
-
-  (_, calendar) = recent.calendar else panic("it was just set")
+  calendar = kept.calendar.get(code, () => @calendar(viewer, code))
   some(:assigned(id)) = @route(viewer, calendar, code, day) else return
   prove @goes_to(viewer, id, key)
-  if not (recent.project is some((known, _)) and known == id) {
-    deployment = @deployments.get(id) else panic("a route only names deployments")
-    recent.project = (id, deployment.project)
-  }
+  project = kept.project.get(id, () => {
+    (@deployments.get(id) else panic("a route only names deployments")).project
+  })
 
-  (_, project) = recent.project else panic("it was just set")
   ledger.add(key, heard.readings, project)
 }

@@ -36,6 +36,22 @@ spec fn State.may_list(self, viewer: Viewer, held: Held) -> Bool {
     and any sighting: Sighting { @may_show(viewer, sighting) and held.is_of(sighting) }
 }
 
+// The calendars that one request has made so far, by code.
+type Calendars = Map<Text, Calendar>
+
+spec fn State.are_calendars(self, viewer: Viewer, calendars: Calendars) -> Bool {
+  every code: Text {
+    if calendars.get(code) is some(calendar) { @is_calendar(viewer, code, calendar) }
+  }
+}
+
+fn State.add_calendar(self, viewer: Viewer, code: Str, edit calendars: Calendars) {
+  proved require @are_calendars(viewer, calendars)
+  claim @are_calendars(viewer, calendars) and calendars.has(code)
+
+  if not calendars.has(code) { calendars.put(code, @calendar(viewer, code)) }
+}
+
 // A page of what's held for one code, or for all.
 pub fn State.held_of_code(self, viewer: Viewer, code: Text?, paging: Paging) -> store.Page<Held> {
   claim every held in result.items { @may_list(viewer, held) }

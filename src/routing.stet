@@ -55,6 +55,11 @@ fn State.calendar(self, viewer: Viewer, code: Str) -> Calendar {
   calendar
 }
 
+// Whether the calendar that's kept, if there is one, is its code's.
+spec fn State.is_recent_calendar(self, viewer: Viewer, recent: Recent<Calendar>) -> Bool {
+  every it in recent.last { @is_calendar(viewer, it.0, it.1) }
+}
+
 spec fn State.has_code(self, id: Text, code: Str) -> Bool {
   @deployments.row(id) is some(deployment) and deployment.code == code
 }
@@ -90,22 +95,6 @@ fn State.spans(self, viewer: Viewer, code: Str) -> List<Span> {
   }
 
   spans
-}
-
-// The calendars that one request has made so far, by code.
-type Calendars = Map<Text, Calendar>
-
-spec fn State.are_calendars(self, viewer: Viewer, calendars: Calendars) -> Bool {
-  every code: Text {
-    if calendars.get(code) is some(calendar) { @is_calendar(viewer, code, calendar) }
-  }
-}
-
-fn State.add_calendar(self, viewer: Viewer, code: Str, edit calendars: Calendars) {
-  proved require @are_calendars(viewer, calendars)
-  claim @are_calendars(viewer, calendars) and calendars.has(code)
-
-  if not calendars.has(code) { calendars.put(code, @calendar(viewer, code)) }
 }
 
 // Returns where the detections of this code on this day go, or none if the viewer mustn't know of

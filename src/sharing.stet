@@ -87,9 +87,9 @@ pub fn State.overlaps(
   var rows = @deployments.all_by(it => it.project_and_code).under(project)
   if after is some(key) { rows = rows.from((project, key.0)) }
 
-  var found = List<Overlap>(), made: CodeUses? = none
+  var found = List<Overlap>(), recent = Recent.new<CodeUses>()
   for row in take rows {
-    invariant if made is some(uses) { @are_uses(viewer, uses) }
+    invariant every it in recent.last { it.1.code == it.0 and @are_uses(viewer, it.1) }
     invariant every it in found { @is_in(it.deployment, project, it.code) and @is_overlap(it) }
     invariant if after is none {
       every id: Text {
@@ -102,8 +102,8 @@ pub fn State.overlaps(
     (id, ours) = (row.key(), row.value())
     prove @is_in(id, project, ours.code)
     if after is some(key) and ours.code == key.0 and id < key.1 { continue }
-    if made?.code != ours.code { made = @uses_of(viewer, ours.code) }
-    overlaps = @overlaps_of(viewer, made else panic("it was just made"), id, ours)
+    uses = recent.get(ours.code, () => @uses_of(viewer, ours.code))
+    overlaps = @overlaps_of(viewer, uses, id, ours)
     found.append(if after is some(key) { overlaps.filter(it => it.key() > key) } else { overlaps })
     if found.size >= wanted { break }
   }

@@ -26,6 +26,7 @@ import ./log_file { Batch, LogFile, Place }
 import ./names { Code, Name }
 import ./paging { Paging }
 import ./period { Period }
+import ./recent { Recent }
 import ./totals { Counted, Grouping, is_unbroken, Totals }
 
 // The ranks that signing in gives. Administrators come from a setting, and aren't in `users`.

@@ -233,25 +233,22 @@ fn State.totals_by_index(
 
   claim result.by == by and @are_all_assigned(viewer, scope, result.counted)
 
-  var totals = Totals.new(by), calendars = Calendars()
+  var totals = Totals.new(by), recent = Recent.new<Calendar>()
   keys = @batch_keys(serial, starts)
   for done, key in keys {
     invariant every it in totals.counted {
       @counts_in(viewer, scope, it) and keys[..done].has(it.sighting.key())
     }
 
-    invariant are_in_order(totals.counted)
+    invariant are_in_order(totals.counted) and @is_recent_calendar(viewer, recent)
     invariant every it in keys[..done] {
       if @is_due(viewer, scope, it) { has_batch(totals.counted, it) }
     }
 
     if period.begins_after(key.1) or period.ends_before(key.1) { continue }
-
-    // The keys come by code, so an earlier code's calendar won't be needed again.
-    if not calendars.has(key.0) { calendars.clear() }
-    @add_calendar(viewer, key.0, edit calendars)
+    calendar = recent.get(key.0, () => @calendar(viewer, key.0))
     heard = @batches.get(key) else panic("the key came from the table's index")
-    sighting = @sighting(viewer, calendars[key.0], key, heard) else continue
+    sighting = @sighting(viewer, calendar, key, heard) else continue
     :assigned(id) = sighting.route else continue
     proof days_between_are_its_own(self, viewer, totals.counted, id, key)
     totals.add(sighting, id, @deployments.get(id) else panic("a route only names deployments"))

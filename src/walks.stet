@@ -36,8 +36,9 @@ pub fn State.tracks_of(self, viewer: Viewer, project: Text, start: (Text, Text)?
   var rows = @deployments.all_by(it => it.project_and_code).under(project)
   if start is some(key) { rows = rows.from((project, key.0)) }
 
-  var tracks = List<Track>()
+  var tracks = List<Track>(), recent = Recent.new<Frozen<Calendar>>()
   for row in take rows {
+    invariant every it in recent.last { @is_calendar(viewer, it.0, it.1.value) }
     invariant every track in tracks {
       @is_track(viewer, track) and track.deployment.project == project
     }
@@ -46,12 +47,7 @@ pub fn State.tracks_of(self, viewer: Viewer, project: Text, start: (Text, Text)?
     prove @deployments.row(id) == some(deployment) and deployment.project == project
     if not @may_see(viewer, deployment) { continue }
     if start is some(key) and deployment.code == key.0 and id < key.1 { continue }
-    calendar = if tracks.last() is some(last) and last.deployment.code == deployment.code {
-      last.calendar
-    } else {
-      Frozen.of(@calendar(viewer, deployment.code))
-    }
-
+    calendar = recent.get(deployment.code, () => Frozen.of(@calendar(viewer, deployment.code)))
     tracks.push(Track { id, deployment, calendar })
   }
 
