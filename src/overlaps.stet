@@ -3,7 +3,7 @@ import server/http { Request, SignedIn }
 import server/verbs { Verbs }
 import ./long_reads
 import ./names { Code }
-import ./paging { bad_cursor, Listing, Paging }
+import ./paging { Listing, Paging }
 import ./state { database, Overlap, OverlapKey }
 
 pub fn add_routes(edit router: http.Router<Text>) {
@@ -20,14 +20,9 @@ fn parse_cursor(cursor: Str) -> OverlapKey? {
 }
 
 fn list(caller: SignedIn<Text>, request: Request, id: Str, paging: Paging) -> Listing<Overlap> {
-  after = parse_cursor(paging.cursor)
-  if after is none and not paging.cursor.is_empty() { fail bad_cursor() }
-  now = Clock.now()
+  (after, now) = (paging.after(parse_cursor), Clock.now())
   database.read(request, state => {
-    // One more than a page shows whether there's another.
-    var items = state.overlaps(state.viewer(caller, now), id, after, paging.limit + 1)
-    next: Text? = if items.size > paging.limit { cursor_of(items[paging.limit - 1]) } else { none }
-    items.truncate(paging.limit)
-    Listing { items, next }
+    viewer = state.viewer(caller, now)
+    Listing.fetch(paging.limit, count => state.overlaps(viewer, id, after, count), cursor_of)
   })
 }

@@ -5,7 +5,7 @@ import server/http { Request, SignedIn }
 import server/verbs { Verbs }
 import ./drift { Millis }
 import ./log_file { Place }
-import ./paging { bad_cursor, Listing, Paging }
+import ./paging { Listing, Paging }
 import ./period { Period }
 import ./state { database, Sighting, State, Track, Viewer }
 
@@ -77,13 +77,33 @@ fn track(
     every item in result.items { state.was_alone_at(id, item.time) }
   }
 
-  after = parse_cursor(paging.cursor)
-  if after is none and not paging.cursor.is_empty() { fail bad_cursor() }
-
-  // One more than a page shows whether there's another. A day's sightings come by receiver, so
-  // they're merged here, and the walk only stops between days.
-  wanted = paging.limit + 1
+  after = paging.after(parse_cursor)
   own = state.track(viewer, id)
+  Listing.fetch(
+    paging.limit,
+    count => find(state, viewer, own, period, after, count),
+    item => cursor_of(item.position()),
+  )
+}
+
+// The first `wanted` of the track's detections on those days that come after that position.
+fn find(
+  state: State,
+  viewer: Viewer,
+  own: Track,
+  period: Period,
+  after: Position?,
+  wanted: Size,
+) -> List<Detection> {
+  spec id = own.id
+  proved require state.is_track(viewer, own)
+  claim every item in result { is_ping_of_track(state, viewer, id, item) }
+  claim if state.is_valid() {
+    every item in result { state.was_alone_at(id, item.time) }
+  }
+
+  // A day's sightings come by receiver, so they're merged here, and the walk only stops between
+  // days.
   resumed = after.map(it => time.date(Moment.from_ms(it.0)))
   since = if resumed is some(day) and not period.begins_after(day) { resumed } else { period.from }
   var items = List<Detection>()
@@ -112,14 +132,7 @@ fn track(
     true
   })
 
-  next: Text? = if items.size == wanted {
-    cursor_of(items[paging.limit - 1].position())
-  } else {
-    none
-  }
-
-  items.truncate(paging.limit)
-  Listing { items, next }
+  items
 }
 
 fn first_detections(

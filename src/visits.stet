@@ -80,6 +80,10 @@ fn Visit.cells(self) -> List<Text> {
 // can't tell an embargoed deployment from none.
 data Cursor { code: Text, deployment: Text, first: Position }
 
+fn Cursor.of(track: Track, stay: Stay) -> Cursor {
+  Cursor { code: track.deployment.code, deployment: track.id, first: stay.first }
+}
+
 fn Cursor.text(self) -> Text { "{@code}~{@deployment}~{tracks.cursor_of(@first)}" }
 
 fn Cursor.parse(text: Str) -> Cursor? {
@@ -98,8 +102,7 @@ data Asked { search: Search, after: Cursor?, limit: PageSize? }
 
 fn Asked.of(options: Options, period: Period, paging: Paging) -> Asked {
   search = Search { gap: options.gap, keeps_suspects: options.suspects is some(:keep), period }
-  after = Cursor.parse(paging.cursor)
-  if after is none and not paging.cursor.is_empty() { fail bad_cursor() }
+  after = paging.after(Cursor.parse)
   match options.format else :json {
     :json => Asked { search, after, limit: paging.limit }
     :csv => Asked { search, after: none, limit: none }
@@ -176,16 +179,12 @@ fn page(
 ) -> Listing<Visit> {
   proved require every track in among { state.is_track(viewer, track) }
 
-  // One more than a page shows whether there's another.
-  found = find(state, viewer, among, search, after, limit + 1)
-  next: Text? = if found.size > limit {
-    (at, stay) = found[limit - 1]
-    Cursor { code: among[at].deployment.code, deployment: among[at].id, first: stay.first }.text()
-  } else {
-    none
-  }
-
-  Listing { items: found.first_items(limit).map(((at, stay)) => Visit.of(among[at], stay)), next }
+  found = Listing.fetch(
+    limit,
+    count => find(state, viewer, among, search, after, count),
+    ((at, stay)) => Cursor.of(among[at], stay).text(),
+  )
+  Listing { items: found.items.map(((at, stay)) => Visit.of(among[at], stay)), next: found.next }
 }
 
 // The first `count` stays, each with its track's position. The tracks begin at the cursor's, or
