@@ -1,5 +1,5 @@
-// The stored data, and the rules that every change has to follow. Rows are kept in memory, and each
-// change is synced to disk before its response is sent.
+// The stored data. Rows are kept in memory. Each change has to pass the rules in rules.stet, and is
+// synced to disk before its response is sent.
 part access
 part archive
 part batches
@@ -7,6 +7,7 @@ part contributions
 part embargo
 part held_pages
 part routing
+part rules
 part sharing
 part summing
 part suspects
@@ -174,128 +175,16 @@ pub State is saved_state.Stored {
   }
 
   fn rules(before: State, after: State, edit tx: Tx) {
-    // A new table won't compile until it's listed here.
-    State { users, tokens, projects, deployments, receivers, logs, batches } = after
-    is_admin = tx.role == admin_rank
+    // A new table won't compile until it's listed here. Give it a function in rules.stet too.
+    State { users: _, tokens: _, projects: _, deployments: _, receivers: _, logs: _, batches: _ } =
+      after
 
-    users_by_admin = users.all_changes(before.users, (_, _, _) => is_admin)
-    tx.guard_rule("only an administrator changes users", users_by_admin)
-
-    own_tokens = tokens.all_old_rows(before.tokens, token => is_admin or token.user == tx.user_id)
-      and tokens.all_new_values(
-        before.tokens,
-        token => token.user,
-        id => is_admin or id == tx.user_id,
-      )
-    tx.guard_rule("only its user or an administrator changes a token", own_tokens)
-
-    // Whoever issues a token sees it.
-    full_by_user = tokens.all_changes(before.tokens, (_, old_token, new_token) => {
-      not (new_token is some(token) and not token.is_first)
-        or (old_token is none and new_token?.user == tx.user_id)
-    })
-
-    kept_full_by_user = tx.keeps_rule("a full token is new, and issued by its user", full_by_user)
-    proved require kept_full_by_user
-
-    // So it can be exchanged just once, and its user notices if someone else has done that.
-    first_is_alone = tokens.all_changes(before.tokens, (_, _, new_token) => {
-      token = new_token else return true
-      own = tokens.all_with_key(it => it.user, token.user).values()
-      own.size == 1 or not own.any(it => it.is_first)
-    })
-
-    tx.guard_rule("a first token is its user's only one", first_is_alone)
-
-    // Otherwise an administrator could sign in as a member, and read the project's embargoed
-    // tracks.
-    no_way_in = tokens.all_new_values(
-      before.tokens,
-      token => token.user,
-      id => { id == tx.user_id or not after.is_in_a_project(id) },
-    )
-    tx.guard_rule("nobody else gets a token for a project's member", no_way_in)
-
-    // Otherwise an administrator could test guesses at the embargoed pings in that user's logs.
-    counts_resets = users.all_changes(before.users, (_, old_user, new_user) => {
-      (old_user?.resets else 0) <= (new_user?.resets else 0)
-    })
-      and tokens.all_new_values(
-        before.tokens,
-        token => token.user,
-        id => {
-          id == tx.user_id or before.users.get(id)?.resets != users.get(id)?.resets
-        },
-      )
-    tx.guard_rule("a token from someone else makes its user a new uploader", counts_resets)
-
-    by_members = projects.all_old_rows(before.projects, project => project.members.has(tx.user_id))
-    kept_by_members = tx.keeps_rule("only its members change a project", by_members)
-    proved require kept_by_members
-
-    by_project = deployments.all_changes(before.deployments, (_, old_row, new_row) => {
-      match (old_row, new_row) {
-        (some(was), _) => (new_row?.project else was.project) == was.project
-          and (before.has_member(was.project, tx.user_id)
-            or (is_admin and not was.is_embargoed(tx.now)))
-        (none, some(added)) => before.has_member(added.project, tx.user_id)
-        (none, none) => true
-      }
-    })
-
-    kept_by_project = tx.keeps_rule(
-      "only its project changes a deployment, or an administrator if it's open",
-      by_project,
-    )
-    proved require kept_by_project
-
-    stays_owned = receivers.all_old_rows(before.receivers, _ => is_admin)
-    tx.guard_rule("only an administrator transfers a receiver", stays_owned)
-
-    by_owner = logs.all_changes(before.logs, ((serial, _), _, _) => {
-      before.receivers.get(serial)?.owner == tx.user_id
-    })
-
-    kept_by_owner = tx.keeps_rule("only its owner changes a receiver's logs", by_owner)
-    proved require kept_by_owner
-
-    apart = logs.all_changes(before.logs, ((serial, _), _, log) => {
-      not (log is some(added) and after.overlaps_another(serial, added.drift))
-    })
-
-    tx.guard_rule("a receiver's logs don't overlap", apart)
-
-    plausible = logs.all_new_values(before.logs, log => log.drift, drift => drift.is_plausible())
-    kept_plausible = tx.keeps_rule("no new log drifts beyond the limit", plausible)
-    proved require kept_plausible
-
-    has_happened = logs.all_new_values(
-      before.logs,
-      log => log.drift,
-      drift => drift.end.true_time <= tx.now.ms() + 24h.ms(),
-    )
-    kept_happened = tx.keeps_rule("no new log ends more than 24 hours from now", has_happened)
-    proved require kept_happened
-
-    with_their_log = batches.all_changes(
-      before.batches,
-      ((_, _, serial, start), old_row, new_row) => {
-        before.logs.has((serial, start)) == (old_row is not none)
-          and logs.has((serial, start)) == (new_row is not none)
-          and (old_row is none or new_row is none)
-      },
-    )
-    tx.guard_rule("pings are only added or removed along with their log", with_their_log)
-
-    is_whole = logs.all_changes(before.logs, (key, old_log, new_log) => {
-      old_log is none or (new_log is none and batches.count_by(it => it.log, key) == 0)
-    })
-
-    tx.guard_rule("a log is never edited, and is removed with all of its pings", is_whole)
-
-    if not tx.skips_proof {
-      proved require if before.is_valid() { after.is_valid() }
-      proved require if before.is_valid() { with_their_log and is_whole }
-    }
+    user_rules(before, after, edit tx)
+    token_rules(before, after, edit tx)
+    project_rules(before, after, edit tx)
+    deployment_rules(before, after, edit tx)
+    receiver_rules(before, after, edit tx)
+    log_rules(before, after, edit tx)
+    batch_rules(before, after, edit tx)
   }
 }
