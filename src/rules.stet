@@ -1,16 +1,15 @@
 // The rules that every change has to follow, with a function for each table. `State.rules` calls
-// them all, and state.tests breaks each rule on purpose. They're `inline`, or the prover would
-// ask each rule to hold of any two states, and not just of the changes that the routes make.
+// them all, and state.tests breaks each rule on purpose.
 part of state
 
 fn is_by_admin(tx: Tx) -> Bool { tx.role == admin_rank }
 
-inline fn user_rules(before: State, after: State, edit tx: Tx) {
+fn user_rules(before: State, after: State, edit tx: Tx) {
   users_by_admin = after.users.all_changes(before.users, (_, _, _) => is_by_admin(tx))
   tx.guard_rule("only an administrator changes users", users_by_admin)
 }
 
-inline fn token_rules(before: State, after: State, edit tx: Tx) {
+fn token_rules(before: State, after: State, edit tx: Tx) {
   (tokens, is_admin) = (after.tokens, is_by_admin(tx))
   own_tokens = tokens.all_old_rows(before.tokens, token => is_admin or token.user == tx.user_id)
     and tokens.all_new_values(
@@ -60,14 +59,14 @@ inline fn token_rules(before: State, after: State, edit tx: Tx) {
   tx.guard_rule("a token from someone else makes its user a new uploader", counts_resets)
 }
 
-inline fn project_rules(before: State, after: State, edit tx: Tx) {
+fn project_rules(before: State, after: State, edit tx: Tx) {
   by_members =
     after.projects.all_old_rows(before.projects, project => project.members.has(tx.user_id))
   kept_by_members = tx.keeps_rule("only its members change a project", by_members)
   proved require kept_by_members
 }
 
-inline fn deployment_rules(before: State, after: State, edit tx: Tx) {
+fn deployment_rules(before: State, after: State, edit tx: Tx) {
   by_project = after.deployments.all_changes(before.deployments, (_, old_row, new_row) => {
     match (old_row, new_row) {
       (some(was), _) => (new_row?.project else was.project) == was.project
@@ -85,12 +84,12 @@ inline fn deployment_rules(before: State, after: State, edit tx: Tx) {
   proved require kept_by_project
 }
 
-inline fn receiver_rules(before: State, after: State, edit tx: Tx) {
+fn receiver_rules(before: State, after: State, edit tx: Tx) {
   stays_owned = after.receivers.all_old_rows(before.receivers, _ => is_by_admin(tx))
   tx.guard_rule("only an administrator transfers a receiver", stays_owned)
 }
 
-inline fn log_rules(before: State, after: State, edit tx: Tx) {
+fn log_rules(before: State, after: State, edit tx: Tx) {
   by_owner = after.logs.all_changes(before.logs, ((serial, _), _, _) => {
     before.receivers.get(serial)?.owner == tx.user_id
   })
@@ -119,7 +118,7 @@ inline fn log_rules(before: State, after: State, edit tx: Tx) {
 }
 
 // A log and its batches come and go together.
-inline fn batch_rules(before: State, after: State, edit tx: Tx) {
+fn batch_rules(before: State, after: State, edit tx: Tx) {
   with_their_log = after.batches.all_changes(
     before.batches,
     ((_, _, serial, start), old_row, new_row) => {
@@ -136,9 +135,7 @@ inline fn batch_rules(before: State, after: State, edit tx: Tx) {
 
   tx.guard_rule("a log is never edited, and is removed with all of its pings", is_whole)
 
-  // Every change keeps the logs and pings valid, and so can't break those two rules.
   if not tx.skips_proof {
-    proved require if before.is_valid() { after.is_valid() }
     proved require if before.is_valid() { with_their_log and is_whole }
   }
 }

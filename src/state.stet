@@ -179,6 +179,12 @@ pub State is saved_state.Stored {
     State { users: _, tokens: _, projects: _, deployments: _, receivers: _, logs: _, batches: _ } =
       after
 
+    // This has to stay here. A function only passes its helpers' `proved require` lines on to the
+    // routes if it has one of its own.
+    if not tx.skips_proof {
+      proved require if before.is_valid() { after.is_valid() }
+    }
+
     user_rules(before, after, edit tx)
     token_rules(before, after, edit tx)
     project_rules(before, after, edit tx)
