@@ -1,4 +1,6 @@
-// Who may do what. Handlers ask here, and don't test the caller themselves.
+// Who may do what. A handler asks here or in embargo.stet, or takes a `Staff` caller. There's one
+// more test of the caller, in `writes.first_reply`, for which of an administrator's retries get a
+// reply.
 part of state
 
 // The token with this hash, unless it's been revoked or its user is suspended.

@@ -1,4 +1,5 @@
-// Adds and removes logs. A receiver's logs never overlap, so no ping is stored twice.
+// Adds and removes logs. A receiver's logs never overlap in true time. Their receiver times may, so
+// a second download with wrong true times can store a ping again.
 part of state
 
 const max_bytes_per_uploader = 2 << 30

@@ -196,7 +196,8 @@ pub spec fn State.may_show(self, viewer: Viewer, sighting: Sighting) -> Bool {
   }
 }
 
-// Every detection that's shown or counted comes through here.
+// The batch with its log's place and drift, unless the viewer mustn't know of it. Tracks, visits,
+// summaries and held lists are made from these. A log's figures aren't, and ask `route` themselves.
 fn State.sighting(
   self,
   viewer: Viewer,

@@ -231,7 +231,7 @@ test "each route keeps projects and owners apart" {
     // A project may add any researcher, which shows it nothing of their other projects.
     :shared_input("PUT /projects/:id/members/:user", "user"),
 
-    // These answer everyone. The two tests above show that they leave out what's embargoed.
+    // These answer everyone. The `two_worlds` tests show that they leave out what's embargoed.
     :shared_input("GET /projects/:id/deployments", "id"),
     :shared_input("GET /projects/:id/summary", "id"),
     :shared_input("GET /projects/:id/visits", "id"),
