@@ -1,5 +1,6 @@
 // Has 20,000 tags heard once a day for 600 days, and checks their summary by day.
-import ./exchange { Counts }
+import /test/exchange
+import ./summaries { add_owner, add_tagged_project, Counts, expect_summary, upload_day }
 
 const tags = 20_000
 const owners = 6
@@ -7,18 +8,18 @@ const logs_each = 100
 
 fn main() {
   exchange.with_server(() => {
-    (ann, codes) = (exchange.add_owner("ANNS"), List.filled_by(tags, i => "T{i}"))
-    project = exchange.add_project(ann, codes)
+    (ann, codes) = (add_owner("ANNS"), List.filled_by(tags, i => "T{i}"))
+    project = add_tagged_project(ann, codes)
     for number in 0..owners {
-      owner = exchange.add_owner("R{number}")
+      owner = add_owner("R{number}")
       for day in logs_each * number..logs_each * (number + 1) {
-        exchange.upload(owner, "R{number}", day, codes)
+        upload_day(owner, "R{number}", day, codes)
       }
     }
 
     total = Counts { detections: 12_000_000, deployments: tags }
     groups = List.filled(600, Counts { detections: tags, deployments: tags })
-    exchange.expect_summary(ann, "/summary?by=day", total, groups)
-    exchange.expect_summary(ann, "/projects/{project}/summary?by=day", total, groups)
+    expect_summary(ann, "/summary?by=day", total, groups)
+    expect_summary(ann, "/projects/{project}/summary?by=day", total, groups)
   })
 }
