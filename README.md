@@ -1,83 +1,208 @@
 # Acoustic Tag Detection Exchange
 
-An HTTP service that routes underwater tag detections to the research projects that tagged the
-animals. Receiver owners upload logs, and the service corrects each for its receiver's clock.
-Researchers register the days on which each tag was in an animal, and may embargo its track.
+Fish researchers implant tags that ping a code, and underwater receivers log each ping that they hear.
+Those receivers often belong to strangers. This HTTP service takes in their logs, corrects each
+receiver's clock, and gives every detection to the project that tagged the animal.
 
-A detection belongs to the one deployment that covers its corrected time. If none does or several
-do, it's held. That's worked out at every read, so a held detection gets another look as soon as a
-deployment is added, corrected or withdrawn.
+Three kinds of people use it, and each signs in with a token.
 
-A receiver's clock may be off by any steady amount. But if a log's receiver span and true span differ
-by more than ten minutes plus a thousandth of the true span, which is 24 min 24 s in ten days, it gets
-400 `implausible_drift`. One whose last true time is more than 24 hours after the server's clock gets
-400 `future_log`. Any other slip that's smaller, or the same in both comparisons, can't be noticed.
+- **A researcher** belongs to projects, and registers *deployments*. A deployment says that a tag was in an
+  animal from one day through another, and the detections from those days are its *track*. An *embargo*
+  hides a deployment and its track from everyone outside the project until a chosen day, even in totals.
+- **An owner** registers receivers and uploads their logs. A log compares the receiver's clock with the true
+  time at its start and its end, and the service assumes that the clock drifted steadily in between.
+- **An administrator** adds users and transfers receivers, and can't see through an embargo.
 
-A log is also refused if it has a ping outside its comparisons, or partly repeats another. But the
-service can't tell a second download with wrong true times from a receiver whose clock was reset, so if
-those times miss the first log's, its pings are stored again.
+Codes get reused, so a detection is *assigned* to the one deployment that covers its corrected time.
+Otherwise it's *held*, as *unclaimed* if no deployment covers it and as *contested* if several do. That's
+worked out at every read, so a held detection gets another look as soon as a deployment changes. All days
+are in UTC.
 
-## Running it
+## From a tag and a log to a track
+Build the server and start it.
 
-    stet build
-    ADMIN_TOKENS=root:choose-a-long-random-token tmp/main
+```sh
+stet build
+ADMIN_TOKENS=root:choose-a-long-random-token tmp/main
+```
 
-`ADMIN_TOKENS` lists the administrators as `name:token` pairs, with commas between them. `HOST` and
-`PORT` default to 127.0.0.1:8080, and `DATA`, the folder for its data, to data/. The data is also
-kept in memory: 19 million pings on a million different tag, day and receiver combinations took
-about 250 MB, and 67 million on as many combinations took 3.4 GB and 4 minutes to start.
+`ADMIN_TOKENS` lists the administrators as `name:token` pairs, with commas between them. The server listens
+on 127.0.0.1:8080 and keeps its data in data/, unless you set `HOST`, `PORT` or `DATA`.
 
-In another terminal:
+Run the rest in another terminal, with curl and Python 3. First the administrator adds Ann, a researcher,
+and Olga, an owner. A new user gets a *first token*, which they exchange for a full one.
 
-    api() { curl -s -H "Authorization: Bearer $TOKEN" "127.0.0.1:8080$@"; }
-    field() { python3 -c "import json, sys; print(json.load(sys.stdin)['$1'])"; }
+```sh
+api() { curl -s -w '\n' -H "Authorization: Bearer $1" "127.0.0.1:8080$2" "${@:3}"; }
+field() { python3 -c "import json, sys; print(json.load(sys.stdin)['$1'])"; }
 
-    TOKEN=choose-a-long-random-token
-    TOKEN=$(api /users --json '{"name": "Ann", "roles": ["owner", "researcher"]}' | field token)
+ADMIN=choose-a-long-random-token
+FIRST=$(api $ADMIN /users --json '{"name": "Ann", "roles": ["researcher"]}' | field token)
+ANN=$(api $FIRST /me/tokens -X POST | field token)
+FIRST=$(api $ADMIN /users --json '{"name": "Olga", "roles": ["owner"]}' | field token)
+OLGA=$(api $FIRST /me/tokens -X POST | field token)
+```
 
-    # Ann exchanges her first token for a full one, and checks that `exchanged` is true.
-    REPLY=$(api /me/tokens -X POST)
-    echo "$REPLY" | field exchanged
-    TOKEN=$(echo "$REPLY" | field token)
+A real user should also check that the exchange's reply has `"exchanged":true`, as [Tokens](#tokens) explains.
 
-    PROJECT=$(api /projects --json '{"name": "Salmon"}' | field id)
-    FISH=$(api /projects/$PROJECT/deployments --json '{
-      "code": "A69-1601-12345", "animal": "Smolt 7", "species": "Salmo salar",
-      "first_day": "2026-05-01", "last_day": "2026-12-31", "embargo_until": "2028-01-01"
-    }' | field id)
+Ann starts a project, and registers the tag that she put in a young salmon. She embargoes its track.
 
-    api /receivers --json '{"serial": "VR2W-101"}'
-    api /receivers/VR2W-101/logs --json '{
-      "place": {"station": "Weir", "latitude": 44.5, "longitude": -63.5},
-      "start": {"receiver_time": "2026-06-01T00:00:00Z", "true_time": "2026-06-01T00:00:00Z"},
-      "end": {"receiver_time": "2026-06-11T00:02:00Z", "true_time": "2026-06-11T00:00:00Z"},
-      "pings": [{"code": "A69-1601-12345", "receiver_time": "2026-06-06T00:01:00Z"}]
-    }'
+```sh
+PROJECT=$(api $ANN /projects --json '{"name": "Salmon"}' | field id)
+FISH=$(api $ANN /projects/$PROJECT/deployments --json '{
+  "code": "A69-1601-12345", "animal": "Smolt 7", "species": "Salmo salar",
+  "first_day": "2026-05-01", "last_day": "2026-12-31", "embargo_until": "2099-01-01"
+}' | field id)
+```
 
-    api /deployments/$FISH/detections    # one detection, corrected to 2026-06-06T00:00:00.000Z
-    api /receivers/VR2W-101/logs         # one log, with that detection and Ann's project
-    api '/summary?by=species'
-    api "/projects/$PROJECT/visits?suspects=keep&format=csv"
+Olga registers her receiver and uploads its log. Its clock gained two minutes in ten days.
 
-## Summaries
-A summary takes `from` and `to` as a track does. They're UTC days by corrected time, both are included,
-and either may be left out. The total and every group then cover just those days.
+```sh
+api $OLGA /receivers --json '{"serial": "VR2W-101"}' | field serial
+api $OLGA /receivers/VR2W-101/logs -o /dev/null -w '%{http_code}\n' --json '{
+  "place": {"station": "Weir", "latitude": 44.5, "longitude": -63.5},
+  "start": {"receiver_time": "2026-06-01T00:00:00Z", "true_time": "2026-06-01T00:00:00Z"},
+  "end": {"receiver_time": "2026-06-11T00:02:00Z", "true_time": "2026-06-11T00:00:00Z"},
+  "pings": [{"code": "A69-1601-12345", "receiver_time": "2026-06-06T00:01:00Z"}]
+}'
+```
+```text
+VR2W-101
+201
+```
 
-Unclaimed pings never make a summary fail. Enough assigned data does, since a read gets 504 after 30
-seconds. The time goes by how many combinations of tag, day and log there are on the chosen days, and by
-how many deployments there are, heard or not. These were measured on four cores:
+Ann reads the track. The ping came halfway through the log, so its time is corrected by one minute. It's
+marked as suspect because that receiver has no other detection of the fish within an hour of it.
 
-| Assigned data | A summary of it all |
-|-|-|
-| 20,000 tags, in 13 million combinations | 7 seconds |
-| The same tags in 25 million | 15 seconds |
-| The same tags in 67 million | 504, so the limit is about 50 million. One month of them took 0.7 seconds |
-| A million deployments, each heard once | 7 seconds, or 8 by deployment |
-| Three million | 25 seconds, and by deployment just at the limit |
+```sh
+api $ANN /deployments/$FISH/detections | python3 -m json.tool
+```
+```text
+{
+    "items": [
+        {
+            "time": "2026-06-06T00:00:00.000Z",
+            "receiver": "VR2W-101",
+            "receiver_time": "2026-06-06T00:01:00.000Z",
+            "place": {
+                "station": "Weir",
+                "latitude": 44.5,
+                "longitude": -63.5
+            },
+            "suspect": true
+        }
+    ],
+    "next": null
+}
+```
 
-Past that, ask for fewer days, or for one project at a time.
+Ann's summary counts that detection. Olga's doesn't, because of the embargo.
 
-## What each log contributed
+```sh
+api $ANN /summary
+api $OLGA /summary
+```
+```text
+{"total":{"detections":1,"deployments":1,"first":"2026-06-06T00:00:00.000Z","last":"2026-06-06T00:00:00.000Z"},"groups":[]}
+{"total":{"detections":0,"deployments":0},"groups":[]}
+```
+
+## Routes
+Every route but `GET /healthz` needs a bearer token. An error has an `error` code and a `message`. A list
+returns `items` and `next`. It takes a `limit` from 1 to 1,000, which is 100 by default, and a `cursor`,
+which is the `next` of the page before.
+
+A write, other than an upload, takes an `idempotency-key` header. For a day, a retry with that key gets
+the first reply and isn't done again. Whoever may not make the write gets the refusal that a new key would.
+
+| Route | Who | What it does |
+|-|-|-|
+| `POST /users`, `PUT /users/:id` | Administrator | Adds or changes `{name, roles}`. A new user's reply has their first `token` |
+| `GET /users` | Administrator | Lists users |
+| `POST /users/:id/token` | Administrator | Resets a user, which replaces all of their tokens with a first token |
+| `GET /me` | User | Shows your id, your roles and your tokens' ids |
+| `POST /me/tokens`, `DELETE /me/tokens/:id` | User | Adds or revokes a full token. Adding one revokes a first token, and `exchanged` says whether it did |
+| `POST /projects` | Researcher | Starts a project `{name}`, with you in it |
+| `GET /projects`, `GET /projects/:id` | Everyone | Shows projects and their members |
+| `PUT` or `DELETE /projects/:id/members/:user` | Member | Adds or removes a researcher |
+| `POST /projects/:id/deployments` | Member | Registers a deployment, which covers both its first and last days. `last_day` and `embargo_until` are optional |
+| `GET /projects/:id/deployments`, `GET /deployments/:id` | Everyone* | Shows deployments. The list goes by `first_day` |
+| `PATCH` or `DELETE /deployments/:id` | Member, administrator* | Corrects or withdraws one. A null clears an optional field |
+| `GET /projects/:id/overlaps` | Member | Lists where its deployments share a code and days with others |
+| `GET /deployments/:id/detections` | Everyone* | Lists its track, by corrected time. It takes `from` and `to` |
+| `GET /deployments/:id/visits`, `GET /projects/:id/visits` | Everyone* | Lists where its animals stayed, and for how long |
+| `GET /deployments/:id/held` | Everyone* | Lists what another deployment contests, by day and log |
+| `GET /held?code=` | Administrator* | Lists all that's unclaimed or contested, or just one code's |
+| `POST /receivers` | Owner | Registers a receiver `{serial}` |
+| `GET /receivers` | Everyone | Lists receivers and their owners |
+| `PUT /receivers/:serial/owner` | Administrator | Transfers it and its logs to `{owner}` |
+| `POST /receivers/:serial/logs` | Its owner | Uploads a log. `place` is optional. A new log gets 201, and a repeat of your own 200 |
+| `GET /receivers/:serial/logs` | Its owner | Lists its logs' places and comparisons, with figures for what each contributed* |
+| `DELETE /receivers/:serial/logs/:start` | Its owner | Removes the log that has this `start.true_time` |
+| `GET /summary`, also under `/projects/:id`, `/deployments/:id` and `/receivers/:serial` | Everyone* | Counts assigned detections. `?by=` groups them by `species`, `project`, `deployment`, `receiver` or `day`. It takes `from` and `to` |
+
+"Everyone" is an administrator, or a user with a full token.
+
+\* Apart from what's embargoed, which only the project's members see or change.
+
+## What's proved, and what's only tested
+The compiler proves these for every input.
+
+- **Clocks.** A corrected time is where steady drift puts it, rounded down to a millisecond. No route can
+  store a new log that drifts beyond the limit, or that ends more than 24 hours in the future.
+- **Logs.** Once a log's JSON has been read, a new log is stored with all of its pings, and removing it
+  removes just those. Sending it again changes nothing. No route can edit a log, or make two of a
+  receiver's logs overlap in true time.
+- **Routing.** A detection is only assigned to the one deployment that covers it. Each detection in a track is
+  a stored ping at its corrected time, and each item in a held list is really held.
+- **Embargoes.** While an embargoed deployment covers a detection, that detection is in no outsider's track,
+  summary, held list or log's figures. Visits are only looked for in tracks that the caller may see, and
+  looking up or listing deployments never shows an outsider an embargoed one.
+- **Counts.** A summary, and a log's figures, count each assigned detection that they're asked about once,
+  unless it's embargoed from the caller, and count no other.
+- **Overlaps.** Only members get a project's overlaps. Each is real and has the right first and last days,
+  and a list that fits on its first page leaves none out.
+- **Access.** No route lets anyone but a member change a project or its deployments, except that an
+  administrator may change a deployment that isn't embargoed. Only a receiver's owner can add or remove its
+  logs, and no route stores a full token for anyone but its caller.
+
+The proofs go by the deployments as they're stored, and assume that the library's store works as
+documented. Several assume that the stored logs follow the rules above, which isn't checked when they're
+loaded from disk. They say nothing of a request that panics or runs out of time, which gets an error.
+
+The server checks a few more rules at every change, without a proof. For example, only an administrator
+changes users or transfers receivers, and nobody else gets a token for a project's member.
+
+Everything else is only tested, much of it against a plain model of the exchange. That includes:
+
+- Each route passes on the right caller, time and inputs, and sends what the proved code returns. So it's
+  only tested that a deployment is stored with the code, days and embargo that were sent, and that a log's
+  figures are put beside the right log and shown to its owner alone.
+- Tracks, held lists and visits leave nothing out, lists are in order, and pages lose and repeat nothing.
+- The right detections are suspect, and visits and CSV files are made correctly.
+- No cursor, refusal or idempotency key gives away an embargoed track. How long a reply takes isn't covered.
+- A first token works on just two routes, and a member or an owner who has lost that role is refused.
+- A repeated log is told from a different one by its pings, and quotas are added up correctly.
+- An accepted log or embargo outlasts crashes, power failures and a bad disk, and uploads at the same time
+  don't double a log.
+- Large reads stay quick, and a summary's memory doesn't grow with the pings.
+
+`stet prove` runs the proofs, and `stet test --scripts` runs the tests. The largest summaries are left to
+`slow/run`, which needs `stet build` first. NOTES.md has the rules that must always hold, and the quotas.
+
+## Details and warnings
+### Logs and clocks
+A receiver's clock may be off by any steady amount. But a log gets 400 `implausible_drift` if the time
+between its comparisons differs on the two clocks by more than ten minutes plus a thousandth of the true
+span, which is 24 min 24 s in ten days. It gets 400 `future_log` if its last true time is more than 24 hours
+after the server's clock. **Any other slip that's smaller, or the same in both comparisons, can't be noticed.**
+
+A log is also refused if it has a ping outside its comparisons, or partly repeats another, as a second
+download does if the receiver wasn't cleared. Send only what came after the earlier log, or remove that one
+first, which is also how to correct a log. The service can't tell a second download with wrong true times
+from a receiver whose clock was reset. **So if those times miss the first log's, its pings are stored again.**
+
+### What each log contributed
 Each item in an owner's list of logs has three figures, which are worked out at every read.
 
 | Field | What it is | If there are none |
@@ -89,10 +214,11 @@ Each item in an owner's list of logs has three figures, which are worked out at 
 **All three leave out tracks that are embargoed from the owner,** until the embargo ends. So a receiver
 that seems to have gone quiet may have been hearing only embargoed or unclaimed tags.
 
-With five million detections on one page, that page took 0.2 seconds if each tag had five pings a day,
-and up to 1.3 seconds if each had one.
+### Summaries
+A summary takes `from` and `to` as a track does. They're days by corrected time, both are included, and
+either may be left out. The total and every group then cover just those days.
 
-## Suspect detections and visits
+### Suspect detections and visits
 A detection in a track is `suspect` unless the same track has another on the same receiver, at most an
 hour before or after it by corrected time. Suspect detections stay in tracks and summaries.
 
@@ -116,9 +242,7 @@ In a CSV, a name that a spreadsheet would run as a formula gets a leading apostr
 UTF-8, with commas as its only separator. A spreadsheet that splits it at semicolons could still run
 the middle of a name.
 
-With 800 animals and five million detections, the slowest page or CSV took about 2 seconds.
-
-## Overlaps
+### Overlaps
 Any researcher may register any code, and the service can't know whose tag it is. Where two
 deployments share a code and a day, that day's detections are held. If either is embargoed, they're
 hidden from everyone outside its project, so a track can empty with nothing in its held list.
@@ -134,12 +258,15 @@ deployment, and suspending its author doesn't lift it. Any researcher can also l
 uses a code, and on which days, by registering it too. An embargo still hides the deployment's id,
 animal, species, embargo day and detections.
 
-## Made-up pings
+**Withdrawing an embargoed deployment ends its protection,** and so does changing its code or days to leave
+a detection out. Another deployment that covers the detection may then show it to everyone.
+
+### Made-up pings
 Any owner can upload pings of any code, and a project can't set them aside. To clear them, an
 administrator transfers the receiver to an owner who then removes the log. **So an administrator can have
 any log removed,** even one that has an embargoed track's detections.
 
-## Tokens
+### Tokens
 A token that an administrator issues, for a new user or by a reset, is a *first token*. It only works
 for `GET /me` and `POST /me/tokens`, and gets 403 `first_token` elsewhere. `POST /me/tokens` returns a
 full token and revokes the first in the same step. Tokens from before this rule are all full, so
@@ -153,148 +280,24 @@ full token for your account. If the exchange's reply is lost, you need a reset.
 A project's member can't be reset, and any researcher can add another to a project without consent.
 If that blocks a reset, the administrator suspends the account and makes another.
 
-## Routes
-Every route but `GET /healthz` needs a bearer token. A list takes `limit` and `cursor`, and returns
-`items` and `next`. An error has an `error` code and a `message`.
+## Measured limits
+The data is kept in memory as well as on disk. 19 million pings on a million different combinations of tag,
+day and receiver took about 250 MB. 67 million on as many combinations took 3.4 GB, and 4 minutes to start.
 
-A write, other than an upload, takes an `idempotency-key` header. For a day, a retry with that key gets
-the first reply and isn't done again. Whoever may not make the write gets the refusal that a new key would.
+With five million detections on one page of logs, that page took 0.2 seconds if each tag had five pings a
+day, and up to 1.3 seconds if each had one. With 800 animals and five million detections, the slowest page
+or CSV of visits took about 2 seconds. Each page of overlaps reads all of its codes' deployments.
 
-| Route | Who | What it does |
-|-|-|-|
-| `POST /users`, `PUT /users/:id` | Administrator | Adds or changes `{name, roles}`. A new user's reply has their first `token` |
-| `GET /users` | Administrator | Lists users |
-| `POST /users/:id/token` | Administrator | Replaces all of a user's tokens with a first token |
-| `GET /me` | User | Shows your id, your roles and your tokens' ids |
-| `POST /me/tokens`, `DELETE /me/tokens/:id` | User | Adds or revokes a full token. Adding one revokes a first token, and `exchanged` says whether it did |
-| `POST /projects` | Researcher | Starts a project `{name}`, with you in it |
-| `GET /projects`, `GET /projects/:id` | Everyone | Shows projects and their members |
-| `PUT` or `DELETE /projects/:id/members/:user` | Member | Adds or removes a researcher |
-| `POST /projects/:id/deployments` | Member | Registers a deployment. `last_day` and `embargo_until` are optional |
-| `GET /projects/:id/deployments`, `GET /deployments/:id` | Everyone* | Shows deployments |
-| `PATCH` or `DELETE /deployments/:id` | Member, administrator* | Corrects or withdraws one. A null clears an optional field |
-| `GET /projects/:id/overlaps` | Member | Lists where its deployments share a code and days with others |
-| `GET /deployments/:id/detections` | Everyone* | Lists its track, by corrected time. It takes `from` and `to` |
-| `GET /deployments/:id/visits`, `GET /projects/:id/visits` | Everyone* | Lists where its animals stayed, and for how long |
-| `GET /deployments/:id/held` | Everyone* | Lists what another deployment contests, by day and log |
-| `GET /held?code=` | Administrator* | Lists all that's unclaimed or contested, or just one code's |
-| `POST /receivers` | Owner | Registers a receiver `{serial}` |
-| `GET /receivers` | Everyone | Lists receivers and their owners |
-| `PUT /receivers/:serial/owner` | Administrator | Transfers it and its logs to `{owner}` |
-| `POST /receivers/:serial/logs` | Its owner | Uploads a log. `place` is optional. A new log gets 201, and a repeat of your own 200 |
-| `GET /receivers/:serial/logs` | Its owner | Lists its logs' places and comparisons, and what each contributed* |
-| `DELETE /receivers/:serial/logs/:start` | Its owner | Removes the log that has this `start.true_time` |
-| `GET /summary`, also under `/projects/:id`, `/deployments/:id` and `/receivers/:serial` | Everyone* | Counts assigned detections. `?by=` groups them by `species`, `project`, `deployment`, `receiver` or `day`. It takes `from` and `to` |
+Unclaimed pings never make a summary fail. Enough assigned data does, since a read gets 504 after 30
+seconds. The time goes by how many combinations of tag, day and log there are on the chosen days, and by
+how many deployments there are, heard or not. These were measured on four cores:
 
-"Everyone" is an administrator, or a user with a full token.
+| Assigned data | A summary of it all |
+|-|-|
+| 20,000 tags, in 13 million combinations | 7 seconds |
+| The same tags in 25 million | 15 seconds |
+| The same tags in 67 million | 504, so the limit is about 50 million. One month of them took 0.7 seconds |
+| A million deployments, each heard once | 7 seconds, or 8 by deployment |
+| Three million | 25 seconds, and by deployment just at the limit |
 
-\* Apart from what's embargoed, which only the project's members see or change.
-
-## What's proved, and what's tested
-The proofs assume that the library's store and its indexes work as documented. They say nothing of a
-request that panics or runs out of time, which gets an error. Several assume that the stored logs follow
-the rules about logs below. No route can break those rules, but data that's loaded from disk isn't checked.
-
-**Proved about logs**
-- A corrected time is where steady drift puts it, rounded down to a millisecond. It lies between the
-  log's comparisons, and correcting never reverses two pings.
-- No route can store a new log that drifts beyond the limit. So each of its pings is within that limit
-  of where the first comparison alone would put it.
-- No route can store a new log that ends more than 24 hours after the server's clock.
-- Once a log's JSON has been read, each of its pings is filed just once, under its own code and the
-  day of its corrected time. None is lost or made up. Filing never refuses up to 50,000 pings that
-  are between the comparisons.
-- A new log is stored with all of its pings, and removing one removes just its own. Neither changes
-  another log.
-- Adding a log changes nothing if its receiver already has one with the same true start. It's called
-  a repeat if its uploader, comparisons, place and the digest of its pings are the same and it
-  isn't from the future, and is refused otherwise.
-- An owner's log that has been read and filed is accepted if it fits their quota, isn't from the future,
-  neither overlaps nor meets another of its receiver's logs, and doesn't have the same two receiver
-  times as one.
-- No route can make a receiver's logs overlap in true time. Their receiver times may overlap, so a
-  second download with wrong true times can store a ping again.
-- No route can edit a log, or add or remove pings apart from their log. Every stored ping stays under
-  its corrected day.
-
-**Proved about routing and embargoes**
-
-These go by the deployments as they're stored. That registering or correcting one stores the right code,
-days and embargo is only tested. That includes ignoring a code's case, and keeping the embargo when a
-correction doesn't mention it.
-
-- A code's detections on a day are assigned only to the sole deployment that covers them. They're
-  called unclaimed only if none does, and contested only if several do.
-- While an embargoed deployment covers a detection, it's in no outsider's summary, track or held list,
-  even if their own deployment covers it too. Withdrawing the embargoed one ends that protection, and
-  so does changing its code or days to leave the detection out.
-- A summary counts each assigned detection in its scope and on its chosen days once, unless it's
-  embargoed from the viewer, and counts no other. Its total and each of its groups have the right
-  numbers of detections and deployments, and the right first and last times. Reading the days from the
-  request is only tested.
-- A log's figures count each of that log's assigned detections once, unless it's embargoed from the
-  viewer, and count nothing else. They have just those detections' projects, each once and sorted, and
-  the latest of their corrected times. Putting the figures beside the right log, and showing the list
-  to its owner alone, are only tested.
-- Each detection in a track is a stored ping, with its own receiver, place and corrected time. Its
-  tag was registered in that animal at that time, and in no other. That a track leaves none out is only
-  tested.
-- Visits are only looked for in tracks that the viewer may see, and a project's only in its own
-  tracks. That no animal or detection is missed, and how detections are flagged and grouped, are only
-  tested.
-- Each item in a list of held detections is really held, and has the right count, times, reason
-  and deployments. Only an administrator is shown unclaimed ones. That the list leaves none out is
-  only tested.
-- Looking up or listing deployments never returns an embargoed one to an outsider. Looking one up
-  fails with the same error as for one that doesn't exist.
-- Only a project's members get its overlaps. Each item is a real overlap of one of its deployments,
-  with just the first and last shared days, whatever the embargoes and logs. A list that fits on its
-  first page leaves none out.
-
-**Proved about access**
-- Looking up a token finds only its own user, and nobody if they're suspended.
-- A caller's roles come from their stored account. The time that a read checks embargoes against comes
-  from the server's clock.
-- No route stores a full token for anyone but its caller, or turns a first token into a full one.
-- No route lets anyone but a member change a project or its deployments, except that an
-  administrator may change a deployment that isn't embargoed. No route lets anyone but a receiver's
-  owner add or remove its logs. A member or an owner who has lost that role is refused too, but that
-  part isn't proved.
-
-**Checked at every change, and not proved:** only administrators change users or transfer receivers,
-only a token's user or an administrator changes it, and nobody else gets a token for a project's
-member. A user who is given a token by someone else counts as a new uploader, and a first token is its
-user's only one.
-
-**Only tested**
-- That each route passes on the request's own caller, time and inputs, and sends what the proved
-  functions return. That tracks and lists are in order, and their pages lose and repeat nothing. That
-  two logs which meet don't share a ping. A plain model checks those, through generated uploads,
-  corrections, embargoes, and changes of members and roles.
-- Which detections are suspect, and that each of the rest is in just one visit, whatever the days and the
-  size of a page. The model checks those on generated pings near midnights, gaps and the ends of logs.
-  A scene checks that no flag, visit or cursor changes with an embargoed detection next to a track.
-- That a list of logs follows each change at once, which the model checks after every step. The speed
-  of a page with five million detections goes through the built server.
-- What a CSV holds. Its limit, and the speed of a project with five million detections, go through the
-  built server.
-- That nothing else gives an embargoed track away, such as a cursor, a refusal or a write's reply.
-  Scenes compare what outsiders get from every route with two different secrets, including when the
-  embargo comes after the track was heard, and when two embargoed deployments share a code. Another
-  compares the pages and cursors of overlaps. How long a reply takes isn't covered, and Overlaps above
-  says what can be learned on purpose.
-- That a used idempotency key changes no refusal, for each write and each way to lose access, and that a
-  member's retry gets its first reply.
-- That a summary's memory doesn't grow with the pings, and that it doesn't spend time on unclaimed ones.
-  That it gets 200 however long its read takes, within the 30 seconds. The largest of these go through
-  the built server, in the scripts that `slow/run` runs after `stet build`. The gate leaves those out.
-- That a first token is refused by every route but its two, that just one of several simultaneous
-  exchanges succeeds, and what `exchanged` says.
-- That a log within the limit on drift isn't refused for it, and which error one beyond it or from the
-  future gets.
-- That logs with different pings have different digests, and how a quota is added up.
-- That an accepted log or embargo is kept through crashes, power failures and a bad disk, that a log
-  is added or removed whole, and that uploads at the same time don't double it.
-- That reads stay quick when a code has thousands of deployments, and overlaps when it has 100,000.
-  Both go through the built server. Each page reads all of its codes' deployments.
-- Signing in, reading and writing JSON, and the largest log, which goes through the built server.
+Past that, ask for fewer days, or for one project at a time.

@@ -1,5 +1,5 @@
 // An exchange that routes acoustic tag detections to the projects that tagged the animals.
-// NOTES.md lists the rules that must always hold, and README.md says what checks each of them.
+// NOTES.md lists the rules that must always hold, and README.md says what is proved.
 
 import codec
 import cores
