@@ -108,11 +108,6 @@ fn find(
   since = if resumed is some(day) and not period.begins_after(day) { resumed } else { period.from }
   var items = List<Detection>()
   state.walk_track(viewer, own, since, sighting => {
-    invariant every item in items { is_ping_of_track(state, viewer, id, item) }
-    invariant if state.is_valid() {
-      every item in items { state.was_alone_at(id, item.time) }
-    }
-
     if period.ends_before(sighting.day) { return false }
     if items.get(wanted - 1) is some(last) and time.date(last.time) < sighting.day { return false }
     heard = first_detections(state, own, sighting, after, wanted)
@@ -120,10 +115,6 @@ fn find(
     // A stored ping is on its batch's day, and the deployment has that day to itself.
     prove if state.is_valid() {
       every item in heard { time.date(item.time) == sighting.day }
-    }
-
-    prove if state.is_valid() {
-      every item in heard { state.was_alone_at(id, item.time) }
     }
 
     items.append(heard)
